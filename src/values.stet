@@ -1,0 +1,33 @@
+// The data that the engine stores: values, rows, and changes to rows.
+
+pub type Value = int(Int) | text(Text) | bool(Bool)
+
+// Values of one type are ordered as usual. Scripts can't compare values of two types.
+pub fn Value.is_below(self, other: Value) -> Bool {
+  match self {
+    :int(left) => other is :int(right) and left < right
+    :text(left) => other is :text(right) and left < right
+    :bool(left) => other is :bool(right) and left < right
+  }
+}
+
+// A value for each of a table's columns. The first one is the row's key.
+pub type Row = List<Value>
+
+// A table's position in the catalog.
+pub type TableId = Size
+
+pub data RowId { table_id: TableId, key: Value }
+
+pub fn RowId.is_before(self, other: RowId) -> Bool {
+  if @table_id == other.table_id { @key.is_below(other.key) } else { @table_id < other.table_id }
+}
+
+// A row that doesn't exist is none, so an insert has no `before` and a delete has no `after`.
+pub data Change { id: RowId, before: Row?, after: Row? }
+
+pub type Event = insert | update | delete
+
+pub fn Change.event(self) -> Event {
+  if @before is none { :insert } else if @after is none { :delete } else { :update }
+}
