@@ -48,6 +48,16 @@ pub fn Rows.find(self, filter: Filter) -> List<RowId> {
   found
 }
 
+// Returns the id of any one row that matches and is wanted, without looking for the others.
+pub fn Rows.find_one(self, filter: Filter, is_wanted: fn(RowId) -> Bool) -> RowId? {
+  for key in try @index.get(@smallest_bucket(filter)) {
+    id = RowId { table_id: filter.table_id, key }
+    if is_wanted(id) and filter.matches(id, @by_id[id]) { return id }
+  }
+
+  none
+}
+
 // Returns the smallest bucket that is sure to hold every match.
 fn Rows.smallest_bucket(self, filter: Filter) -> Bucket {
   var smallest = Bucket.whole(filter.table_id)

@@ -21,7 +21,7 @@ pub fn Search.filter(self) -> Filter {
 }
 
 pub fn id_of(key: Int) -> RowId { RowId { table_id: 0, key: :int(key) } }
-pub fn row_of(key: Int, value: Int) -> Row { [:int(key), :int(value)] }
+pub fn row_of(key: Int, value: Int) -> Row { Frozen.of([:int(key), :int(value)]) }
 
 pub fn with_value(value: Int) -> Filter {
   Filter {

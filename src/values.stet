@@ -11,8 +11,9 @@ pub fn Value.is_below(self, other: Value) -> Bool {
   }
 }
 
-// A value for each of a table's columns. The first one is the row's key.
-pub type Row = List<Value>
+// A value for each of a table's columns. The first one is the row's key. It's frozen so that
+// snapshots and changes can share it.
+pub type Row = Frozen<List<Value>>
 
 // A table's position in the catalog.
 pub type TableId = Size
