@@ -1,9 +1,13 @@
-import ./samples { Search, Write, id_of, row_of }
+import ./samples { Search, Write, id_of, row_of, with_value }
 
 type Step = mine(Write) | theirs(Write)
 
 fn put(edit plain: Map<RowId, Row>, write: Write) {
   if write.row() is some(row) { plain[write.id()] = row } else { plain.swap_remove(write.id()) }
+}
+
+fn Transaction.put(edit self, stored: Rows, id: RowId, row: Row?) {
+  _ = @write(stored, id, row, :session)
 }
 
 // Stores a row as another transaction's commit would.
@@ -28,15 +32,16 @@ test "a transaction acts like a full copy of the data" (
   for step in steps {
     match step {
       :mine(write) => {
-        transaction.write(write.id(), write.row())
+        transaction.put(stored, write.id(), write.row())
         put(edit plain, write)
       }
       :theirs(write) => transaction.miss(edit stored, write.id(), write.row())
     }
 
     matching = plain.filter((id, row) => filter.matches(id, row)).keys()
-    expect transaction.find(stored, filter) == matching.sorted_by(id => "{id.key}")
-    expect transaction.exists(stored, filter) == not matching.is_empty()
+    expect transaction.find(stored, filter, :session).map(found => found.0)
+      == matching.sorted_by(id => "{id.key}")
+    expect transaction.exists(stored, filter, :session) == not matching.is_empty()
   }
 
   for change in transaction.net_changes(stored) {
@@ -55,20 +60,53 @@ test "edits reduce to net changes" {
   var stored = Rows.new(), transaction = Transaction.new()
   for key in 1..=3 { stored.set(id_of(key), row_of(key, 0)) }
 
-  transaction.write(id_of(5), row_of(5, 1))  // Inserted and updated.
-  transaction.write(id_of(5), row_of(5, 2))
-  transaction.write(id_of(4), row_of(4, 1))  // Inserted and deleted.
-  transaction.write(id_of(4), none)
-  transaction.write(id_of(3), row_of(3, 1))  // Updated and put back.
-  transaction.write(id_of(3), row_of(3, 0))
-  transaction.write(id_of(2), none)  // Deleted and inserted.
-  transaction.write(id_of(2), row_of(2, 7))
-  transaction.write(id_of(1), row_of(1, 1))  // Updated and deleted.
-  transaction.write(id_of(1), none)
+  transaction.put(stored, id_of(5), row_of(5, 1))  // Inserted and updated.
+  transaction.put(stored, id_of(5), row_of(5, 2))
+  transaction.put(stored, id_of(4), row_of(4, 1))  // Inserted and deleted.
+  transaction.put(stored, id_of(4), none)
+  transaction.put(stored, id_of(3), row_of(3, 1))  // Updated and put back.
+  transaction.put(stored, id_of(3), row_of(3, 0))
+  transaction.put(stored, id_of(2), none)  // Deleted and inserted.
+  transaction.put(stored, id_of(2), row_of(2, 7))
+  transaction.put(stored, id_of(1), row_of(1, 1))  // Updated and deleted.
+  transaction.put(stored, id_of(1), none)
 
   expect transaction.net_changes(stored) == [
     Change { id: id_of(1), before: row_of(1, 0), after: none },
     Change { id: id_of(2), before: row_of(2, 0), after: row_of(2, 7) },
     Change { id: id_of(5), before: none, after: row_of(5, 2) },
   ]
+}
+
+// Row 1 holds 10 and row 2 holds 20. A rule looks for 10s, and then others store these values.
+fn conflict_after(commits: [(Int, Int?)]) -> Conflict? {
+  var stored = Rows.new(), transaction = Transaction.new()
+  for key in 1..=2 { stored.set(id_of(key), row_of(key, key * 10)) }
+  _ = transaction.find(stored, with_value(10), :rule("tens"))
+  for (key, value) in commits {
+    transaction.miss(edit stored, id_of(key), value.map(number => row_of(key, number)))
+  }
+
+  transaction.find_conflict(stored)
+}
+
+test "a read conflicts with a row that leaves or joins its answer" {
+  expect conflict_after([(1, 11)])
+    == Conflict { reader: :rule("tens"), filter: with_value(10), id: id_of(1) }
+  expect conflict_after([(1, none)])?.id == id_of(1)
+  expect conflict_after([(2, 10)])?.id == id_of(2)
+  expect conflict_after([(3, 10)])?.id == id_of(3)
+}
+
+test "a read doesn't conflict with other rows, or with changes that were undone" {
+  expect conflict_after([(2, 21), (3, 30)]) is none
+  expect conflict_after([(1, 11), (1, 10)]) is none
+  expect conflict_after([(3, 10), (3, none)]) is none
+}
+
+test "two inserts of one key conflict" {
+  var stored = Rows.new(), transaction = Transaction.new()
+  transaction.put(stored, id_of(1), row_of(1, 1))
+  transaction.miss(edit stored, id_of(1), row_of(1, each(1, 2)))
+  expect transaction.find_conflict(stored)?.id == id_of(1)
 }
