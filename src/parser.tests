@@ -1,0 +1,51 @@
+fn shop() -> Catalog {
+  var parser = Parser.new("items (name text, count int, sold bool);", Catalog.new())
+  var known = Catalog.new()
+  known.add_table(parser.table_definition())
+  known
+}
+
+fn condition(source: Str) -> Expression {
+  var parser = Parser.new(source, shop())
+  expression = parser.expression(:bool)
+  parser.input.expect_end()
+  expression
+}
+
+fn condition_error(source: Str) -> Text? {
+  _ = condition(source) catch scan.ParseError(e) { return "{e.column}: {e.message}" }
+  none
+}
+
+test "operators bind as usual" {
+  expect condition("true or not 1 + 2 <= 3 and false")
+    == condition("true or ((not ((1 + 2) <= 3)) and false)")
+  expect condition("true or true and false") != condition("(true or true) and false")
+}
+
+test "a query's names are resolved" {
+  clause = Clause { column: 0, comparison: :unequal, value: :literal(:text("a\"#é")) }
+  expect condition(`exists(items where name != "a\"#\u00e9")  # A comment.`)
+    == :exists(Query { table_id: 0, clauses: [clause] })
+}
+
+test "a mistake in an expression is reported where it is" {
+  expect condition_error("1 + 1") == "1: expected bool, but this is int"
+  expect condition_error(`1 = "1"`) == "5: expected int, but this is text"
+  expect condition_error("true + 1 = 2") == "1: expected int, but this is bool"
+  expect condition_error("true and") == "9: expected a value"
+  expect condition_error("9223372036854775808 > 0") == "1: expected a 64-bit integer"
+  expect condition_error("-9223372036854775808 < 0") is none
+  expect condition_error(`"a\"`) == "1: this text has no closing quote"
+  expect condition_error(`"\q" = ""`) == "1: this text has a bad escape or a control character"
+  expect condition_error("exists(item)") == "8: there is no table item"
+  expect condition_error("max(items) = 1") == "1: expected exists or count"
+  expect condition_error("exists(items where size = 1)") == "20: items has no column size"
+  expect condition_error("exists(items where sold)") == "24: expected a comparison"
+  expect condition_error("exists(items where name = pen)") == "27: expected a value"
+  expect condition_error("new.sold") == "1: there is no row new here"
+}
+
+test "deep nesting is refused" {
+  expect condition(each("(", "not ", "count(items where count = ").repeat(10_000)) fails TooDeep {}
+}

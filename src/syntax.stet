@@ -1,0 +1,27 @@
+// A script after parsing. Names have become positions, and every type has been checked.
+import ./filters { Comparison }
+import ./values { TableId, Value }
+
+pub type Type = int | text | bool
+
+pub data Column { name: Text, value_type: Type }
+
+// The first column is the key.
+pub data Table { name: Text, columns: List<Column> }
+
+pub type Expression =
+  | literal(Value)
+  | field(variable: Size, column: Size)  // Variables are numbered from the outermost.
+  | sum(List<Term>)
+  | compare(Expression, Comparison, Expression)
+  | negation(Expression)
+  | all_of(List<Expression>)
+  | any_of(List<Expression>)
+  | exists(Query)
+  | count(Query)
+
+pub data Term { is_subtracted: Bool, value: Expression }
+
+// A clause's value can't depend on the row that's tested, which is what lets it become a Filter.
+pub data Query { table_id: TableId, clauses: List<Clause> }
+pub data Clause { column: Size, comparison: Comparison, value: Expression }
