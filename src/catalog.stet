@@ -1,5 +1,5 @@
 // The definitions that a database holds.
-import ./syntax { Table }
+import ./syntax { Definition, Table }
 import ./values { TableId }
 
 pub type Catalog { pub readonly tables: List<Table> = [] }
@@ -10,6 +10,8 @@ pub fn Catalog.find_table(self, name: Str) -> TableId? {
   @tables.find_where(each => each.name == name)
 }
 
-pub fn Catalog.add_table(edit self, added: Table) {
-  if @find_table(added.name) is none { @tables.push(added) }
+pub fn Catalog.apply(edit self, definition: Definition) {
+  match definition {
+    :add_table(added) => if @find_table(added.name) is none { @tables.push(added) }
+  }
 }

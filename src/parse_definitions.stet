@@ -1,5 +1,18 @@
 part of parser
 
+pub fn parse_definition(source: Str, known: Catalog) -> Definition {
+  var parser = Parser.new(source, known)
+  definition = parser.definition() else fail parser.input.error("expected a definition")
+  parser.input.expect_end()
+  definition
+}
+
+// Returns none, having consumed nothing, if no definition comes next.
+fn Parser.definition(edit self) -> Definition? {
+  if @eat_keyword("table") { return :add_table(@table_definition()) }
+  none
+}
+
 // NAME (COLUMN TYPE, ...);
 fn Parser.table_definition(edit self) -> Table {
   start = @mark()

@@ -1,9 +1,6 @@
 // From the loosest to the tightest, the operators are: or, and, not, comparisons, + and -.
 part of parser
 
-// Deeper nesting is refused, since parsing and running it could overflow the stack.
-const max_nesting = 200
-
 // An expression, its type, and where it starts in the script.
 data Typed { expression: Expression, value_type: Type, start: Size }
 

@@ -1,15 +1,20 @@
 // Parses a script, resolves its names and checks its types, all in one pass.
-part parse_definitions, parse_expressions
+part parse_actions, parse_definitions, parse_expressions
 
 import json
 import scan
 import ./catalog { Catalog }
 import ./filters { Comparison }
-import ./syntax { Clause, Column, Expression, Query, Table, Term, Type }
+import ./syntax {
+  Action, Assignment, Clause, Column, Definition, Expression, Query, Table, Term, Type,
+}
 import ./values { TableId }
 
 const digits = ascii_set("0123456789")
 const name_bytes = ascii_set_where(byte => byte is 'a'..='z' | 'A'..='Z' | '0'..='9' | '_')
+
+// Deeper nesting is refused, since parsing and running it could overflow the stack.
+pub const max_nesting = 200
 
 // A row that expressions can read.
 data Variable { name: Text, table_id: TableId }
@@ -28,6 +33,10 @@ fn Parser.mark(edit self) -> Size {
 }
 
 fn Parser.eat_keyword(edit self, keyword: Str) -> Bool { @input.eat_keyword(keyword, name_bytes) }
+
+fn Parser.expect_keyword(edit self, keyword: Str) {
+  if not @eat_keyword(keyword) { fail @input.error("expected {keyword}") }
+}
 
 fn Parser.name(edit self) -> Text {
   start = @mark()

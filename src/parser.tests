@@ -1,7 +1,6 @@
 fn shop() -> Catalog {
-  var parser = Parser.new("items (name text, count int, sold bool);", Catalog.new())
   var known = Catalog.new()
-  known.add_table(parser.table_definition())
+  known.apply(parse_definition("table items (name text, count int, sold bool);", known))
   known
 }
 
@@ -12,10 +11,14 @@ fn condition(source: Str) -> Expression {
   expression
 }
 
-fn condition_error(source: Str) -> Text? {
-  _ = condition(source) catch scan.ParseError(e) { return "{e.column}: {e.message}" }
+fn error_of<T: Owned>(parse: fn() -> T fails scan.ParseError | TooDeep) -> Text? {
+  _ = parse() catch scan.ParseError(e) { return "{e.column}: {e.message}" }
   none
 }
+
+fn condition_error(source: Str) -> Text? { error_of(() => condition(source)) }
+fn action_error(source: Str) -> Text? { error_of(() => parse_action(source, shop())) }
+fn definition_error(source: Str) -> Text? { error_of(() => parse_definition(source, shop())) }
 
 test "operators bind as usual" {
   expect condition("true or not 1 + 2 <= 3 and false")
@@ -48,4 +51,24 @@ test "a mistake in an expression is reported where it is" {
 
 test "deep nesting is refused" {
   expect condition(each("(", "not ", "count(items where count = ").repeat(10_000)) fails TooDeep {}
+}
+
+test "a mistake in an action is reported where it is" {
+  expect action_error(`insert items (name = "a", sold = true);`) == "38: count needs a value"
+  expect action_error("insert items (count = 1, count = 2);")
+    == "26: this column already has a value"
+  expect action_error(`update items set name = "b";`)
+    == "18: a key can't be updated, so delete the row and insert another"
+  expect action_error("update items set count = 1 where count = count;") == "42: expected a value"
+  expect action_error("if true \{ for i in items \{} if i.sold \{} }")
+    == "32: there is no row i here"
+  expect parse_action("if true \{".repeat(10_000), shop()) fails TooDeep {}
+}
+
+test "a mistake in a table is reported where it is" {
+  expect definition_error("table items (name text);")
+    == "7: there is already a different table items"
+  expect definition_error("table t (a int, a int);") == "17: there is already a column a"
+  expect definition_error("table t (a float);") == "12: expected int, text or bool"
+  expect definition_error("table t ();") == "10: expected a name"
 }

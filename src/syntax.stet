@@ -25,3 +25,14 @@ pub data Term { is_subtracted: Bool, value: Expression }
 // A clause's value can't depend on the row that's tested, which is what lets it become a Filter.
 pub data Query { table_id: TableId, clauses: List<Clause> }
 pub data Clause { column: Size, comparison: Comparison, value: Expression }
+
+pub type Action =
+  | insert(TableId, values: List<Expression>)  // There is a value for each column, in order.
+  | update(Query, List<Assignment>)
+  | delete(Query)
+  | for_each(Query, body: List<Action>)
+  | branch(Expression, if_true: List<Action>, if_false: List<Action>)
+
+pub data Assignment { column: Size, value: Expression }
+
+pub type Definition = add_table(Table)

@@ -1,0 +1,127 @@
+// Runs actions in a transaction, in the same way for a session and for a rule.
+import ./filters { Condition, Filter }
+import ./rows { Rows }
+import ./syntax { Action, Assignment, Expression, Query, Term }
+import ./transaction { Reader, Transaction }
+import ./values { Change, Row, RowId, Value }
+
+pub type Fault = duplicate_key(RowId) | overflow
+
+// Returns the changes that the actions made, in order. After a fault, some of them are still in the
+// transaction, so it has to be discarded.
+pub fn perform(
+  edit work: Transaction,
+  stored: Rows,
+  reader: Reader,
+  actions: [Action],
+  take variables: List<Row> = [],
+) -> List<Change> {
+  var context = Context { stored, reader, variables }
+  context.perform_all(edit work, actions)
+  context.effects
+}
+
+pub fn select(edit work: Transaction, stored: Rows, query: Query) -> List<Row> {
+  Context { stored, reader: :session, variables: [] }.find(edit work, query)
+    .map(((_, row)) => copy row)
+}
+
+type Context { stored: read Rows, reader: Reader, variables: List<Row>, effects: List<Change> = [] }
+
+fn Context.perform_all(edit self, edit work: Transaction, actions: [Action]) {
+  for action in actions {
+    match action {
+      :insert(table_id, values) => {
+        row = Frozen.of(values.map(value => @evaluate(edit work, value)))
+        id = RowId { table_id, key: row[0] }
+        if work.exists(@stored, Filter.by_key(id), @reader) { fail Fault.duplicate_key(id) }
+        @write(edit work, id, row)
+      }
+      :update(query, assignments) => @update(edit work, query, assignments)
+      :delete(query) => for (id, _) in @find(edit work, query) { @write(edit work, id, none) }
+      :for_each(query, body) => for (_, row) in @find(edit work, query) {
+        @variables.push(row)
+        @perform_all(edit work, body)
+        _ = @variables.pop()
+      }
+      :branch(condition, if_true, if_false) => {
+        is_true = @is_true(edit work, condition)
+        @perform_all(edit work, if is_true { if_true } else { if_false })
+      }
+    }
+  }
+}
+
+// Every new row is worked out before any is written, so the order of the keys doesn't matter.
+fn Context.update(edit self, edit work: Transaction, query: Query, assignments: [Assignment]) {
+  var updated = @find(edit work, query)
+  for edit entry in updated {
+    var cells = copy entry.1.value
+    @variables.push(entry.1)
+    for assignment in assignments {
+      cells[assignment.column] = @evaluate(edit work, assignment.value)
+    }
+
+    _ = @variables.pop()
+    entry.1 = Frozen.of(cells)
+  }
+
+  for (id, row) in updated { @write(edit work, id, row) }
+}
+
+fn Context.write(edit self, edit work: Transaction, id: RowId, row: Row?) {
+  change = work.write(@stored, id, row, @reader)
+  if change.before != change.after { @effects.push(change) }
+}
+
+fn Context.find(self, edit work: Transaction, query: Query) -> List<(RowId, Row)> {
+  filter = @filter_for(edit work, query)
+  work.find(@stored, filter, @reader)
+}
+
+fn Context.filter_for(self, edit work: Transaction, query: Query) -> Filter {
+  conditions = query.clauses.map(clause => {
+    Condition {
+      column: clause.column,
+      comparison: clause.comparison,
+      value: @evaluate(edit work, clause.value),
+    }
+  })
+
+  Filter { table_id: query.table_id, conditions }
+}
+
+fn Context.evaluate(self, edit work: Transaction, expression: Expression) -> Value {
+  match expression {
+    :literal(value) => value
+    :field(variable, column) => @variables[variable][column]
+    :sum(terms) => :int(@add_up(edit work, terms))
+    :compare(left, comparison, right) => {
+      left_value = @evaluate(edit work, left)
+      :bool(comparison.holds(left_value, @evaluate(edit work, right)))
+    }
+    :negation(negated) => :bool(not @is_true(edit work, negated))
+    :all_of(parts) => :bool(parts.all(each => @is_true(edit work, each)))
+    :any_of(parts) => :bool(parts.any(each => @is_true(edit work, each)))
+    :exists(query) => {
+      filter = @filter_for(edit work, query)
+      :bool(work.exists(@stored, filter, @reader))
+    }
+    :count(query) => :int(@find(edit work, query).size)
+  }
+}
+
+fn Context.is_true(self, edit work: Transaction, condition: Expression) -> Bool {
+  :bool(truth) = @evaluate(edit work, condition) else panic("the parser checks a condition's type")
+  truth
+}
+
+fn Context.add_up(self, edit work: Transaction, terms: [Term]) -> Int {
+  var total: i128 = 0
+  for term in terms {
+    :int(number) = @evaluate(edit work, term.value) else panic("the parser checks a term's type")
+    if term.is_subtracted { total -= number } else { total += number }
+  }
+
+  Int.of(total) else fail Fault.overflow
+}
