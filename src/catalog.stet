@@ -1,8 +1,9 @@
 // The definitions that a database holds.
-import ./syntax { Definition, Table }
+import ./syntax { Definition, Rule, Table }
 import ./values { TableId }
 
-pub type Catalog { pub readonly tables: List<Table> = [] }
+// The rules are in the order that they fire: highest priority first, and ties by name.
+pub type Catalog { pub readonly tables: List<Table> = [], pub readonly rules: List<Rule> = [] }
 
 pub fn Catalog.new() -> Catalog { Catalog {} }
 
@@ -10,8 +11,23 @@ pub fn Catalog.find_table(self, name: Str) -> TableId? {
   @tables.find_where(each => each.name == name)
 }
 
+// A rule replaces any other of its name.
 pub fn Catalog.apply(edit self, definition: Definition) {
   match definition {
     :add_table(added) => if @find_table(added.name) is none { @tables.push(added) }
+    :add_rule(added) => {
+      @rules.retain(rule => rule.name != added.name)
+      place = @rules.find_where(rule => fires_before(added, rule)) else @rules.size
+      @rules.insert(place, added)
+    }
+    :drop_rule(name) => @rules.retain(rule => rule.name != name)
+  }
+}
+
+fn fires_before(first: Rule, second: Rule) -> Bool {
+  if first.priority == second.priority {
+    first.name < second.name
+  } else {
+    first.priority > second.priority
   }
 }

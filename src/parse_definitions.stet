@@ -10,6 +10,8 @@ pub fn parse_definition(source: Str, known: Catalog) -> Definition {
 // Returns none, having consumed nothing, if no definition comes next.
 fn Parser.definition(edit self) -> Definition? {
   if @eat_keyword("table") { return :add_table(@table_definition()) }
+  if @eat_keyword("rule") { return :add_rule(@rule_definition()) }
+  if @eat_keyword("drop") { return :drop_rule(@dropped_rule()) }
   none
 }
 
@@ -44,4 +46,53 @@ fn Parser.column_definition(edit self, earlier: [Column]) -> Column {
   }
 
   fail @input.error("expected int, text or bool")
+}
+
+// NAME [priority NUMBER] on EVENT, ... of TABLE [when CONDITION] { ... }
+fn Parser.rule_definition(edit self) -> Rule {
+  name = @name()
+  priority = if @eat_keyword("priority") { @number() } else { 0 }
+  @expect_keyword("on")
+  var events: List<Event> = [@event()]
+  while @input.eat_token(",") { events.push(@event()) }
+  @expect_keyword("of")
+  table_id = @table_name()
+
+  @variables = [
+    Variable { name: "old", table_id, missing_on: events.first_where(event => event is :insert) },
+    Variable { name: "new", table_id, missing_on: events.first_where(event => event is :delete) },
+    Variable { name: "row", table_id },
+  ]
+
+  var body = List<Action>()
+  if @eat_keyword("when") {
+    condition = @expression(:bool)
+    body.push(:branch(condition, @block(), []))
+  } else {
+    body = @block()
+  }
+
+  @variables.clear()
+  Rule { name, priority, events, table_id, body }
+}
+
+fn Parser.event(edit self) -> Event {
+  for event in Event.all {
+    if @eat_keyword(event.name) { return event }
+  }
+
+  fail @input.error("expected insert, update or delete")
+}
+
+// rule NAME;
+fn Parser.dropped_rule(edit self) -> Text {
+  @expect_keyword("rule")
+  start = @mark()
+  name = @name()
+  if not @catalog.rules.any(rule => rule.name == name) {
+    fail @input.error_at(start, "there is no rule {name}")
+  }
+
+  @input.expect_token(";")
+  name
 }

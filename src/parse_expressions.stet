@@ -116,6 +116,10 @@ fn Parser.field(edit self) -> (Expression, Type) {
     if name == "" { "expected a value" } else { "there is no row {name} here" },
   )
 
+  if @variables[variable].missing_on is some(event) {
+    fail @input.error_at(start, "a rule on {event.name} has no {name} row, so use row")
+  }
+
   (column, value_type) = @column_name(@variables[variable].table_id)
   (:field(variable, column), value_type)
 }

@@ -6,9 +6,9 @@ import scan
 import ./catalog { Catalog }
 import ./filters { Comparison }
 import ./syntax {
-  Action, Assignment, Clause, Column, Definition, Expression, Query, Table, Term, Type,
+  Action, Assignment, Clause, Column, Definition, Expression, Query, Rule, Table, Term, Type,
 }
-import ./values { TableId }
+import ./values { Event, TableId }
 
 const digits = ascii_set("0123456789")
 const name_bytes = ascii_set_where(byte => byte is 'a'..='z' | 'A'..='Z' | '0'..='9' | '_')
@@ -16,8 +16,8 @@ const name_bytes = ascii_set_where(byte => byte is 'a'..='z' | 'A'..='Z' | '0'..
 // Deeper nesting is refused, since parsing and running it could overflow the stack.
 pub const max_nesting = 200
 
-// A row that expressions can read.
-data Variable { name: Text, table_id: TableId }
+// A row that expressions can read, unless one of its rule's events doesn't have that row.
+data Variable { name: Text, table_id: TableId, missing_on: Event? = none }
 
 // `catalog` includes what the script has defined so far.
 type Parser { input: scan.Scanner, catalog: Catalog, variables: List<Variable> = [] }

@@ -72,3 +72,12 @@ test "a mistake in a table is reported where it is" {
   expect definition_error("table t (a float);") == "12: expected int, text or bool"
   expect definition_error("table t ();") == "10: expected a name"
 }
+
+test "a mistake in a rule is reported where it is" {
+  expect definition_error(`rule r on insert of items when old.sold {}`)
+    == "32: a rule on insert has no old row, so use row"
+  expect definition_error(`rule r on update, delete of items when new.sold {}`)
+    == "40: a rule on delete has no new row, so use row"
+  expect definition_error(`rule r on change of items {}`) == "11: expected insert, update or delete"
+  expect definition_error("drop rule r;") == "11: there is no rule r"
+}

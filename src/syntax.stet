@@ -1,6 +1,6 @@
 // A script after parsing. Names have become positions, and every type has been checked.
 import ./filters { Comparison }
-import ./values { TableId, Value }
+import ./values { Event, TableId, Value }
 
 pub type Type = int | text | bool
 
@@ -35,4 +35,13 @@ pub type Action =
 
 pub data Assignment { column: Size, value: Expression }
 
-pub type Definition = add_table(Table)
+// A `when` condition is part of the body, as a branch around the rest.
+pub data Rule {
+  name: Text,
+  priority: Int,
+  events: List<Event>,
+  table_id: TableId,
+  body: List<Action>,
+}
+
+pub type Definition = add_table(Table) | add_rule(Rule) | drop_rule(name: Text)

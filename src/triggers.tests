@@ -1,0 +1,76 @@
+import ./catalog { Catalog }
+import ./parser
+
+// Makes the edits in empty tables and settles. Returns the round and the rule of each firing.
+fn firings(rules: [Str], edits: [Str], limit: RoundLimit = 10) -> List<Text> {
+  var known = Catalog.new(), work = Transaction.new()
+  for name in ["t", "log"] {
+    known.apply(parser.parse_definition("table {name} (id int, n int);", known))
+  }
+
+  for rule in rules { known.apply(parser.parse_definition(rule, known)) }
+
+  stored = Rows.new()
+  _ = interpreter.perform(
+    edit work,
+    stored,
+    :session,
+    edits.map(each => parser.parse_action(each, known)),
+  )
+  var history = Trail.new(work.net_changes(stored))
+  settle(edit work, edit history, stored, known.rules, limit)
+  history.firings.map(firing => "{firing.round} {firing.rule}")
+}
+
+// A rule that changes something every time that it fires.
+fn logger(name: Str, priority: Int = 0, events: Str = "insert, update, delete") -> Text {
+  "rule {name} priority {priority} on {events} of t \{ insert log (id = count(log), n = row.n); }"
+}
+
+const insert_one = "insert t (id = 1, n = 0);"
+const count_to_3 = `rule up on insert, update of t when new.n < 3 { update t set n = n + 1; }`
+
+test "rules fire by priority, and then by name" {
+  rules = [logger("low", -1), logger("b"), logger("high", 5), logger("a")]
+  expect firings(rules, [insert_one]) == ["1 high", "1 a", "1 b", "1 low"]
+}
+
+test "a rule can be replaced or dropped" {
+  rules = [logger("a", 2), logger("b", 1), logger("c"), logger("a"), "drop rule c;"]
+  expect firings(rules, [insert_one]) == ["1 b", "1 a"]
+}
+
+test "a row that's inserted and deleted triggers nothing" {
+  expect firings([logger("all")], [insert_one, "delete t;"]).is_empty()
+
+  undo = `rule undo priority 1 on insert of t { delete t; }`
+  expect firings([undo, logger("late")], [insert_one]) == ["1 undo"]
+}
+
+test "a rule that saw an insert sees a later rule delete the row" {
+  undo = `rule undo on insert of t { delete t; }`
+  expect firings([undo, logger("early", 1)], [insert_one]) == ["1 early", "1 undo", "2 early"]
+}
+
+test "several edits of a row are one event" {
+  rules = [logger("inserts", events: "insert"), logger("others", events: "update, delete")]
+  expect firings(rules, [insert_one, "update t set n = 1;", "update t set n = 2;"]) == ["1 inserts"]
+}
+
+test "rules may use all of their rounds, and no more" {
+  expect firings([count_to_3], [insert_one], limit: 3) == ["1 up", "2 up", "3 up"]
+  expect firings([count_to_3], [insert_one], limit: 2) fails RuleFailure.unsettled(2)
+}
+
+test "a write that changes nothing triggers nothing" {
+  expect firings(
+    [`rule same on insert, update of t { update t set n = 7; }`],
+    [insert_one],
+    limit: 1,
+  ) == ["1 same"]
+}
+
+test "a rule's fault says which rule it was" {
+  again = `rule again on insert of t { insert t (id = new.id, n = 0); }`
+  expect firings([again], [insert_one]) fails RuleFailure.fault("again", _, :duplicate_key(_))
+}
