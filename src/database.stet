@@ -1,0 +1,98 @@
+// The engine's state in memory: its definitions, its rows and its open transactions.
+//
+// A commit takes two calls, so that it can be saved in between. `finish` decides it and changes no
+// stored row, and `apply` makes it visible.
+import ./catalog { Catalog }
+import ./interpreter
+import ./rows { Rows }
+import ./syntax { Action, Definition, Query }
+import ./trail { Trail }
+import ./transaction { Conflict, Transaction }
+import ./triggers { RoundLimit, RuleFailure }
+import ./values { Row, RowId }
+
+// A row that's none is deleted.
+pub data Write { id: RowId, row: Row? }
+
+// Commits are numbered from 1, over the whole life of a database.
+pub data Commit { number: Int, writes: List<Write> }
+
+pub type Verdict = accepted(Commit) | unchanged | failed(RuleFailure) | conflict(Conflict)
+
+pub data Outcome { verdict: Verdict, history: Trail }
+
+// `open` has each session's transaction, by the session's name.
+pub type Database {
+  pub readonly catalog: Catalog,
+  pub readonly stored: Rows,
+  pub readonly last_commit: Int = 0,
+  pub readonly open: Map<Text, Transaction> = Map(),
+}
+
+pub fn Database.new() -> Database { Database { catalog: Catalog.new(), stored: Rows.new() } }
+
+pub fn Database.define(edit self, definition: Definition) {
+  // Definitions aren't part of a snapshot, so they mustn't change under one.
+  require @open.is_empty()
+
+  @catalog.apply(definition)
+}
+
+pub fn Database.begin(edit self, session: Str) {
+  require not @open.has(session)
+
+  @open[session] = Transaction.new()
+}
+
+pub fn Database.select(edit self, session: Str, query: Query) -> List<Row> {
+  interpreter.select(edit @open[session], @stored, query)
+}
+
+// After a fault, the action may be partly done, so the transaction has to be rolled back.
+pub fn Database.perform(edit self, session: Str, action: Action) {
+  _ = interpreter.perform(edit @open[session], @stored, :session, [action])
+}
+
+pub fn Database.roll_back(edit self, session: Str) { @open.swap_remove(session) }
+
+// Ends the session's transaction, runs the rules on it and validates it. If it's accepted, it has
+// to be applied before any other transaction is finished.
+pub fn Database.finish(edit self, session: Str, limit: RoundLimit) -> Outcome {
+  var work = @open.swap_remove(session) else panic("only an open transaction is finished")
+  var history = Trail.new(work.net_changes(@stored))
+  verdict = @decide(edit work, edit history, limit)
+  Outcome { verdict, history }
+}
+
+fn Database.decide(
+  self,
+  edit work: Transaction,
+  edit history: Trail,
+  limit: RoundLimit,
+) -> Verdict {
+  // With no net changes it has only read its snapshot, which was consistent when it began.
+  if history.changes.is_empty() { return :unchanged }
+
+  triggers.settle(edit work, edit history, @stored, @catalog.rules, limit) catch failure {
+    return :failed(failure)
+  }
+
+  // This comes after the rules, so that it covers what they read and wrote.
+  if work.find_conflict(@stored) is some(conflict) { return :conflict(conflict) }
+
+  writes = work.net_changes(@stored).map(change => Write { id: change.id, row: change.after })
+  if writes.is_empty() {
+    :unchanged
+  } else {
+    :accepted(Commit { number: @last_commit + 1, writes })
+  }
+}
+
+pub fn Database.apply(edit self, commit: Commit) {
+  for write in commit.writes {
+    for _, edit work in @open { work.preserve(@stored, write.id) }
+    @stored.set(write.id, write.row)
+  }
+
+  @last_commit = commit.number
+}
