@@ -18,20 +18,21 @@ fn Parser.definition(edit self) -> Definition? {
 // NAME (COLUMN TYPE, ...);
 fn Parser.table_definition(edit self) -> Table {
   start = @mark()
-  var defined = Table { name: @name(), columns: [] }
+  name = @name()
+  var columns = List<Column>()
   @input.expect_token("(")
   loop {
-    defined.columns.push(@column_definition(defined.columns))
+    columns.push(@column_definition(columns))
     if not @input.eat_token(",") { break }
   }
 
   @input.expect_token(")")
   @input.expect_token(";")
-  if @catalog.tables.any(other => other.name == defined.name and other != defined) {
-    fail @input.error_at(start, "there is already a different table {defined.name}")
+  if @catalog.tables.any(other => other.name == name and other.columns != columns) {
+    fail @input.error_at(start, "there is already a different table {name}")
   }
 
-  defined
+  Table { name, columns, source: "table {@input.text_since(start)}" }
 }
 
 fn Parser.column_definition(edit self, earlier: [Column]) -> Column {
@@ -50,6 +51,7 @@ fn Parser.column_definition(edit self, earlier: [Column]) -> Column {
 
 // NAME [priority NUMBER] on EVENT, ... of TABLE [when CONDITION] { ... }
 fn Parser.rule_definition(edit self) -> Rule {
+  start = @mark()
   name = @name()
   priority = if @eat_keyword("priority") { @number() } else { 0 }
   @expect_keyword("on")
@@ -73,7 +75,7 @@ fn Parser.rule_definition(edit self) -> Rule {
   }
 
   @variables.clear()
-  Rule { name, priority, events, table_id, body }
+  Rule { name, priority, events, table_id, body, source: "rule {@input.text_since(start)}" }
 }
 
 fn Parser.event(edit self) -> Event {

@@ -5,7 +5,10 @@ import ./values { Row, RowId, TableId, Value }
 // The rows of a table, or those of them that have one value in one column.
 type Bucket = whole(TableId) | cell(TableId, Size, Value)
 
-pub type Rows { by_id: Map<RowId, Row> = Map(), index: Map<Bucket, Set<Value>> = Map() }
+pub type Rows {
+  pub readonly by_id: Map<RowId, Row> = Map(),
+  index: Map<Bucket, Set<Value>> = Map(),
+}
 
 pub fn Rows.new() -> Rows { Rows {} }
 

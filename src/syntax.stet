@@ -7,7 +7,7 @@ pub type Type = int | text | bool
 pub data Column { name: Text, value_type: Type }
 
 // The first column is the key.
-pub data Table { name: Text, columns: List<Column> }
+pub data Table { name: Text, columns: List<Column>, source: Text }
 
 pub type Expression =
   | literal(Value)
@@ -42,6 +42,15 @@ pub data Rule {
   events: List<Event>,
   table_id: TableId,
   body: List<Action>,
+  source: Text,
 }
 
 pub type Definition = add_table(Table) | add_rule(Rule) | drop_rule(name: Text)
+
+pub fn Definition.source(self) -> Text {
+  match self {
+    :add_table(added) => added.source
+    :add_rule(added) => added.source
+    :drop_rule(name) => "drop rule {name};"
+  }
+}

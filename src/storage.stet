@@ -1,0 +1,71 @@
+// Keeps a database in a folder, as a write-ahead log with checkpoints. A commit is one record,
+// which is what makes it atomic, and it's synced before any session can see it.
+import bytes { Bytes }
+import server/wal
+import ./database { Commit, Database, Write }
+import ./parser
+import ./syntax { Definition }
+
+// A definition is saved as its source, so the parser has to go on accepting what it once did.
+type Record = definition(Text) | commit(Commit)
+Record is Bytes { is_saved = true }
+
+const rows_per_checkpoint_record = 1000
+
+pub unique type Storage { log: wal.BlockingLog }
+
+// Creates the folder if it's missing, and keeps other writers out until the program ends.
+pub fn open(folder: Path) -> (Storage, Database) {
+  var loaded = Database.new()
+  log = wal.open_blocking(folder, "log", record => replay(edit loaded, record))
+  (Storage { log }, loaded)
+}
+
+// Loads a database without locking or changing its files.
+pub fn load(folder: Path) -> Database {
+  var loaded = Database.new()
+  wal.read(folder, "log", record => replay(edit loaded, record))
+  loaded
+}
+
+// Returns false if the record can't be read, which the log reports as damage.
+fn replay(edit state: Database, record: [u8]) -> Bool {
+  match bytes.try_decode<Record>(record) else return false {
+    :definition(source) => {
+      definition = parser.parse_definition(source, state.catalog) catch _ { return false }
+      state.define(definition)
+    }
+    :commit(commit) => state.apply(commit)
+  }
+
+  true
+}
+
+pub fn Storage.define(edit self, edit state: Database, definition: Definition) {
+  @log.append(bytes.encode(Record.definition(definition.source())))
+  state.define(definition)
+  @log.checkpoint_if_due(put => write_checkpoint(state, put))
+}
+
+pub fn Storage.commit(edit self, edit state: Database, commit: Commit) {
+  @log.append(bytes.encode(Record.commit(commit)))
+  state.apply(commit)
+  @log.checkpoint_if_due(put => write_checkpoint(state, put))
+}
+
+fn write_checkpoint(state: Database, put: fn([u8])) {
+  for defined in state.catalog.tables { put(bytes.encode(Record.definition(defined.source))) }
+  for rule in state.catalog.rules { put(bytes.encode(Record.definition(rule.source))) }
+
+  var batch = Commit { number: state.last_commit, writes: [] }
+  for id, row in state.stored.by_id {
+    batch.writes.push(Write { id, row })
+    if batch.writes.size == rows_per_checkpoint_record {
+      put(bytes.encode(Record.commit(batch)))
+      batch.writes.clear()
+    }
+  }
+
+  // This is written even if it's empty, to keep the commit number.
+  put(bytes.encode(Record.commit(batch)))
+}

@@ -1,0 +1,57 @@
+import error
+import system { FakeDisk }
+import ./samples { id_of, row_of }
+
+with Fs, Disk, FileInfo, FileControl = FakeDisk.new()
+
+fn expect_saved(state: Database) {
+  loaded = load("db")
+  expect loaded.catalog == state.catalog
+  expect loaded.stored.by_id == state.stored.by_id
+  expect loaded.last_commit == state.last_commit
+}
+
+fn fill(number: Int, row_count: Size, value: Int?) -> Commit {
+  writes =
+    List.filled_by(row_count, key => Write { id: id_of(key), row: value.map(n => row_of(key, n)) })
+  Commit { number, writes }
+}
+
+test "definitions and commits are read back, with or without checkpoints" {
+  var (storage, state) = open("db")
+  storage.log.set_checkpoint_size(each(1, 1 << 30))
+  for source in [
+    "table t (id int, n int);",
+    "rule a on insert of t \{ # A comment.\n delete t; }",
+    `rule b priority 2 on update of t when new.n = 1 {}`,
+    `rule c on delete of t {}`,
+    "drop rule c;",
+  ] {
+    storage.define(edit state, parser.parse_definition(source, state.catalog))
+    expect_saved(state)
+  }
+
+  for commit in [fill(1, 2500, 1), fill(2, 500, none), fill(3, 2500, 2), fill(4, 5000, none)] {
+    storage.commit(edit state, commit)
+    expect_saved(state)
+  }
+}
+
+test "checkpoints keep the files from growing with the history" {
+  var (storage, state) = open("db")
+  storage.log.set_checkpoint_size(1)
+  for number in 1..=200 { storage.commit(edit state, fill(number, 100, number)) }
+
+  expect_saved(state)
+  commit_size = bytes.encode(Record.commit(fill(1, 100, 1))).size
+  expect Fs.files.values().sum(file => file.size) < 50 * commit_size
+}
+
+test "a commit that can't be saved isn't applied" {
+  var (storage, state) = open("db")
+  storage.commit(edit state, fill(1, 1, 1))
+  Fs.free_bytes = 0
+  expect storage.commit(edit state, fill(2, 50_000, 2)) fails error.Error { cause: :full, .. }
+  expect state.last_commit == 1 and state.stored.get(id_of(0)) == row_of(0, 1)
+  expect_saved(state)
+}
