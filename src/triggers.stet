@@ -51,6 +51,6 @@ fn take_turn(edit work: Transaction, edit history: Trail, stored: Rows, rule: Ru
 // Returns a rule's variables: old, new and row. The parser hides `old` from a rule that fires on
 // inserts, and `new` from one that fires on deletes, so what stands in for those is never read.
 fn variables_for(change: Change) -> List<Row> {
-  row = change.after else change.before else panic("a net change has a row on one side")
+  row = change.row()
   [change.before else row, row, row]
 }

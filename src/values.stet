@@ -32,3 +32,8 @@ pub type Event = insert | update | delete
 pub fn Change.event(self) -> Event {
   if @before is none { :insert } else if @after is none { :delete } else { :update }
 }
+
+// Returns the new row, or the old one if it was deleted.
+pub fn Change.row(self) -> Row {
+  @after else @before else panic("a change has a row on one side")
+}

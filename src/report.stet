@@ -1,0 +1,125 @@
+// The text that's printed. Values, rows and filters are spelled as they are in a script.
+import json
+import ./catalog { Catalog }
+import ./database { Outcome, Verdict }
+import ./filters { Filter }
+import ./interpreter { Fault }
+import ./syntax { Table }
+import ./trail { Trail }
+import ./transaction { Conflict }
+import ./values { Change, Row, RowId, Value }
+
+pub fn selection(owner: Table, found: [Row]) -> Text {
+  var text = "{found.size.with_noun("row", "rows")} in {owner.name}\n"
+  for row in found { text += "  {row_text(owner, row)}\n" }
+  text
+}
+
+// The verdict, and then the chain of causes, which for a discarded transaction is what was tried.
+pub fn commit(names: Catalog, outcome: Outcome) -> Text {
+  "{verdict_text(names, outcome.verdict)}\n{chain_of_causes(names, outcome.history)}"
+}
+
+pub fn fault_text(names: Catalog, fault: Fault) -> Text {
+  match fault {
+    :duplicate_key(id) => "{id_text(names, id)} already exists"
+    :overflow => "a sum doesn't fit in 64 bits"
+  }
+}
+
+fn verdict_text(names: Catalog, verdict: Verdict) -> Text {
+  match verdict {
+    :accepted(accepted) => "committed as #{accepted.number}"
+    :unchanged => "committed with no net changes"
+    :conflict(conflict) => "discarded: {conflict_text(names, conflict)}"
+    :failed(:unsettled(limit)) =>
+      "discarded: the rules didn't settle in {limit.with_noun("round", "rounds")}"
+    :failed(:fault(rule, trigger, fault)) =>
+      "discarded: rule {rule} failed on {id_text(names, trigger)}: {fault_text(names, fault)}"
+  }
+}
+
+fn conflict_text(names: Catalog, conflict: Conflict) -> Text {
+  reader: Text = match conflict.reader {
+    :session => "the session"
+    :rule(name) => "rule {name}"
+  }
+
+  changed = id_text(names, conflict.id)
+  "{reader} relied on {filter_text(names, conflict.filter)}, but {changed} has since changed"
+}
+
+fn chain_of_causes(names: Catalog, history: Trail) -> Text {
+  var text = numbered_changes(names, history, 0, history.edit_count, "  ")
+  for firing in history.firings {
+    causes = firing.causes.map(position => "{position + 1}").join(", ")
+    text += "  round {firing.round}: {firing.rule}, because of {causes}\n"
+    text += numbered_changes(names, history, firing.start, firing.end, "    ")
+  }
+
+  text
+}
+
+fn numbered_changes(names: Catalog, history: Trail, start: Size, end: Size, indent: Str) -> Text {
+  var text = ""
+  for position in start..end {
+    text += "{indent}{position + 1}. {change_text(names, history.changes[position])}\n"
+  }
+
+  text
+}
+
+fn change_text(names: Catalog, change: Change) -> Text {
+  owner = names.tables[change.id.table_id]
+  if change.before is some(before) and change.after is some(after) {
+    return "update {id_text(names, change.id)}: {difference_text(owner, before, after)}"
+  }
+
+  "{change.event().name} {owner.name} {row_text(owner, change.row())}"
+}
+
+fn difference_text(owner: Table, before: Row, after: Row) -> Text {
+  var differences = List<Text>()
+  for position, column in owner.columns {
+    if before[position] == after[position] { continue }
+    differences.push(
+      "{column.name} {value_text(before[position])} -> {value_text(after[position])}"
+    )
+  }
+
+  differences.join(", ")
+}
+
+fn filter_text(names: Catalog, filter: Filter) -> Text {
+  owner = names.tables[filter.table_id]
+  conditions = filter.conditions.map(condition => {
+    column = owner.columns[condition.column]
+    "{column.name} {condition.comparison.symbol} {value_text(condition.value)}"
+  })
+
+  if conditions.is_empty() {
+    "all of {owner.name}"
+  } else {
+    "{owner.name} where {conditions.join(" and ")}"
+  }
+}
+
+fn row_text(owner: Table, row: Row) -> Text {
+  cells = List.filled_by(
+    row.size,
+    position => "{owner.columns[position].name} = {value_text(row[position])}",
+  )
+  "({cells.join(", ")})"
+}
+
+fn id_text(names: Catalog, id: RowId) -> Text {
+  "{names.tables[id.table_id].name} {value_text(id.key)}"
+}
+
+fn value_text(value: Value) -> Text {
+  match value {
+    :int(number) => "{number}"
+    :text(text) => json.quote(text)
+    :bool(truth) => "{truth}"
+  }
+}
