@@ -1,12 +1,13 @@
 // Parses a script, resolves its names and checks its types, all in one pass.
-part parse_actions, parse_definitions, parse_expressions
+part parse_actions, parse_definitions, parse_expressions, parse_script
 
 import json
 import scan
 import ./catalog { Catalog }
 import ./filters { Comparison }
 import ./syntax {
-  Action, Assignment, Clause, Column, Definition, Expression, Query, Rule, Table, Term, Type,
+  Action, Assignment, Clause, Column, Command, Definition, Expression, Query, Rule, Statement,
+  Table, Term, Type,
 }
 import ./values { Event, TableId }
 

@@ -57,15 +57,15 @@ fn write_checkpoint(state: Database, put: fn([u8])) {
   for defined in state.catalog.tables { put(bytes.encode(Record.definition(defined.source))) }
   for rule in state.catalog.rules { put(bytes.encode(Record.definition(rule.source))) }
 
-  var batch = Commit { number: state.last_commit, writes: [] }
+  number = state.last_commit
+  var writes = List<Write>()
   for id, row in state.stored.by_id {
-    batch.writes.push(Write { id, row })
-    if batch.writes.size == rows_per_checkpoint_record {
-      put(bytes.encode(Record.commit(batch)))
-      batch.writes.clear()
+    writes.push(Write { id, row })
+    if writes.size == rows_per_checkpoint_record {
+      put(bytes.encode(Record.commit(Commit { number, writes: replace(edit writes, []) })))
     }
   }
 
   // This is written even if it's empty, to keep the commit number.
-  put(bytes.encode(Record.commit(batch)))
+  put(bytes.encode(Record.commit(Commit { number, writes })))
 }

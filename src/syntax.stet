@@ -54,3 +54,8 @@ pub fn Definition.source(self) -> Text {
     :drop_rule(name) => "drop rule {name};"
   }
 }
+
+pub type Command = begin | commit | rollback | select(Query) | perform(Action)
+
+// The session of a command with no label is "".
+pub type Statement = define(Definition) | command(session: Text, Command)

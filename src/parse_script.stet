@@ -1,0 +1,59 @@
+part of parser
+
+// Parses a whole script, so that a mistake anywhere in it is found before any of it runs.
+pub fn parse_script(source: Str, known: Catalog) -> List<Statement> {
+  var parser = Parser.new(source, known), statements = List<Statement>(), begun = Set<Text>()
+  while parser.input.skip_to_token() is not none {
+    statement = parser.statement(edit begun) catch TooDeep(_) {
+      fail parser.input.error("this is nested too deeply")
+    }
+
+    statements.push(statement)
+  }
+
+  statements
+}
+
+// `begun` has the sessions that are between a begin and its commit or rollback.
+fn Parser.statement(edit self, edit begun: Set<Text>) -> Statement {
+  start = @mark()
+  session = @eat_name_before(":") else ""
+  if session == "" and @definition() is some(definition) {
+    if not begun.is_empty() {
+      fail @input.error_at(start, "tables and rules can't change while a transaction is open")
+    }
+
+    @catalog.apply(definition)
+    return :define(definition)
+  }
+
+  command = @command()
+  if command is :begin and not begun.add(session) {
+    fail @input.error_at(start, "this session already has a transaction open")
+  }
+
+  if command is :commit | :rollback and not begun.swap_remove(session) {
+    fail @input.error_at(start, "this session has no transaction open")
+  }
+
+  :command(session, command)
+}
+
+fn Parser.command(edit self) -> Command {
+  if @action() is some(action) { return :perform(action) }
+
+  command: Command = if @eat_keyword("begin") {
+    :begin
+  } else if @eat_keyword("commit") {
+    :commit
+  } else if @eat_keyword("rollback") {
+    :rollback
+  } else if @eat_keyword("select") {
+    :select(@query())
+  } else {
+    fail @input.error("expected a command")
+  }
+
+  @input.expect_token(";")
+  command
+}

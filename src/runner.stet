@@ -1,0 +1,107 @@
+// Runs a script's statements in order, and prints what happens to each session.
+import io
+import ./database { Database }
+import ./interpreter { Fault }
+import ./parser
+import ./report
+import ./storage { Storage }
+import ./syntax { Action, Command, Query }
+import ./triggers { RoundLimit }
+
+// `discarded` has the sessions whose transaction failed before its commit or rollback.
+unique type Runner {
+  files: Storage,
+  state: Database,
+  round_limit: RoundLimit,
+  discarded: Set<Text> = Set(),
+  has_lost_work: Bool = false,
+}
+
+// Returns false if any transaction was discarded.
+pub fn run(folder: Path, script: Str, round_limit: RoundLimit) -> Bool {
+  (files, state) = storage.open(folder)
+  statements = parser.parse_script(script, state.catalog)
+
+  var runner = Runner { files, state, round_limit }
+  for statement in take statements {
+    match statement {
+      :define(definition) => runner.files.define(edit runner.state, definition)
+      :command(session, command) => runner.run_command(session, command)
+    }
+  }
+
+  for session in runner.state.open.keys().sorted() {
+    runner.discard(session, "the script ended before its commit")
+  }
+
+  not runner.has_lost_work
+}
+
+fn Runner.run_command(edit self, session: Str, command: Command) {
+  if @discarded.has(session) {
+    // The rest of a failed transaction mustn't run as if each edit stood by itself.
+    if command is :commit | :rollback { @discarded.swap_remove(session) }
+    return say(session, "skipped, as the transaction was discarded\n")
+  }
+
+  was_open = @state.open.has(session)
+  @dispatch(session, command) catch Fault(fault) {
+    if was_open { @discarded.add(session) }
+    @discard(session, report.fault_text(@state.catalog, fault))
+  }
+}
+
+fn Runner.dispatch(edit self, session: Str, command: Command) {
+  match command {
+    :begin => @state.begin(session)
+    :select(query) => @select(session, query)
+    :perform(action) => @perform(session, action)
+    :commit => @commit(session)
+    :rollback => {
+      @state.roll_back(session)
+      say(session, "rolled back\n")
+    }
+  }
+}
+
+fn Runner.select(edit self, session: Str, query: Query) {
+  stands_alone = @begin_if_needed(session)
+  found = @state.select(session, query)
+  if stands_alone { @state.roll_back(session) }
+  say(session, report.selection(@state.catalog.tables[query.table_id], found))
+}
+
+fn Runner.perform(edit self, session: Str, action: Action) {
+  stands_alone = @begin_if_needed(session)
+  @state.perform(session, action)
+  if stands_alone { @commit(session) }
+}
+
+// A command outside a transaction gets one of its own. Returns true if that's so.
+fn Runner.begin_if_needed(edit self, session: Str) -> Bool {
+  if @state.open.has(session) { return false }
+  @state.begin(session)
+  true
+}
+
+fn Runner.commit(edit self, session: Str) {
+  outcome = @state.finish(session, @round_limit)
+  match outcome.verdict {
+    :accepted(commit) => @files.commit(edit @state, commit)
+    :unchanged => {}
+    :failed(_) | :conflict(_) => @has_lost_work = true
+  }
+
+  say(session, report.commit(@state.catalog, outcome))
+}
+
+fn Runner.discard(edit self, session: Str, reason: Str) {
+  @state.roll_back(session)
+  @has_lost_work = true
+  say(session, "discarded: {reason}\n")
+}
+
+// This isn't buffered, so that after a kill the output shows how far the script got.
+fn say(session: Str, lines: Str) {
+  io.write_stdout(if session == "" { lines } else { "{session}: {lines}" })
+}
