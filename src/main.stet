@@ -4,12 +4,15 @@ import error
 import io
 import scan
 import system
+import ./report
 import ./runner
+import ./storage
 import ./triggers { RoundLimit }
 
 // A storage engine whose rules run at commit.
 type Command =
   | run(database: cli.File, Run)  // run a script, from a file or standard input
+  | dump(database: cli.File)      // print the database, as a script that would make it again
 
 data Run {
   script: cli.File?,
@@ -27,6 +30,7 @@ fn main() -> u8 {
   command = cli.read<Command>("settle") catch e { return cli.report(e) }
   match command {
     :run(database, options) => run(database.path(), options)
+    :dump(database) => dump(database.path())
   }
 }
 
@@ -40,7 +44,7 @@ fn run(folder: Path, options: Run) -> u8 {
     return match failure {
       scan.ParseError(e) =>
         complain(exit_bad_input, "line {e.line}, column {e.column}: {e.message}")
-      error.Error(e) => complain(exit_stopped, storage_problem(e))
+      error.Error(e) => complain(exit_stopped, storage_problem(folder, e))
       io.Error(e) => complain(exit_stopped, "output was lost: {e}")
     }
   }
@@ -48,12 +52,24 @@ fn run(folder: Path, options: Run) -> u8 {
   if is_all_kept { 0 } else { exit_discarded }
 }
 
-fn storage_problem(problem: error.Error) -> Text {
-  if problem.had_no_effect() {
-    "{problem}"
-  } else {
-    "{problem}; the last change may still have been stored"
+fn dump(folder: Path) -> u8 {
+  state = storage.load(folder) catch e { return complain(exit_stopped, storage_problem(folder, e)) }
+  io.write_stdout(report.dump(state)) catch e {
+    return complain(exit_stopped, "output was lost: {e}")
   }
+
+  0
+}
+
+fn storage_problem(folder: Path, problem: error.Error) -> Text {
+  reason: Text = match problem.cause {
+    _ if not problem.had_no_effect() => "{problem}, and the last change may or may not be stored"
+    :missing => "there is no database here"
+    :busy => "another run is using this database"
+    else => "{problem}"
+  }
+
+  "{folder.display()}: {reason}"
 }
 
 fn complain(exit_code: u8, message: Str) -> u8 {

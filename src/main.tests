@@ -1,4 +1,5 @@
 // These tests run the real main on a simulated machine.
+import json
 import server/scenarios { CommandResult, run_command }
 
 const marketplace: Str = embed "../examples/marketplace.txt"
@@ -123,5 +124,28 @@ test "none of a script runs if it has a mistake" with scenarios {
     expect run_command("run db x")
       == CommandResult { exit_code: 2, stderr: "settle: \"x\": no such file or folder\n" }
     expect run_command("run db", input: "select members;").stdout.starts_with("1 row")
+  })
+}
+
+test "a dump makes the same database again" (name: Text, number: Int) with scenarios {
+  script = """
+    table odd (name text, number int);
+    insert odd (name = {json.quote(name)}, number = {number});
+    rule clear on insert of odd \{ delete odd; }
+    """
+
+  with_marketplace(() => {
+    expect run_command("run db", input: script).exit_code == 0
+    dumped = run_command("dump db")
+    expect dumped.stdout.contains("insert odd (name = {json.quote(name)}, number = {number});")
+    expect run_command("run restored", input: dumped.stdout).exit_code == 0
+    expect run_command("dump restored") == dumped
+  })
+}
+
+test "a database that's missing can't be dumped" with scenarios {
+  with_marketplace(() => {
+    expect run_command("dump other")
+      == CommandResult { exit_code: 3, stderr: "settle: other: there is no database here\n" }
   })
 }

@@ -1,7 +1,7 @@
 // The text that's printed. Values, rows and filters are spelled as they are in a script.
 import json
 import ./catalog { Catalog }
-import ./database { Outcome, Verdict }
+import ./database { Database, Outcome, Verdict }
 import ./filters { Filter }
 import ./interpreter { Fault }
 import ./syntax { Table }
@@ -18,6 +18,24 @@ pub fn selection(owner: Table, found: [Row]) -> Text {
 // The verdict, and then the chain of causes, which for a discarded transaction is what was tried.
 pub fn commit(names: Catalog, outcome: Outcome) -> Text {
   "{verdict_text(names, outcome.verdict)}\n{chain_of_causes(names, outcome.history)}"
+}
+
+// A script that makes the same database. The rules come last, so that the rows don't fire them.
+pub fn dump(state: Database) -> Text {
+  var text = ""
+  for owner in state.catalog.tables { text += "{owner.source}\n" }
+
+  text += "begin;\n"
+  var ids = state.stored.by_id.keys()
+  ids.sort_with((first, second) => first.is_before(second))
+  for id in ids {
+    owner = state.catalog.tables[id.table_id]
+    text += "insert {owner.name} {row_text(owner, state.stored.by_id[id])};\n"
+  }
+
+  text += "commit;\n"
+  for rule in state.catalog.rules { text += "{rule.source}\n" }
+  text
 }
 
 pub fn fault_text(names: Catalog, fault: Fault) -> Text {
