@@ -1,6 +1,8 @@
 // These tests run the real main on a simulated machine.
 import json
-import server/scenarios { CommandResult, run_command }
+import server/scenarios {
+  CommandResult, check_all_or_nothing, check_concurrent, read_file_bytes, run_command, write_file,
+}
 
 const marketplace: Str = embed "../examples/marketplace.txt"
 const race: Str = embed "../examples/race.txt"
@@ -147,5 +149,45 @@ test "a database that's missing can't be dumped" with scenarios {
   with_marketplace(() => {
     expect run_command("dump other")
       == CommandResult { exit_code: 3, stderr: "settle: other: there is no database here\n" }
+  })
+}
+
+test "whatever fails, a commit and its effects are stored together or not at all" with scenarios {
+  with_marketplace(() => {
+    check_all_or_nothing("run db", input: "delete releases;", reads: ["dump db"])
+  })
+}
+
+test "whatever fails, a rule is replaced or left as it was" with scenarios {
+  with_marketplace(() => {
+    check_all_or_nothing("run db", input: `rule hide_theme on delete of themes {}`, reads: [
+      "dump db",
+    ])
+  })
+}
+
+test "two runs at once act as if one ran after the other" with scenarios {
+  second = each("run db", "dump db")
+  with_marketplace(() => {
+    check_concurrent(
+      "run db",
+      second,
+      reads: ["dump db"],
+      busy: ["another run is using this database"],
+      first_input: "delete releases where id = 1;",
+      second_input: "delete releases where id = 2;",
+    )
+  })
+}
+
+test "a damaged database is refused, and left as it is" with scenarios {
+  with_marketplace(() => {
+    var log = read_file_bytes("db/log.0") else panic("the log begins in log.0")
+    log[log.find_bytes("hide_theme") else panic("the log has the rule")] = 'H'
+    write_file("db/log.0", log)
+
+    refused = run_command("run db", input: "delete releases;")
+    expect refused.exit_code == 3 and refused.stderr.contains("damaged")
+    expect read_file_bytes("db/log.0") == log
   })
 }

@@ -1,3 +1,7 @@
+import tasks
+
+const marketplace: [u8] = embed "../examples/marketplace.txt"
+
 fn shop() -> Catalog {
   var known = Catalog.new()
   known.apply(parse_definition("table items (name text, count int, sold bool);", known))
@@ -80,4 +84,14 @@ test "a mistake in a rule is reported where it is" {
     == "40: a rule on delete has no new row, so use row"
   expect definition_error(`rule r on change of items {}`) == "11: expected insert, update or delete"
   expect definition_error("drop rule r;") == "11: there is no rule r"
+}
+
+// Changes one byte of a script, or cuts the script there.
+test "a damaged script is parsed or refused, with no hang or panic" (position: u16, new_byte: u8?) {
+  var script = copy marketplace
+  index = Int(position) % script.size
+  if new_byte is some(byte) { script[index] = byte } else { script.truncate(index) }
+  _ = tasks.isolated(limits: tasks.Limits { cpu: :total(1s), memory: 1 << 28 }, () => {
+    error_of(() => parse_script(script.utf8_lossy(), Catalog.new()))
+  })
 }
