@@ -1,0 +1,144 @@
+// Runs generated rules and interleaved sessions on both the engine and the model.
+import random
+import ./database { Database, Verdict }
+import ./model { Digit, Edit, Ending, Events, Operation, Session, Side, Trigger, World }
+import ./parser
+
+const round_limit = 3
+
+type Step = make(session: Digit, Edit) | commit(session: Digit)
+
+fn source_of(operation: Operation, side: Side, key: Str, value: Str) -> Text {
+  insert = "insert {side.name} (id = {key}, n = {value});"
+  by_key = "{side.name} where id = {key}"
+  match operation {
+    :put => "if exists({by_key}) \{ {update(side, key, value)} } else \{ {insert} }"
+    :bump =>
+      "{update(side, key, "n + 1")} if exists({by_key} and n = 3) \{ {update(side, key, "0")} }"
+    :delete_by_value => "delete {side.name} where n = {value};"
+    :insert_if_new_value => "if not exists({side.name} where n = {value}) \{ {insert} }"
+  }
+}
+
+fn update(side: Side, key: Str, value: Str) -> Text {
+  "update {side.name} set n = {value} where id = {key};"
+}
+
+fn engine_with(rules: [Trigger]) -> Database {
+  var sources = Side.all.map(side => "table {side.name} (id int, n int);")
+  for number, rule in rules {
+    head = "rule r{number} priority {rule.priority} on {rule.events.source} of {rule.watched.name}"
+    sources.push("{head} \{ {source_of(rule.operation, rule.target, "row.id", "row.n")} }")
+  }
+
+  var engine = Database.new()
+  for source in sources {
+    engine.define(parser.parse_definition(source, engine.catalog))
+  }
+
+  engine
+}
+
+fn ending_of(verdict: Verdict) -> Ending {
+  match verdict {
+    :accepted(_) => :stored
+    :unchanged => :unchanged
+    :failed(:unsettled(_)) => :unsettled
+    :failed(:fault(_, _, _)) => :fault
+    :conflict(_) => :conflict
+  }
+}
+
+fn world_of(engine: Database) -> World {
+  Map.of_pairs(engine.stored.by_id.map((id, row) => {
+    [:int(key), :int(value)] = row.value else panic("both tables have two int columns")
+    ((Side.all[id.table_id], key), value)
+  }))
+}
+
+type Pair {
+  rules: List<Trigger>,
+  engine: Database,
+  world: World = Map(),
+  sessions: Map<Text, Session> = Map(),
+  endings: List<Ending> = [],
+}
+
+fn Pair.make(edit self, name: Str, change: Edit) {
+  if not @sessions.has(name) {
+    @engine.begin(name)
+    @sessions[name] = Session.new(@world)
+  }
+
+  source = source_of(change.operation, change.side, "{change.key}", "{change.value}")
+  action = parser.parse_action("if true \{ {source} }", @engine.catalog)
+  if @sessions[name].make(change) { return @engine.perform(name, action) }
+
+  expect @engine.perform(name, action) fails :duplicate_key(_)
+  @engine.roll_back(name)
+  @sessions.swap_remove(name)
+}
+
+fn Pair.commit(edit self, name: Str) {
+  var session = @sessions.swap_remove(name) else return
+  ending = session.commit(@world, @rules, round_limit)
+  outcome = @engine.finish(name, round_limit)
+  expect ending_of(outcome.verdict) == ending
+  expect outcome.history.firings.map(firing => "{firing.round} {firing.rule}")
+    == session.firings.map(((round, number)) => "{round} r{number}")
+
+  if outcome.verdict is :accepted(commit) {
+    @engine.apply(commit)
+
+    // The result has to be that of making the same edits now, with nobody else about.
+    var alone = Session.new(@world)
+    for change in session.edits { expect alone.make(change) }
+    expect alone.commit(@world, @rules, round_limit) is :stored
+    @world = alone.view
+  }
+
+  expect world_of(@engine) == @world
+  @endings.push(ending)
+}
+
+fn compare(rules: [Trigger], steps: [Step]) -> List<Ending> {
+  var pair = Pair { rules, engine: engine_with(rules) }
+  for step in steps {
+    match step {
+      :make(session, change) => pair.make("s{session}", change)
+      :commit(session) => pair.commit("s{session}")
+    }
+  }
+
+  pair.endings
+}
+
+test "the engine agrees with the model" (rules: List<Trigger>, steps: List<Step>) {
+  // With one digit in each rule's name, ties by name are ties by number, as the model has them.
+  _ = compare(rules.first_items(10), steps)
+}
+
+fn pick<T: Copy>(edit rng: random.Rng, choices: [T]) -> T { choices[rng.below(choices.size)] }
+
+test "they agree in long runs, which reach every ending" {
+  var rng = random.new(1), endings = List<Ending>()
+  for _ in 0..300 {
+    rules = List.filled_by(4, _ => Trigger {
+      priority: rng.below(3),
+      events: pick(edit rng, Events.all),
+      watched: pick(edit rng, Side.all),
+      operation: pick(edit rng, Operation.all),
+      target: pick(edit rng, Side.all),
+    })
+
+    steps = List.filled_by(100, _ => {
+      if rng.below(3) == 0 { return Step.commit(rng.below(3)) }
+      (operation, side) = (pick(edit rng, Operation.all), pick(edit rng, Side.all))
+      Step.make(rng.below(3), Edit { operation, side, key: rng.below(3), value: rng.below(3) })
+    })
+
+    endings += compare(rules, steps)
+  }
+
+  for ending in Ending.all { expect endings.count(each => each == ending) >= 50 }
+}
