@@ -41,3 +41,7 @@ pub fn Filter.by_key(id: RowId) -> Filter {
 pub fn Filter.matches(self, id: RowId, row: Row) -> Bool {
   id.table_id == @table_id and @conditions.all(condition => condition.accepts(row))
 }
+
+pub spec fn Filter.selects(self, id: RowId, row: Row?) -> Bool {
+  row is some(found) and @matches(id, found)
+}

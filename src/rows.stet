@@ -5,31 +5,77 @@ import ./values { Row, RowId, TableId, Value }
 // The rows of a table, or those of them that have one value in one column.
 type Bucket = whole(TableId) | cell(TableId, Size, Value)
 
-pub type Rows {
-  pub readonly by_id: Map<RowId, Row> = Map(),
-  index: Map<Bucket, Set<Value>> = Map(),
+// The keys of the rows in each bucket.
+type Index = Map<Bucket, Set<Value>>
+
+pub type Rows { pub readonly by_id: Map<RowId, Row> = Map(), index: Index = Map() }
+  // Every row is in each of its buckets.
+  claim every id, row in @by_id {
+    every bucket: Bucket {
+      if belongs(id, row, bucket) { lists(@index, bucket, id.key) }
+    }
+  }
+
+spec fn belongs(id: RowId, row: Row, bucket: Bucket) -> Bool {
+  match bucket {
+    :whole(table_id) => table_id == id.table_id
+    :cell(table_id, column, value) =>
+      table_id == id.table_id and column < row.size and row[column] == value
+  }
 }
 
-pub fn Rows.new() -> Rows { Rows {} }
+spec fn lists(index: Index, bucket: Bucket, key: Value) -> Bool {
+  index.get(bucket) is some(keys) and keys.has(key)
+}
+
+pub fn Rows.new() -> Rows {
+  claim result.by_id.is_empty()
+
+  Rows {}
+}
 
 pub fn Rows.get(self, id: RowId) -> read Row? { @by_id.get(id) }
 
 // Inserts or replaces the row, or deletes it if it's none.
 pub fn Rows.set(edit self, id: RowId, take row: Row?) {
+  claim @get(id) == old row
+  claim every other: RowId { other == id or @get(other) == (old self).get(other) }
+
   if @by_id.swap_remove(id) is some(replaced) {
-    for bucket in buckets_of(id, replaced) {
-      edit keys = @index[bucket]
-      keys.swap_remove(id.key)
-      if keys.is_empty() { @index.swap_remove(bucket) }
-    }
+    unlist(edit @index, buckets_of(id, replaced), id.key)
   }
 
   added = take row else return
-  for bucket in buckets_of(id, added) { @index.get_or_insert(bucket, Set()).add(id.key) }
+  list(edit @index, buckets_of(id, added), id.key)
   @by_id[id] = added
 }
 
+fn list(edit index: Index, buckets: [Bucket], key: Value) {
+  claim every bucket in buckets { lists(index, bucket, key) }
+  claim every bucket: Bucket, other: Value {
+    if lists(old index, bucket, other) { lists(index, bucket, other) }
+  }
+
+  for bucket in buckets { index.get_or_insert(bucket, Set()).add(key) }
+}
+
+fn unlist(edit index: Index, buckets: [Bucket], key: Value) {
+  claim every bucket: Bucket, other: Value {
+    if lists(old index, bucket, other) and not (other == key and buckets.has(bucket)) {
+      lists(index, bucket, other)
+    }
+  }
+
+  for bucket in buckets {
+    edit keys = index[bucket]
+    keys.swap_remove(key)
+    if keys.is_empty() { index.swap_remove(bucket) }
+  }
+}
+
 fn buckets_of(id: RowId, row: Row) -> List<Bucket> {
+  claim every bucket: Bucket { result.has(bucket) == belongs(id, row, bucket) }
+
   List.filled_by(row.size + 1, column => {
     if column < row.size {
       Bucket.cell(id.table_id, column, row[column])
@@ -41,9 +87,15 @@ fn buckets_of(id: RowId, row: Row) -> List<Bucket> {
 
 // Returns the ids of the rows that match, in no particular order.
 pub fn Rows.find(self, filter: Filter) -> List<RowId> {
+  claim every id: RowId { result.has(id) == filter.selects(id, @get(id)) }
+
   var found = List<RowId>()
   keys = @index.get(@smallest_bucket(filter)) else return found
   for key in keys {
+    invariant every id: RowId {
+      found.has(id) == (filter.selects(id, @get(id)) and not _rest.has(id.key))
+    }
+
     id = RowId { table_id: filter.table_id, key }
     if filter.matches(id, @by_id[id]) { found.push(id) }
   }
@@ -53,6 +105,11 @@ pub fn Rows.find(self, filter: Filter) -> List<RowId> {
 
 // Returns the id of any one row that matches and is wanted, without looking for the others.
 pub fn Rows.find_one(self, filter: Filter, is_wanted: fn(RowId) -> Bool) -> RowId? {
+  claim if result is some(id) { filter.selects(id, @get(id)) and is_wanted(id) }
+  claim if result is none {
+    every id: RowId { not (filter.selects(id, @get(id)) and is_wanted(id)) }
+  }
+
   for key in try @index.get(@smallest_bucket(filter)) {
     id = RowId { table_id: filter.table_id, key }
     if is_wanted(id) and filter.matches(id, @by_id[id]) { return id }
@@ -63,6 +120,10 @@ pub fn Rows.find_one(self, filter: Filter, is_wanted: fn(RowId) -> Bool) -> RowI
 
 // Returns the smallest bucket that is sure to hold every match.
 fn Rows.smallest_bucket(self, filter: Filter) -> Bucket {
+  claim every id, row in @by_id {
+    if filter.matches(id, row) { belongs(id, row, result) }
+  }
+
   var smallest = Bucket.whole(filter.table_id)
   for condition in filter.conditions {
     if condition.comparison is not :equal { continue }
