@@ -25,7 +25,9 @@ pub fn Comparison.holds(self, left: Value, right: Value) -> Bool {
 
 pub data Condition { column: Size, comparison: Comparison, value: Value }
 
-pub fn Condition.accepts(self, row: Row) -> Bool {
+// The key is read from the id, so that a filter by key matches every version of its row.
+pub fn Condition.accepts(self, id: RowId, row: Row) -> Bool {
+  if @column == 0 { return @comparison.holds(id.key, @value) }
   @column < row.size and @comparison.holds(row[@column], @value)
 }
 
@@ -39,7 +41,7 @@ pub fn Filter.by_key(id: RowId) -> Filter {
 }
 
 pub fn Filter.matches(self, id: RowId, row: Row) -> Bool {
-  id.table_id == @table_id and @conditions.all(condition => condition.accepts(row))
+  id.table_id == @table_id and @conditions.all(condition => condition.accepts(id, row))
 }
 
 pub spec fn Filter.selects(self, id: RowId, row: Row?) -> Bool {

@@ -19,8 +19,8 @@ pub type Rows { pub readonly by_id: Map<RowId, Row> = Map(), index: Index = Map(
 spec fn belongs(id: RowId, row: Row, bucket: Bucket) -> Bool {
   match bucket {
     :whole(table_id) => table_id == id.table_id
-    :cell(table_id, column, value) =>
-      table_id == id.table_id and column < row.size and row[column] == value
+    :cell(table_id, column, value) => table_id == id.table_id
+      and (if column == 0 { id.key == value } else { column < row.size and row[column] == value })
   }
 }
 
@@ -76,13 +76,17 @@ fn unlist(edit index: Index, buckets: [Bucket], key: Value) {
 fn buckets_of(id: RowId, row: Row) -> List<Bucket> {
   claim every bucket: Bucket { result.has(bucket) == belongs(id, row, bucket) }
 
-  List.filled_by(row.size + 1, column => {
-    if column < row.size {
-      Bucket.cell(id.table_id, column, row[column])
-    } else {
-      :whole(id.table_id)
+  var buckets: List<Bucket> = [:whole(id.table_id), :cell(id.table_id, 0, id.key)]
+  for column in 1..row.size {
+    invariant every bucket: Bucket {
+      buckets.has(bucket)
+        == (belongs(id, row, bucket) and not (bucket is :cell(_, later, _) and later >= column))
     }
-  })
+
+    buckets.push(:cell(id.table_id, column, row[column]))
+  }
+
+  buckets
 }
 
 // Returns the ids of the rows that match, in no particular order.

@@ -8,6 +8,7 @@ import ./values { Change, Row, RowId }
 
 // Rows that stand in for those below them. An id that's covered but has no row reads as missing.
 type Layer { rows: Rows, covered: Set<RowId> }
+  claim every id: RowId { @covered.has(id) or @rows.get(id) is none }
 
 fn Layer.new() -> Layer { Layer { rows: Rows.new(), covered: Set() } }
 
@@ -23,8 +24,42 @@ pub data Conflict { reader: Reader, filter: Filter, id: RowId }
 
 // `reads` has each question that was asked, and who asked it first.
 pub type Transaction { displaced: Layer, written: Layer, pub readonly reads: Map<Filter, Reader> }
+  // Every write counts as a read, and no read is forgotten.
+  claim every id in @written.covered { @reads.has(Filter.by_key(id)) }
+  claim every method {
+    every filter, _ in old @reads { @reads.has(filter) }
+  }
+
+// The row in the transaction's snapshot, and in its view, which has its own writes too.
+pub spec fn Transaction.snapshot(self, stored: Rows, id: RowId) -> Row? {
+  if @displaced.covered.has(id) { @displaced.rows.get(id) } else { stored.get(id) }
+}
+
+pub spec fn Transaction.view(self, stored: Rows, id: RowId) -> Row? {
+  if @written.covered.has(id) { @written.rows.get(id) } else { @snapshot(stored, id) }
+}
+
+// The snapshot has its own copy of the row, so it no longer depends on what's stored.
+pub spec fn Transaction.has_preserved(self, id: RowId) -> Bool { @displaced.covered.has(id) }
+
+// The row has changed since the snapshot, and the filter selects one version or the other.
+pub spec fn Transaction.has_missed(self, stored: Rows, filter: Filter, id: RowId) -> Bool {
+  @snapshot(stored, id) != stored.get(id)
+    and (filter.selects(id, @snapshot(stored, id)) or filter.selects(id, stored.get(id)))
+}
+
+// Every read would give the same answer on what's stored now.
+pub spec fn Transaction.is_up_to_date(self, stored: Rows) -> Bool {
+  every filter, _ in @reads {
+    every id: RowId { not @has_missed(stored, filter, id) }
+  }
+}
 
 pub fn Transaction.new() -> Transaction {
+  claim every stored: Rows, id: RowId {
+    result.snapshot(stored, id) == stored.get(id) and result.view(stored, id) == stored.get(id)
+  }
+
   Transaction { displaced: Layer.new(), written: Layer.new(), reads: Map() }
 }
 
@@ -47,6 +82,17 @@ pub fn Transaction.find(
   filter: Filter,
   reader: Reader,
 ) -> List<(RowId, Row)> {
+  claim @reads.has(filter)
+  claim every entry in result {
+    @view(stored, entry.0) == entry.1 and filter.matches(entry.0, entry.1)
+  }
+
+  claim every id: RowId {
+    if filter.selects(id, @view(stored, id)) {
+      any entry in result { entry.0 == id }
+    }
+  }
+
   @note_read(filter, reader)
   var found = @written.rows.find(filter)
   found += @displaced.rows.find(filter).filter(id => not @written.covered.has(id))
@@ -56,6 +102,9 @@ pub fn Transaction.find(
 }
 
 pub fn Transaction.exists(edit self, stored: Rows, filter: Filter, reader: Reader) -> Bool {
+  claim @reads.has(filter)
+  claim result == any id: RowId { filter.selects(id, @view(stored, id)) }
+
   @note_read(filter, reader)
   @written.rows.find_one(filter, _ => true) is not none
     or @displaced.rows.find_one(filter, id => not @written.covered.has(id)) is not none
@@ -69,6 +118,12 @@ fn Transaction.covers(self, id: RowId) -> Bool {
 // Inserts or replaces the row, or deletes it if it's none. A write relies on the row that it
 // replaces, so it counts as a read too, and two writes of one row conflict.
 pub fn Transaction.write(edit self, stored: Rows, id: RowId, row: Row?, writer: Reader) -> Change {
+  claim result.id == id and result.before == (old self).view(stored, id) and result.after == row
+  claim @view(stored, id) == row
+  claim every other: RowId {
+    other == id or @view(stored, other) == (old self).view(stored, other)
+  }
+
   @note_read(Filter.by_key(id), writer)
   change = Change { id, before: @current(stored, id), after: row }
   @written.set(id, row)
@@ -81,11 +136,28 @@ fn Transaction.note_read(edit self, filter: Filter, reader: Reader) {
 
 // Keeps the snapshot as it is. Call this before another commit changes a stored row.
 pub fn Transaction.preserve(edit self, stored: Rows, id: RowId) {
+  claim @has_preserved(id)
+  claim every other: RowId {
+    @snapshot(stored, other) == (old self).snapshot(stored, other)
+  }
+
   if not @displaced.covered.has(id) { @displaced.set(id, stored.get(id)) }
 }
 
 // Returns how the rows now differ from the snapshot, however they got there, by table and key.
 pub fn Transaction.net_changes(self, stored: Rows) -> List<Change> {
+  claim every change in result {
+    change.before == @snapshot(stored, change.id)
+      and change.after == @view(stored, change.id)
+      and change.before != change.after
+  }
+
+  claim every id: RowId {
+    if @view(stored, id) != @snapshot(stored, id) {
+      any change in result { change.id == id }
+    }
+  }
+
   var changes = List<Change>()
   for id in @written.covered {
     change = Change { id, before: @original(stored, id), after: @current(stored, id) }
@@ -98,18 +170,52 @@ pub fn Transaction.net_changes(self, stored: Rows) -> List<Change> {
 
 // Returns the earliest read whose rows differ between the snapshot and what's stored now.
 pub fn Transaction.find_conflict(self, stored: Rows) -> Conflict? {
-  // Both versions of the changed rows are indexed, so that a read needn't be tried on each one.
-  var were = Rows.new(), are = Rows.new()
-  for id in @displaced.covered {
-    if @displaced.rows.get(id) == stored.get(id) { continue }
-    were.set(id, @displaced.rows.get(id))
-    are.set(id, stored.get(id))
+  claim if result is none { @is_up_to_date(stored) }
+  claim if result is some(conflict) {
+    @reads.has(conflict.filter) and @has_missed(stored, conflict.filter, conflict.id)
   }
 
+  (were, are) = @changed_rows(stored)
   for filter, reader in @reads {
     changed = were.find_one(filter, _ => true) else are.find_one(filter, _ => true)
     if changed is some(id) { return Conflict { reader, filter, id } }
   }
 
   none
+}
+
+// Returns the rows that have changed since the snapshot, as they were and as they are. They're
+// indexed, so that a read needn't be tried on each one.
+fn Transaction.changed_rows(self, stored: Rows) -> (Rows, Rows) {
+  claim every id: RowId {
+    if @snapshot(stored, id) == stored.get(id) {
+      result.0.get(id) is none and result.1.get(id) is none
+    } else {
+      result.0.get(id) == @snapshot(stored, id) and result.1.get(id) == stored.get(id)
+    }
+  }
+
+  var were = Rows.new(), are = Rows.new()
+  for id in @displaced.covered {
+    invariant every other: RowId {
+      if _rest.has(other) or @snapshot(stored, other) == stored.get(other) {
+        were.get(other) is none and are.get(other) is none
+      } else {
+        were.get(other) == @snapshot(stored, other) and are.get(other) == stored.get(other)
+      }
+    }
+
+    if @displaced.rows.get(id) == stored.get(id) { continue }
+    were.set(id, @displaced.rows.get(id))
+    are.set(id, stored.get(id))
+  }
+
+  (were, are)
+}
+
+// A transaction that's up to date never overwrites a change that it didn't see.
+pub proof fn no_update_is_lost(work: Transaction, stored: Rows, id: RowId) {
+  require work.is_up_to_date(stored)
+  claim work.view(stored, id) == work.snapshot(stored, id)
+    or stored.get(id) == work.snapshot(stored, id)
 }
