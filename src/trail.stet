@@ -17,6 +17,36 @@ pub type Trail {
   pub readonly firings: List<Firing> = [],
   seen: Map<Text, Position> = Map(),
 }
+  // Every change is the session's, or has causes that came before it. So each leads back to an
+  // edit.
+  claim every position in @edit_count..@changes.size {
+    any firing in @firings { firing.start <= position < firing.end }
+  }
+  claim every firing in @firings {
+    firing.causes.size > 0 and every cause in firing.causes { cause < firing.start }
+  }
+
+// From `start` on, these are the first and the last change to one row.
+pub spec fn spans(changes: [Change], start: Int, first: Int, last: Int) -> Bool {
+  0 <= start <= first <= last < changes.size
+    and changes[first].id == changes[last].id
+    and every position in start..changes.size {
+      if changes[position].id == changes[first].id { first <= position <= last }
+    }
+}
+
+// `net` goes from how its row was at `start` to how it is now, and lists just that row's changes.
+pub spec fn sums_up(changes: [Change], start: Int, net: NetChange) -> Bool {
+  first = net.positions.first() else return false
+  last = net.positions.last() else return false
+  spans(changes, start, first, last)
+    and net.change.id == changes[first].id
+    and net.change.before == changes[first].before
+    and net.change.after == changes[last].after
+    and every position in net.positions {
+      first <= position <= last and changes[position].id == net.change.id
+    }
+}
 
 pub fn Trail.new(take edits: List<Change>) -> Trail {
   Trail { edit_count: edits.size, changes: edits }
@@ -27,6 +57,31 @@ pub fn Trail.seen_by(self, rule: Str) -> Position { @seen.get(rule) else 0 }
 
 // Returns the table's net changes since the rule last asked, in the order of their keys.
 pub fn Trail.take_unseen(edit self, rule: Str, table_id: TableId) -> List<NetChange> {
+  // The rule is shown only real net changes, all of them, and each of them once.
+  claim every net in result {
+    sums_up(@changes, (old self).seen_by(rule), net)
+      and net.change.id.table_id == table_id
+      and net.change.before != net.change.after
+  }
+
+  claim every first: Int, last: Int {
+    if spans(@changes, (old self).seen_by(rule), first, last)
+        and @changes[first].id.table_id == table_id
+        and @changes[first].before != @changes[last].after {
+      any net in result { net.change.id == @changes[first].id }
+    }
+  }
+
+  claim every i in 0..result.size {
+    every j in 0..i { result[i].change.id != result[j].change.id }
+  }
+
+  // Its next turn starts where this one ends, and no other rule misses anything.
+  claim @seen_by(rule) == @changes.size
+  claim every other: Text {
+    other == rule or @seen_by(other) == (old self).seen_by(other)
+  }
+
   start = @seen_by(rule)
   @seen[rule] = @changes.size
 
@@ -38,8 +93,26 @@ pub fn Trail.take_unseen(edit self, rule: Str, table_id: TableId) -> List<NetCha
 
 // Adds up the table's changes from `start` on, for each row.
 fn merge(changes: [Change], start: Position, table_id: TableId) -> Map<RowId, NetChange> {
+  claim every id, net in result {
+    net.change.id == id and id.table_id == table_id and sums_up(changes, start, net)
+  }
+
+  claim every position in start..changes.size {
+    changes[position].id.table_id != table_id or result.has(changes[position].id)
+  }
+
   var merged = Map<RowId, NetChange>()
   for position in start..changes.size {
+    invariant every id, known in merged {
+      known.change.id == id
+        and id.table_id == table_id
+        and sums_up(changes[..position], start, known)
+    }
+
+    invariant every earlier in start..position {
+      changes[earlier].id.table_id != table_id or merged.has(changes[earlier].id)
+    }
+
     change = changes[position]
     if change.id.table_id != table_id { continue }
     edit net = merged.get_or_insert(change.id, NetChange { change, positions: [] })
@@ -58,6 +131,9 @@ pub fn Trail.add_firing(
   causes: [Position],
   take effects: List<Change>,
 ) {
+  proved require causes.size > 0 and every cause in causes { cause < @changes.size }
+  claim @changes == old @changes + old effects
+
   if effects.is_empty() { return }
   start = @changes.size
   @changes.append(effects)
