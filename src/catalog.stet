@@ -4,6 +4,12 @@ import ./values { TableId }
 
 // The rules are in the order that they fire: highest priority first, and ties by name.
 pub type Catalog { pub readonly tables: List<Table> = [], pub readonly rules: List<Rule> = [] }
+  claim every later in 0..@rules.size {
+    every earlier in 0..later {
+      @rules[earlier].priority >= @rules[later].priority
+        and @rules[earlier].name != @rules[later].name
+    }
+  }
 
 pub fn Catalog.new() -> Catalog { Catalog {} }
 

@@ -17,6 +17,10 @@ pub data Write { id: RowId, row: Row? }
 // Commits are numbered from 1, over the whole life of a database.
 pub data Commit { number: Int, writes: List<Write> }
 
+pub spec fn Commit.touches(self, id: RowId) -> Bool {
+  any write in @writes { write.id == id }
+}
+
 pub type Verdict = accepted(Commit) | unchanged | failed(RuleFailure) | conflict(Conflict)
 
 pub data Outcome { verdict: Verdict, history: Trail }
@@ -58,6 +62,8 @@ pub fn Database.roll_back(edit self, session: Str) { @open.swap_remove(session) 
 // Ends the session's transaction, runs the rules on it and validates it. If it's accepted, it has
 // to be applied before any other transaction is finished.
 pub fn Database.finish(edit self, session: Str, limit: RoundLimit) -> Outcome {
+  claim identical(@stored, old @stored) and not @open.has(session)
+
   var work = @open.swap_remove(session) else panic("only an open transaction is finished")
   var history = Trail.new(work.net_changes(@stored))
   verdict = @decide(edit work, edit history, limit)
@@ -70,6 +76,26 @@ fn Database.decide(
   edit history: Trail,
   limit: RoundLimit,
 ) -> Verdict {
+  claim if result is :accepted(_) {
+    work.is_up_to_date(@stored) and triggers.is_settled(history, @catalog.rules)
+  }
+
+  claim if result is :conflict(_) { not work.is_up_to_date(@stored) }
+
+  // A commit has all that the session and the rules changed, and undoes nobody else's work.
+  claim if result is :accepted(commit) {
+    every id: RowId {
+      work.view(@stored, id) == work.snapshot(@stored, id) or commit.touches(id)
+    }
+  }
+
+  claim if result is :accepted(commit) {
+    every write in commit.writes {
+      write.row == work.view(@stored, write.id)
+        and @stored.get(write.id) == work.snapshot(@stored, write.id)
+    }
+  }
+
   // With no net changes it has only read its snapshot, which was consistent when it began.
   if history.changes.is_empty() { return :unchanged }
 
@@ -89,6 +115,22 @@ fn Database.decide(
 }
 
 pub fn Database.apply(edit self, commit: Commit) {
+  claim every id: RowId {
+    if commit.touches(id) {
+      any write in commit.writes { write.id == id and @stored.get(id) == write.row }
+    } else {
+      @stored.get(id) == (old @stored).get(id)
+    }
+  }
+
+  // No open transaction notices.
+  claim every session, work in old @open {
+    @open.get(session) is some(kept) and every id: RowId {
+      kept.view(@stored, id) == work.view(old @stored, id)
+        and kept.snapshot(@stored, id) == work.snapshot(old @stored, id)
+    }
+  }
+
   for write in commit.writes {
     for _, edit work in @open { work.preserve(@stored, write.id) }
     @stored.set(write.id, write.row)

@@ -85,6 +85,15 @@ fn Runner.begin_if_needed(edit self, session: Str) -> Bool {
 }
 
 fn Runner.commit(edit self, session: Str) {
+  // Only what was accepted is stored, and nobody is told of a commit until it has been.
+  claim before Storage.commit(_, _, saved) {
+    last Database.finish returned decided and decided.verdict == :accepted(saved)
+  }
+
+  claim before report.commit(_, reported) {
+    reported.verdict is not :accepted(_) or Storage.commit returned _
+  }
+
   outcome = @state.finish(session, @round_limit)
   match outcome.verdict {
     :accepted(commit) => @files.commit(edit @state, commit)

@@ -48,6 +48,10 @@ pub fn Storage.define(edit self, edit state: Database, definition: Definition) {
 }
 
 pub fn Storage.commit(edit self, edit state: Database, commit: Commit) {
+  claim if succeeds { wal.BlockingLog.append returned _ }
+  claim wal.BlockingLog.append.calls.size <= 1
+  claim if fails { identical(state, old state) }
+
   @log.append(bytes.encode(Record.commit(commit)))
   state.apply(commit)
   @log.checkpoint_if_due(put => write_checkpoint(state, put))

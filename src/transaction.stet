@@ -24,6 +24,11 @@ pub data Conflict { reader: Reader, filter: Filter, id: RowId }
 
 // `reads` has each question that was asked, and who asked it first.
 pub type Transaction { displaced: Layer, written: Layer, pub readonly reads: Map<Filter, Reader> }
+  // Nothing that a transaction does changes its snapshot. `preserve` claims that for itself.
+  claim every method except [preserve] {
+    every stored: Rows, id: RowId { @snapshot(stored, id) == (old self).snapshot(stored, id) }
+  }
+
   // Every write counts as a read, and no read is forgotten.
   claim every id in @written.covered { @reads.has(Filter.by_key(id)) }
   claim every method {

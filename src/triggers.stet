@@ -11,6 +11,11 @@ pub type RoundLimit = Int where it >= 1
 // `trigger` is the row whose change the rule was firing on.
 pub type RuleFailure = unsettled(RoundLimit) | fault(rule: Text, trigger: RowId, Fault)
 
+// No change is left that some rule hasn't been shown.
+pub spec fn is_settled(history: Trail, rules: [Rule]) -> Bool {
+  every rule in rules { history.seen_by(rule.name) == history.changes.size }
+}
+
 // The rules have to be in the order that they fire. What they read and write goes into `work`, just
 // as the session's reads and writes did.
 pub fn settle(
@@ -20,8 +25,18 @@ pub fn settle(
   rules: [Rule],
   limit: RoundLimit,
 ) {
+  claim if succeeds { is_settled(history, rules) }
+  claim if succeeds and (old history).firings.is_empty() {
+    every firing in history.firings { firing.round <= limit }
+  }
+
   var rounds = 0
   loop {
+    invariant rounds <= limit
+    invariant if (old history).firings.is_empty() {
+      every firing in history.firings { firing.round <= rounds }
+    }
+
     size = history.changes.size
     for rule in rules { take_turn(edit work, edit history, stored, rule, rounds + 1) }
     if history.changes.size == size { return }
@@ -30,9 +45,21 @@ pub fn settle(
   }
 }
 
+// Any new firing is in this round, and has changed something.
+spec fn has_grown(before: Trail, after: Trail, round: Int) -> Bool {
+  after.changes.size >= before.changes.size and every firing in after.firings {
+    before.firings.has(firing)
+      or (firing.round == round and after.changes.size > before.changes.size)
+  }
+}
+
 // Fires the rule on each net change since its last turn. It sees its own effects in its next turn.
 fn take_turn(edit work: Transaction, edit history: Trail, stored: Rows, rule: Rule, round: Int) {
+  claim has_grown(old history, history, round)
+
   for net in history.take_unseen(rule.name, rule.table_id) {
+    invariant has_grown(old history, history, round)
+
     if not rule.events.has(net.change.event()) { continue }
     effects = interpreter.perform(
       edit work,
