@@ -77,14 +77,7 @@ fn buckets_of(id: RowId, row: Row) -> List<Bucket> {
   claim every bucket: Bucket { result.has(bucket) == belongs(id, row, bucket) }
 
   var buckets: List<Bucket> = [:whole(id.table_id), :cell(id.table_id, 0, id.key)]
-  for column in 1..row.size {
-    invariant every bucket: Bucket {
-      buckets.has(bucket)
-        == (belongs(id, row, bucket) and not (bucket is :cell(_, later, _) and later >= column))
-    }
-
-    buckets.push(:cell(id.table_id, column, row[column]))
-  }
+  for column in 1..row.size { buckets.push(:cell(id.table_id, column, row[column])) }
 
   buckets
 }

@@ -58,8 +58,6 @@ fn take_turn(edit work: Transaction, edit history: Trail, stored: Rows, rule: Ru
   claim has_grown(old history, history, round)
 
   for net in history.take_unseen(rule.name, rule.table_id) {
-    invariant has_grown(old history, history, round)
-
     if not rule.events.has(net.change.event()) { continue }
     effects = interpreter.perform(
       edit work,
