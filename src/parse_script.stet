@@ -1,8 +1,11 @@
 part of parser
 
+const byte_order_mark = "\u{feff}"
+
 // Parses a whole script, so that a mistake anywhere in it is found before any of it runs.
 pub fn parse_script(source: Str, known: Catalog) -> List<Statement> {
   var parser = Parser.new(source, known), statements = List<Statement>(), begun = Set<Text>()
+  _ = parser.input.eat(byte_order_mark)
   while parser.input.skip_to_token() is not none {
     statement = parser.statement(edit begun) catch TooDeep(_) {
       fail parser.input.error("this is nested too deeply")

@@ -91,6 +91,11 @@ fn Parser.text(edit self) -> Text {
     }
   }
 
-  json.try_decode<Text>(@input.text_since(start))
+  quoted = @input.text_since(start)
+  if json.has_lone_surrogate(quoted) {
+    fail @input.error_at(start, "this text has half of a surrogate pair")
+  }
+
+  json.try_decode<Text>(quoted)
     else fail @input.error_at(start, "this text has a bad escape or a control character")
 }

@@ -45,6 +45,8 @@ test "a mistake in an expression is reported where it is" {
   expect condition_error("-9223372036854775808 < 0") is none
   expect condition_error(`"a\"`) == "1: this text has no closing quote"
   expect condition_error(`"\q" = ""`) == "1: this text has a bad escape or a control character"
+  expect condition_error(`"\ud800" = ""`) == "1: this text has half of a surrogate pair"
+  expect condition_error(`"\ud83d\ude00" = "\\ud800"`) is none
   expect condition_error("exists(item)") == "8: there is no table item"
   expect condition_error("max(items) = 1") == "1: expected exists or count"
   expect condition_error("exists(items where size = 1)") == "20: items has no column size"
@@ -94,4 +96,9 @@ test "a damaged script is parsed or refused, with no hang or panic" (position: u
   _ = tasks.isolated(limits: tasks.Limits { cpu: :total(1s), memory: 1 << 28 }, () => {
     error_of(() => parse_script(script.utf8_lossy(), Catalog.new()))
   })
+}
+
+test "a script may have a byte-order mark and CR LF" {
+  expect parse_script("\u{feff}begin;\r\ncommit;\r\n", shop())
+    == parse_script("begin; commit;", shop())
 }
