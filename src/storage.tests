@@ -55,3 +55,26 @@ test "a commit that can't be saved isn't applied" {
   expect state.last_commit == 1 and state.stored.get(id_of(0)) == row_of(0, 1)
   expect_saved(state)
 }
+
+// Commits until the disk fails, and returns the number of the last commit that was confirmed.
+fn commit_until_failure(changes_left: Int) -> Int {
+  var (storage, state) = open("db")
+  storage.log.set_checkpoint_size(1)
+  storage.commit(edit state, fill(1, 1100, 1))
+  Disk.power_loss_after = changes_left
+  for number in 2..100 {
+    storage.commit(edit state, fill(number, 1100, number)) catch _ { return number - 1 }
+  }
+
+  panic("the power should have failed")
+}
+
+test "a power cut among checkpoints loses no confirmed commit, and tears none" {
+  confirmed = commit_until_failure(each(0..30))
+  Disk.restart(each(0..4))
+
+  (_, state) = open("db")
+  expect confirmed <= state.last_commit <= confirmed + 1
+  expect state.stored.by_id.size == 1100
+  expect state.stored.by_id.all((_, row) => row[1] == :int(state.last_commit))
+}
