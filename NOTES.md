@@ -24,3 +24,29 @@
 7. Every change that a rule made is traced back to an edit of mine.
 
 ## Other rules
+- A rule's priority is 0 by default, and ties go by name. Rows are visited and printed by key.
+- A rule's `old` and `new` are fixed when its turn begins. Its queries see every change so far.
+- A session's own queries never see its rules' effects, since those come at commit.
+- An update that changes nothing, or is undone, is no change. A delete and an insert of one key are
+  an update.
+- A session with no net changes always commits, as of its snapshot. A commit that stores nothing
+  gets no number.
+- `exists` and `count` rely on every row that matches, and on all of its columns. So they can
+  conflict though their answer would be the same.
+- Inserting a key that's taken, or a sum outside 64 bits, discards the transaction. The session's
+  commands are then skipped, up to its commit or rollback.
+- If the rules fail or don't settle, that's the reason given, even if there's a conflict too.
+- Nothing is retried. A transaction that's open when the script ends is discarded.
+- Only rounds are limited, so rules that multiply rows can run out of memory first. That ends the
+  run, and stores nothing of that transaction.
+- An insert gives every column, and a key can't be updated. An update works out all of its rows
+  before it writes any, and a `for` visits the rows that matched when it began.
+- Each definition is stored by itself, and none is allowed while a transaction is open.
+- Defining a rule again replaces it, and a new rule doesn't fire on rows that are already there. A
+  table can be defined again only with the same columns, and can't be dropped.
+- Blocks, and expressions, can nest 200 deep.
+- `run` creates a missing database, even if the script then turns out to have a mistake. `dump` takes
+  no lock, so beside a run it may show a commit that's still being synced.
+- A damaged log is refused, unless the damage is in its last record. That looks like a crash during
+  the write, so the record is dropped.
+- The chain of causes is printed and not stored.
