@@ -91,6 +91,7 @@ Bob's rule kept the theme visible because of the release that Ann deleted. So he
 ## What's only tested
 
 - Parsing, what actions, expressions and comparisons do, and the printed text.
+- That a query's rows and a commit's changes are in key order, with none listed twice.
 - That rules fire in order on the changes that they're shown, that all their effects are fed back,
   and that commits match running one at a time. These are compared with a plain model, on generated
   rules and interleavings.

@@ -76,11 +76,13 @@ fn Database.decide(
   edit history: Trail,
   limit: RoundLimit,
 ) -> Verdict {
+  proved require if history.changes.is_empty() { work.changes_nothing(@stored) }
   claim if result is :accepted(_) {
     work.is_up_to_date(@stored) and triggers.is_settled(history, @catalog.rules)
   }
 
   claim if result is :conflict(_) { not work.is_up_to_date(@stored) }
+  claim if result is :unchanged { work.changes_nothing(@stored) }
 
   // A commit has all that the session and the rules changed, and undoes nobody else's work.
   claim if result is :accepted(commit) {

@@ -19,6 +19,8 @@ unique type Runner {
 
 // Returns false if any transaction was discarded.
 pub fn run(folder: Path, script: Str, round_limit: RoundLimit) -> Bool {
+  claim never uses Storage.commit except [Runner.commit]
+
   (files, state) = storage.open(folder)
   statements = parser.parse_script(script, state.catalog)
 

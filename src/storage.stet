@@ -49,6 +49,7 @@ pub fn Storage.define(edit self, edit state: Database, definition: Definition) {
 
 pub fn Storage.commit(edit self, edit state: Database, commit: Commit) {
   claim if succeeds { wal.BlockingLog.append returned _ }
+  claim before wal.BlockingLog.append(_, record) { record == bytes.encode(Record.commit(commit)) }
   claim wal.BlockingLog.append.calls.size <= 1
   claim if fails { identical(state, old state) }
 

@@ -44,6 +44,10 @@ pub spec fn Transaction.view(self, stored: Rows, id: RowId) -> Row? {
   if @written.covered.has(id) { @written.rows.get(id) } else { @snapshot(stored, id) }
 }
 
+pub spec fn Transaction.changes_nothing(self, stored: Rows) -> Bool {
+  every id: RowId { @view(stored, id) == @snapshot(stored, id) }
+}
+
 // The snapshot has its own copy of the row, so it no longer depends on what's stored.
 pub spec fn Transaction.has_preserved(self, id: RowId) -> Bool { @displaced.covered.has(id) }
 
