@@ -39,6 +39,28 @@ test "a rule's read loses a race, and the retry hides the theme and its bundle" 
   })
 }
 
+test "a session that counted an empty table loses to an insert" with scenarios {
+  script = `
+    table t (id int, n int);
+    table log (id int, n int);
+    a: begin;
+    a: insert log (id = 1, n = count(t));
+    insert t (id = 1, n = 0);
+    a: commit;
+    select log;
+    `
+
+  output = `
+    committed as #2
+      1. insert t (id = 1, n = 0)
+    a: discarded: the session relied on all of t, but t 1 has since changed
+      1. insert log (id = 1, n = 0)
+    0 rows in log
+    `
+
+  with_marketplace(() => expect_run(script, 1, output))
+}
+
 test "a session sees its snapshot and its own edits" with scenarios {
   script = `
     ann: begin;
