@@ -1,22 +1,35 @@
 // Runs generated rules and interleaved sessions on both the engine and the model.
 import random
 import ./database { Database, Verdict }
-import ./model { Digit, Edit, Ending, Events, Operation, Session, Side, Trigger, World }
+import ./model {
+  Difference, Digit, Edit, Ending, Events, Fired, Operation, Session, Side, Trigger, World,
+}
 import ./parser
+import ./syntax { Clause, Query }
+import ./trail { Trail }
+import ./values { Change, Value }
 
 const round_limit = 3
 
-type Step = make(session: Digit, Edit) | commit(session: Digit)
+type Step =
+  | make(session: Digit, Edit)
+  | select(session: Digit, Side, value: Digit)
+  | commit(session: Digit)
 
 fn source_of(operation: Operation, side: Side, key: Str, value: Str) -> Text {
   insert = "insert {side.name} (id = {key}, n = {value});"
   by_key = "{side.name} where id = {key}"
+  by_value = "{side.name} where n = {value}"
   match operation {
     :put => "if exists({by_key}) \{ {update(side, key, value)} } else \{ {insert} }"
     :bump =>
       "{update(side, key, "n + 1")} if exists({by_key} and n = 3) \{ {update(side, key, "0")} }"
-    :delete_by_value => "delete {side.name} where n = {value};"
-    :insert_if_new_value => "if not exists({side.name} where n = {value}) \{ {insert} }"
+    :delete_by_value => "delete {by_value};"
+    :insert_if_new_value => "if not exists({by_value}) \{ {insert} }"
+    :put_count => source_of(:put, side, key, "count({by_value} and id != {key})")
+    :replace_value => "update {side.name} set n = {key} where n = {value};"
+    :copy_by_value =>
+      "for held in {by_value} \{ {source_of(:put, side.other(), "held.id", "held.n")} }"
   }
 }
 
@@ -56,6 +69,44 @@ fn world_of(engine: Database) -> World {
   }))
 }
 
+fn number_in(value: Value) -> Int {
+  :int(number) = value else panic("both tables have two int columns")
+  number
+}
+
+fn difference_of(change: Change) -> Difference {
+  Difference {
+    place: (Side.all[change.id.table_id], number_in(change.id.key)),
+    was: change.before.map(row => number_in(row[1])),
+    now: change.after.map(row => number_in(row[1])),
+  }
+}
+
+fn replay(edit world: World, changes: [Change]) {
+  for change in changes {
+    Difference { place, was, now } = difference_of(change)
+    expect world.get(place) == was and was != now
+    if now is some(value) { world[place] = value } else { world.swap_remove(place) }
+  }
+}
+
+// Follows the chain of causes from the snapshot, and describes each firing as the model does.
+fn firings_in(history: Trail, snapshot: World) -> List<Fired> {
+  var world = copy snapshot
+  replay(edit world, history.changes[..history.edit_count])
+  history.firings.map(firing => {
+    causes = firing.causes.map(position => difference_of(history.changes[position]))
+    expect causes.all(cause => cause.place == causes[0].place)
+    replay(edit world, history.changes[firing.start..firing.end])
+    Fired {
+      round: firing.round,
+      rule: firing.rule.trim_prefix("r").to_int() else panic("rules are named by their numbers"),
+      cause: Difference { ..causes[causes.size - 1], was: causes[0].was },
+      after: world,
+    }
+  })
+}
+
 type Pair {
   rules: List<Trigger>,
   engine: Database,
@@ -64,12 +115,21 @@ type Pair {
   endings: List<Ending> = [],
 }
 
-fn Pair.make(edit self, name: Str, change: Edit) {
-  if not @sessions.has(name) {
-    @engine.begin(name)
-    @sessions[name] = Session.new(@world)
-  }
+fn Pair.begin_if_needed(edit self, name: Str) {
+  if @sessions.has(name) { return }
+  @engine.begin(name)
+  @sessions[name] = Session.new(@world)
+}
 
+fn Pair.select(edit self, name: Str, side: Side, value: Int) {
+  @begin_if_needed(name)
+  clause = Clause { column: 1, comparison: :equal, value: :literal(:int(value)) }
+  found = @engine.select(name, Query { table_id: Int(side), clauses: [clause] })
+  expect found.map(row => number_in(row[0])) == @sessions[name].select(side, value)
+}
+
+fn Pair.make(edit self, name: Str, change: Edit) {
+  @begin_if_needed(name)
   source = source_of(change.operation, change.side, "{change.key}", "{change.value}")
   action = parser.parse_action("if true \{ {source} }", @engine.catalog)
   if @sessions[name].make(change) { return @engine.perform(name, action) }
@@ -84,8 +144,7 @@ fn Pair.commit(edit self, name: Str) {
   ending = session.commit(@world, @rules, round_limit)
   outcome = @engine.finish(name, round_limit)
   expect ending_of(outcome.verdict) == ending
-  expect outcome.history.firings.map(firing => "{firing.round} {firing.rule}")
-    == session.firings.map(((round, number)) => "{round} r{number}")
+  expect firings_in(outcome.history, session.snapshot) == session.firings
 
   if outcome.verdict is :accepted(commit) {
     @engine.apply(commit)
@@ -106,6 +165,7 @@ fn compare(rules: [Trigger], steps: [Step]) -> List<Ending> {
   for step in steps {
     match step {
       :make(session, change) => pair.make("s{session}", change)
+      :select(session, side, value) => pair.select("s{session}", side, value)
       :commit(session) => pair.commit("s{session}")
     }
   }
@@ -134,6 +194,7 @@ test "they agree in long runs, which reach every ending" {
     steps = List.filled_by(100, _ => {
       if rng.below(3) == 0 { return Step.commit(rng.below(3)) }
       (operation, side) = (pick(edit rng, Operation.all), pick(edit rng, Side.all))
+      if rng.below(8) == 0 { return Step.select(rng.below(3), side, rng.below(3)) }
       Step.make(rng.below(3), Edit { operation, side, key: rng.below(3), value: rng.below(3) })
     })
 
