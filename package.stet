@@ -5,3 +5,9 @@ limits src/main.stet
   may read args
   may edit $1
   only src/main, src/storage may use files
+  // A query has to go through its session's transaction, which notes it for the conflict check.
+  only src/transaction may use src/rows.Rows.find
+  only src/transaction may use src/rows.Rows.find_one
+  only src/transaction may use src/rows.Rows.get
+  only src/report, src/storage may use src/rows.Rows.contents
+  only src/database may use src/transaction.Transaction.new

@@ -57,7 +57,7 @@ pub fn Database.perform(edit self, session: Str, action: Action) {
   _ = interpreter.perform(edit @open[session], @stored, :session, [action])
 }
 
-pub fn Database.roll_back(edit self, session: Str) { @open.swap_remove(session) }
+pub fn Database.roll_back(edit self, session: Str) { _ = @open.swap_remove(session) }
 
 // Ends the session's transaction, runs the rules on it and validates it. If it's accepted, it has
 // to be applied before any other transaction is finished.

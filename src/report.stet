@@ -26,11 +26,11 @@ pub fn dump(state: Database) -> Text {
   for owner in state.catalog.tables { text += "{owner.source}\n" }
 
   text += "begin;\n"
-  var ids = state.stored.by_id.keys()
+  var ids = state.stored.contents().keys()
   ids.sort_with((first, second) => first.is_before(second))
   for id in ids {
     owner = state.catalog.tables[id.table_id]
-    text += "insert {owner.name} {row_text(owner, state.stored.by_id[id])};\n"
+    text += "insert {owner.name} {row_text(owner, state.stored.contents()[id])};\n"
   }
 
   text += "commit;\n"

@@ -8,7 +8,7 @@ type Bucket = whole(TableId) | cell(TableId, Size, Value)
 // The keys of the rows in each bucket.
 type Index = Map<Bucket, Set<Value>>
 
-pub type Rows { pub readonly by_id: Map<RowId, Row> = Map(), index: Index = Map() }
+pub type Rows { by_id: Map<RowId, Row> = Map(), index: Index = Map() }
   // Every row is in each of its buckets.
   claim every id, row in @by_id {
     every bucket: Bucket {
@@ -35,6 +35,9 @@ pub fn Rows.new() -> Rows {
 }
 
 pub fn Rows.get(self, id: RowId) -> read Row? { @by_id.get(id) }
+
+// This is a method and not a public field, so that package.stet can limit who reads it.
+pub fn Rows.contents(self) -> read Map<RowId, Row> { @by_id }
 
 // Inserts or replaces the row, or deletes it if it's none.
 pub fn Rows.set(edit self, id: RowId, take row: Row?) {

@@ -63,7 +63,7 @@ fn ending_of(verdict: Verdict) -> Ending {
 }
 
 fn world_of(engine: Database) -> World {
-  Map.of_pairs(engine.stored.by_id.map((id, row) => {
+  Map.of_pairs(engine.stored.contents().map((id, row) => {
     [:int(key), :int(value)] = row.value else panic("both tables have two int columns")
     ((Side.all[id.table_id], key), value)
   }))

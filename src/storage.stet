@@ -64,7 +64,7 @@ fn write_checkpoint(state: Database, put: fn([u8])) {
 
   number = state.last_commit
   var writes = List<Write>()
-  for id, row in state.stored.by_id {
+  for id, row in state.stored.contents() {
     writes.push(Write { id, row })
     if writes.size == rows_per_checkpoint_record {
       put(bytes.encode(Record.commit(Commit { number, writes: replace(edit writes, []) })))

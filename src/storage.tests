@@ -7,7 +7,7 @@ with Fs, Disk, FileInfo, FileControl = FakeDisk.new()
 fn expect_saved(state: Database) {
   loaded = load("db")
   expect loaded.catalog == state.catalog
-  expect loaded.stored.by_id == state.stored.by_id
+  expect loaded.stored.contents() == state.stored.contents()
   expect loaded.last_commit == state.last_commit
 }
 
@@ -75,6 +75,6 @@ test "a power cut among checkpoints loses no confirmed commit, and tears none" {
 
   (_, state) = open("db")
   expect confirmed <= state.last_commit <= confirmed + 1
-  expect state.stored.by_id.size == 1100
-  expect state.stored.by_id.all((_, row) => row[1] == :int(state.last_commit))
+  expect state.stored.contents().size == 1100
+  expect state.stored.contents().all((_, row) => row[1] == :int(state.last_commit))
 }

@@ -22,8 +22,13 @@ pub type Reader = session | rule(name: Text)
 // Another commit has changed the row `id`, which matched `filter` before that or does now.
 pub data Conflict { reader: Reader, filter: Filter, id: RowId }
 
-// `reads` has each question that was asked, and who asked it first.
-pub type Transaction { displaced: Layer, written: Layer, pub readonly reads: Map<Filter, Reader> }
+// `reads` has each question that was asked, and who asked it first. The type is unique, so that
+// nobody can ask a copy, or put an earlier one back, and so lose a read.
+pub unique type Transaction {
+  displaced: Layer,
+  written: Layer,
+  pub readonly reads: Map<Filter, Reader>,
+}
   // Nothing that a transaction does changes its snapshot. `preserve` claims that for itself.
   claim every method except [preserve] {
     every stored: Rows, id: RowId { @snapshot(stored, id) == (old self).snapshot(stored, id) }
