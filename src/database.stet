@@ -76,7 +76,8 @@ fn Database.decide(
   edit history: Trail,
   limit: RoundLimit,
 ) -> Verdict {
-  proved require if history.changes.is_empty() { work.changes_nothing(@stored) }
+  proved require work.is_explained_by(@stored, history.changes)
+  claim if result is not :failed(_) { work.is_explained_by(@stored, history.changes) }
   claim if result is :accepted(_) {
     work.is_up_to_date(@stored) and triggers.is_settled(history, @catalog.rules)
   }

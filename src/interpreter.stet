@@ -3,7 +3,7 @@ import ./filters { Condition, Filter }
 import ./rows { Rows }
 import ./syntax { Action, Assignment, Expression, Query, Term }
 import ./transaction { Reader, Transaction }
-import ./values { Change, Row, RowId, Value }
+import ./values { Change, Row, RowId, Value, leads }
 
 pub type Fault = duplicate_key(RowId) | overflow
 
@@ -16,19 +16,46 @@ pub fn perform(
   actions: [Action],
   take variables: List<Row> = [],
 ) -> List<Change> {
+  claim work.continues(old work)
+  claim if succeeds {
+    every id: RowId {
+      leads(result, id, (old work).view(stored, id), work.view(stored, id))
+    }
+  }
+
   var context = Context { stored, reader, variables }
   context.perform_all(edit work, actions)
   context.effects
 }
 
 pub fn select(edit work: Transaction, stored: Rows, query: Query) -> List<Row> {
+  claim work.has_only_read_since(old work)
+
   Context { stored, reader: :session, variables: [] }.find(edit work, query)
     .map(((_, row)) => copy row)
 }
 
 type Context { stored: read Rows, reader: Reader, variables: List<Row>, effects: List<Change> = [] }
 
+// The effects have kept up with all that was done to the transaction since `earlier_work`.
+spec fn Context.has_recorded(
+  self,
+  work: Transaction,
+  earlier: Context,
+  earlier_work: Transaction,
+) -> Bool {
+  identical(@stored, earlier.stored)
+    and work.continues(earlier_work)
+    and every id: RowId, start: Row? {
+      if leads(earlier.effects, id, start, earlier_work.view(@stored, id)) {
+        leads(@effects, id, start, work.view(@stored, id))
+      }
+    }
+}
+
 fn Context.perform_all(edit self, edit work: Transaction, actions: [Action]) {
+  claim @has_recorded(work, old self, old work)
+
   for action in actions {
     match action {
       :insert(table_id, values) => {
@@ -54,6 +81,8 @@ fn Context.perform_all(edit self, edit work: Transaction, actions: [Action]) {
 
 // Every new row is worked out before any is written, so the order of the keys doesn't matter.
 fn Context.update(edit self, edit work: Transaction, query: Query, assignments: [Assignment]) {
+  claim @has_recorded(work, old self, old work)
+
   var updated = @find(edit work, query)
   for edit entry in updated {
     var cells = copy entry.1.value
@@ -70,16 +99,22 @@ fn Context.update(edit self, edit work: Transaction, query: Query, assignments: 
 }
 
 fn Context.write(edit self, edit work: Transaction, id: RowId, row: Row?) {
+  claim @has_recorded(work, old self, old work)
+
   change = work.write(@stored, id, row, @reader)
   if change.before != change.after { @effects.push(change) }
 }
 
 fn Context.find(self, edit work: Transaction, query: Query) -> List<(RowId, Row)> {
+  claim work.has_only_read_since(old work)
+
   filter = @filter_for(edit work, query)
   work.find(@stored, filter, @reader)
 }
 
 fn Context.filter_for(self, edit work: Transaction, query: Query) -> Filter {
+  claim work.has_only_read_since(old work)
+
   conditions = query.clauses.map(clause => {
     Condition {
       column: clause.column,
@@ -92,6 +127,8 @@ fn Context.filter_for(self, edit work: Transaction, query: Query) -> Filter {
 }
 
 fn Context.evaluate(self, edit work: Transaction, expression: Expression) -> Value {
+  claim work.has_only_read_since(old work)
+
   match expression {
     :literal(value) => value
     :field(variable, column) => @variables[variable][column]
@@ -112,11 +149,15 @@ fn Context.evaluate(self, edit work: Transaction, expression: Expression) -> Val
 }
 
 fn Context.is_true(self, edit work: Transaction, condition: Expression) -> Bool {
+  claim work.has_only_read_since(old work)
+
   :bool(truth) = @evaluate(edit work, condition) else panic("the parser checks a condition's type")
   truth
 }
 
 fn Context.add_up(self, edit work: Transaction, terms: [Term]) -> Int {
+  claim work.has_only_read_since(old work)
+
   var total: i128 = 0
   for term in terms {
     :int(number) = @evaluate(edit work, term.value) else panic("the parser checks a term's type")

@@ -39,6 +39,30 @@ test "a rule's read loses a race, and the retry hides the theme and its bundle" 
   })
 }
 
+test "every row that a loop changes is given a cause, and fires the next rule" with scenarios {
+  script = `
+    table t (id int);
+    table log (id int);
+    rule fill on delete of members { for each in releases { insert t (id = each.id); } }
+    rule note on insert of t { insert log (id = new.id); }
+    delete members;
+    `
+
+  output = `
+    committed as #2
+      1. delete members (id = 1, bundle = "starter", theme = "aurora")
+      round 1: fill, because of 1
+        2. insert t (id = 1)
+        3. insert t (id = 2)
+      round 1: note, because of 2
+        4. insert log (id = 1)
+      round 1: note, because of 3
+        5. insert log (id = 2)
+    `
+
+  with_marketplace(() => expect_run(script, 0, output))
+}
+
 test "a session that counted an empty table loses to an insert" with scenarios {
   script = `
     table t (id int, n int);

@@ -17,6 +17,8 @@ pub type Trail {
   pub readonly firings: List<Firing> = [],
   seen: Map<Text, Position> = Map(),
 }
+  claim @edit_count <= @changes.size
+
   // Every change is the session's, or has causes that came before it. So each leads back to an
   // edit.
   claim every position in @edit_count..@changes.size {
@@ -46,6 +48,14 @@ pub spec fn sums_up(changes: [Change], start: Int, net: NetChange) -> Bool {
     and every position in net.positions {
       first <= position <= last and changes[position].id == net.change.id
     }
+}
+
+// The session's own changes.
+pub spec fn Trail.edits(self) -> [Change] { @changes[..@edit_count] }
+
+// It has only been added to since it was `earlier`.
+pub spec fn Trail.extends(self, earlier: Trail) -> Bool {
+  @edit_count == earlier.edit_count and earlier.changes.is_prefix_of(@changes)
 }
 
 pub fn Trail.new(take edits: List<Change>) -> Trail {

@@ -4,7 +4,7 @@
 // versions of rows that others have changed since it began, and above those its own writes.
 import ./filters { Filter }
 import ./rows { Rows }
-import ./values { Change, Row, RowId }
+import ./values { Change, Row, RowId, leads }
 
 // Rows that stand in for those below them. An id that's covered but has no row reads as missing.
 type Layer { rows: Rows, covered: Set<RowId> }
@@ -51,6 +51,21 @@ pub spec fn Transaction.view(self, stored: Rows, id: RowId) -> Row? {
 
 pub spec fn Transaction.changes_nothing(self, stored: Rows) -> Bool {
   every id: RowId { @view(stored, id) == @snapshot(stored, id) }
+}
+
+// It has the snapshot of `earlier`, and all of its reads.
+pub spec fn Transaction.continues(self, earlier: Transaction) -> Bool {
+  identical(@displaced, earlier.displaced)
+    and every filter, _ in earlier.reads { @reads.has(filter) }
+}
+
+pub spec fn Transaction.has_only_read_since(self, earlier: Transaction) -> Bool {
+  @continues(earlier) and identical(@written, earlier.written)
+}
+
+// The changes are all that took each row from the snapshot to the view.
+pub spec fn Transaction.is_explained_by(self, stored: Rows, changes: [Change]) -> Bool {
+  every id: RowId { leads(changes, id, @snapshot(stored, id), @view(stored, id)) }
 }
 
 // The snapshot has its own copy of the row, so it no longer depends on what's stored.
@@ -172,13 +187,28 @@ pub fn Transaction.net_changes(self, stored: Rows) -> List<Change> {
     }
   }
 
+  claim result.all_distinct(change => change.id)
+  claim @is_explained_by(stored, result)
+
   var changes = List<Change>()
   for id in @written.covered {
+    invariant changes.all_distinct(change => change.id)
+    invariant every change in changes { not _rest.has(change.id) }
+    invariant every other: RowId {
+      if not _rest.has(other) and @view(stored, other) != @snapshot(stored, other) {
+        any change in changes { change.id == other }
+      }
+    }
+
     change = Change { id, before: @original(stored, id), after: @current(stored, id) }
     if change.before != change.after { changes.push(change) }
   }
 
   changes.sort_with((first, second) => first.id.is_before(second.id))
+  prove every id: RowId { leads(changes, id, @snapshot(stored, id), @view(stored, id)) } by {
+    values.leads_directly(changes, id, @snapshot(stored, id), @view(stored, id))
+  }
+
   changes
 }
 

@@ -4,7 +4,7 @@ import ./rows { Rows }
 import ./syntax { Rule }
 import ./trail { Trail }
 import ./transaction { Transaction }
-import ./values { Change, Row, RowId }
+import ./values { Change, Row, RowId, leads }
 
 pub type RoundLimit = Int where it >= 1
 
@@ -25,6 +25,9 @@ pub fn settle(
   rules: [Rule],
   limit: RoundLimit,
 ) {
+  proved require work.is_explained_by(stored, history.changes)
+  claim work.continues(old work) and history.extends(old history)
+  claim if succeeds { work.is_explained_by(stored, history.changes) }
   claim if succeeds { is_settled(history, rules) }
   claim if succeeds and (old history).firings.is_empty() {
     every firing in history.firings { firing.round <= limit }
@@ -55,10 +58,14 @@ spec fn has_grown(before: Trail, after: Trail, round: Int) -> Bool {
 
 // Fires the rule on each net change since its last turn. It sees its own effects in its next turn.
 fn take_turn(edit work: Transaction, edit history: Trail, stored: Rows, rule: Rule, round: Int) {
+  proved require work.is_explained_by(stored, history.changes)
+  claim work.continues(old work) and history.extends(old history)
+  claim if succeeds { work.is_explained_by(stored, history.changes) }
   claim has_grown(old history, history, round)
 
   for net in history.take_unseen(rule.name, rule.table_id) {
     if not rule.events.has(net.change.event()) { continue }
+    spec earlier = work
     effects = interpreter.perform(
       edit work,
       stored,
@@ -67,6 +74,19 @@ fn take_turn(edit work: Transaction, edit history: Trail, stored: Rows, rule: Ru
       variables_for(net.change),
     ) catch fault {
       fail RuleFailure.fault(rule.name, net.change.id, fault)
+    }
+
+    prove every id: RowId {
+      leads(history.changes + effects, id, work.snapshot(stored, id), work.view(stored, id))
+    } by {
+      values.leads_on(
+        history.changes,
+        effects,
+        id,
+        work.snapshot(stored, id),
+        earlier.view(stored, id),
+        work.view(stored, id),
+      )
     }
 
     history.add_firing(rule.name, round, net.positions, effects)

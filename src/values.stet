@@ -37,3 +37,40 @@ pub fn Change.event(self) -> Event {
 pub fn Change.row(self) -> Row {
   @after else @before else panic("a change has a row on one side")
 }
+
+// The changes are the whole story of how the row got from `from` to `to`. Each of its changes is a
+// real one, and starts where the one before left off.
+pub spec fn leads(changes: [Change], id: RowId, from: Row?, to: Row?) -> Bool {
+  last = changes.last() else return from == to
+  earlier = changes[..changes.size - 1]
+  if last.id != id { return leads(earlier, id, from, to) }
+  last.after == to and last.before != to and leads(earlier, id, from, last.before)
+}
+
+// One story can carry on where another ends.
+pub proof fn leads_on(
+  first: [Change],
+  second: [Change],
+  id: RowId,
+  from: Row?,
+  midway: Row?,
+  to: Row?,
+) {
+  claim if leads(first, id, from, midway) and leads(second, id, midway, to) {
+    leads(first + second, id, from, to)
+  }
+}
+
+// Where no row is listed twice, a row's story is its one change, or else that nothing happened.
+pub proof fn leads_directly(changes: [Change], id: RowId, from: Row?, to: Row?) {
+  require changes.all_distinct(change => change.id)
+  claim every change in changes {
+    if change.id == id and change.before == from and change.after == to and from != to {
+      leads(changes, id, from, to)
+    }
+  }
+
+  claim if from == to and every change in changes { change.id != id } {
+    leads(changes, id, from, to)
+  }
+}
