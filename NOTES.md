@@ -3,7 +3,8 @@
 ## Open questions about the spec
 - **What is a round?** Taken as one turn for every rule, highest priority first. A rule sees what
   the rules before it did in the same round. The limit counts the rounds in which a rule changes a
-  row, so the last round, which only finds that nothing changes, is free.
+  row, so the last round, which only finds that nothing changes, is free. A round counts even if the
+  rules undo in it all that they changed.
 - **Does "inserted and deleted triggers nothing" hold when a rule does the deleting?** It holds for
   every rule that hadn't seen the insert yet. A rule that had seen it sees the delete too, since
   otherwise a rule that keeps a count would end up wrong.

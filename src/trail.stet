@@ -1,5 +1,5 @@
 // Every change of one commit in order, with its causes, and how far each rule has read.
-import ./values { Change, RowId, TableId }
+import ./values { Change, Row, RowId, TableId, leads }
 
 // A change's place in the trail.
 pub type Position = Size
@@ -18,6 +18,7 @@ pub type Trail {
   seen: Map<Text, Position> = Map(),
 }
   claim @edit_count <= @changes.size
+  claim every _, position in @seen { position <= @changes.size }
 
   // Every change is the session's, or has causes that came before it. So each leads back to an
   // edit.
@@ -50,6 +51,12 @@ pub spec fn sums_up(changes: [Change], start: Int, net: NetChange) -> Bool {
     }
 }
 
+// The difference is listed if it's a real one, and nothing else is listed for its row.
+pub spec fn shows(listed: [NetChange], difference: Change) -> Bool {
+  (difference.before == difference.after or any net in listed { net.change.id == difference.id })
+    and every net in listed { net.change.id != difference.id or net.change == difference }
+}
+
 // The session's own changes.
 pub spec fn Trail.edits(self) -> [Change] { @changes[..@edit_count] }
 
@@ -64,6 +71,20 @@ pub fn Trail.new(take edits: List<Change>) -> Trail {
 
 // Returns the position of the first change that the rule hasn't been shown.
 pub fn Trail.seen_by(self, rule: Str) -> Position { @seen.get(rule) else 0 }
+
+// The row as it was when the rule's last turn began, if it was `initial` in the snapshot.
+pub spec fn Trail.last_seen(self, rule: Str, id: RowId, initial: Row?) -> Row? {
+  row_after(@changes[..@seen_by(rule)], id, initial)
+}
+
+spec fn row_after(changes: [Change], id: RowId, initial: Row?) -> Row? {
+  claim every now: Row? {
+    if leads(changes, id, initial, now) { result == now }
+  }
+
+  last = changes.last() else return initial
+  if last.id == id { last.after } else { row_after(changes[..changes.size - 1], id, initial) }
+}
 
 // Returns the table's net changes since the rule last asked, in the order of their keys.
 pub fn Trail.take_unseen(edit self, rule: Str, table_id: TableId) -> List<NetChange> {
@@ -84,6 +105,15 @@ pub fn Trail.take_unseen(edit self, rule: Str, table_id: TableId) -> List<NetCha
 
   claim every i in 0..result.size {
     every j in 0..i { result[i].change.id != result[j].change.id }
+  }
+
+  // So it's shown just how each row differs from when it last looked.
+  claim every id: RowId, initial: Row?, now: Row? {
+    if id.table_id == table_id and leads(@changes, id, initial, now) {
+      shows(result, Change { id, before: (old self).last_seen(rule, id, initial), after: now })
+    }
+  } by {
+    spans_the_difference(@changes, (old self).seen_by(rule), id, initial, now)
   }
 
   // Its next turn starts where this one ends, and no other rule misses anything.
@@ -148,4 +178,30 @@ pub fn Trail.add_firing(
   start = @changes.size
   @changes.append(effects)
   @firings.push(Firing { rule, round, causes, start, end: @changes.size })
+}
+
+// From `start` on, a row's first change starts from how it was then, and its last ends as it is
+// now.
+proof fn spans_the_difference(changes: [Change], start: Int, id: RowId, initial: Row?, now: Row?) {
+  require 0 <= start <= changes.size and leads(changes, id, initial, now)
+
+  spec was = row_after(changes[..start], id, initial)
+  claim every first: Int, last: Int {
+    if spans(changes, start, first, last) and changes[first].id == id {
+      changes[first].before == was and changes[last].after == now
+    }
+  }
+
+  claim was == now or any position in start..changes.size { changes[position].id == id }
+
+  if changes.last() is some(latest) {
+    earlier = changes[..changes.size - 1]
+    spans_the_difference(
+      earlier,
+      min(start, earlier.size),
+      id,
+      initial,
+      if latest.id == id { latest.before } else { now },
+    )
+  }
 }

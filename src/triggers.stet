@@ -11,9 +11,32 @@ pub type RoundLimit = Int where it >= 1
 // `trigger` is the row whose change the rule was firing on.
 pub type RuleFailure = unsettled(RoundLimit) | fault(rule: Text, trigger: RowId, Fault)
 
+// The change is how a row now differs from when the rule last looked, and is one of its events.
+pub spec fn is_due(
+  work: Transaction,
+  history: Trail,
+  stored: Rows,
+  rule: Rule,
+  change: Change,
+) -> Bool {
+  change.id.table_id == rule.table_id
+    and rule.events.has(change.event())
+    and change.before == history.last_seen(rule.name, change.id, work.snapshot(stored, change.id))
+    and change.after == work.view(stored, change.id)
+    and change.before != change.after
+}
+
 // No change is left that some rule hasn't been shown.
 pub spec fn is_settled(history: Trail, rules: [Rule]) -> Bool {
   every rule in rules { history.seen_by(rule.name) == history.changes.size }
+}
+
+// Once they've settled, every rule has seen each row as the transaction leaves it.
+pub proof fn nothing_is_due(work: Transaction, history: Trail, stored: Rows, rules: [Rule]) {
+  require work.is_explained_by(stored, history.changes) and is_settled(history, rules)
+  claim every rule in rules {
+    every change: Change { not is_due(work, history, stored, rule, change) }
+  }
 }
 
 // The rules have to be in the order that they fire. What they read and write goes into `work`, just
@@ -33,6 +56,21 @@ pub fn settle(
     every firing in history.firings { firing.round <= limit }
   }
 
+  // Rounds are numbered as they run, and the one past the limit only checks that nothing changes.
+  claim before run_round(rules: order, round: round) {
+    identical(order, rules) and round == run_round.calls.size + 1 and round <= limit + 1
+  }
+
+  // It gives up only if the rules needed another round.
+  claim if fails RuleFailure.unsettled(_) {
+    any firing in history.firings { firing.round > limit }
+  }
+
+  // No change is marked as seen, and no rule runs, outside that rule's turn.
+  claim never uses take_turn except [run_round]
+  claim never uses Trail.take_unseen except [take_turn]
+  claim never uses interpreter.perform except [take_turn]
+
   var rounds = 0
   loop {
     invariant rounds <= limit
@@ -41,19 +79,35 @@ pub fn settle(
     }
 
     size = history.changes.size
-    for rule in rules { take_turn(edit work, edit history, stored, rule, rounds + 1) }
+    run_round(edit work, edit history, stored, rules, rounds + 1)
     if history.changes.size == size { return }
     if rounds == limit { fail RuleFailure.unsettled(limit) }
     rounds += 1
   }
 }
 
-// Any new firing is in this round, and has changed something.
+// Any new firing is in this round and has changed something, and any new change has such a firing.
 spec fn has_grown(before: Trail, after: Trail, round: Int) -> Bool {
-  after.changes.size >= before.changes.size and every firing in after.firings {
-    before.firings.has(firing)
-      or (firing.round == round and after.changes.size > before.changes.size)
+  after.changes.size >= before.changes.size
+    and (after.changes.size == before.changes.size
+      or any firing in after.firings { firing.round == round })
+    and every firing in after.firings {
+      before.firings.has(firing)
+        or (firing.round == round and after.changes.size > before.changes.size)
+    }
+}
+
+fn run_round(edit work: Transaction, edit history: Trail, stored: Rows, rules: [Rule], round: Int) {
+  proved require work.is_explained_by(stored, history.changes)
+
+  // Every rule takes one turn, in order.
+  claim before take_turn(rule: next) {
+    rules.get(take_turn.calls.size) is some(rule) and identical(next, rule)
   }
+
+  claim if succeeds { take_turn.calls.size == rules.size }
+
+  for rule in rules { take_turn(edit work, edit history, stored, rule, round) }
 }
 
 // Fires the rule on each net change since its last turn. It sees its own effects in its next turn.
@@ -63,19 +117,38 @@ fn take_turn(edit work: Transaction, edit history: Trail, stored: Rows, rule: Ru
   claim if succeeds { work.is_explained_by(stored, history.changes) }
   claim has_grown(old history, history, round)
 
-  for net in history.take_unseen(rule.name, rule.table_id) {
-    if not rule.events.has(net.change.event()) { continue }
-    spec earlier = work
-    effects = interpreter.perform(
-      edit work,
-      stored,
-      :rule(rule.name),
-      rule.body,
-      variables_for(net.change),
-    ) catch fault {
-      fail RuleFailure.fault(rule.name, net.change.id, fault)
+  // It fires on every change that's due, once, and on nothing else.
+  claim before fire(change: change) {
+    is_due(old work, old history, stored, rule, change) and not fire(change: change) called
+  }
+
+  claim if succeeds {
+    every change: Change {
+      if is_due(old work, old history, stored, rule, change) { fire(change: change) returned _ }
+    }
+  }
+
+  // A firing's effects are put down to this rule, and to changes of the row that it fired on.
+  claim before Trail.add_firing(so_far, name, _, causes, _) {
+    last fire(change: change) returned _
+      and name == rule.name
+      and every cause in causes { so_far.changes.get(cause)?.id == change.id }
+  }
+
+  // Its next turn starts from the rows as they were when this one began.
+  claim every id: RowId {
+    history.last_seen(rule.name, id, work.snapshot(stored, id)) == (old work).view(stored, id)
+  }
+
+  unseen = history.take_unseen(rule.name, rule.table_id)
+  for at, net in unseen {
+    invariant every done in unseen[..at] {
+      not rule.events.has(done.change.event()) or fire(change: done.change) returned _
     }
 
+    if not rule.events.has(net.change.event()) { continue }
+    spec earlier = work
+    effects = fire(edit work, stored, rule, net.change)
     prove every id: RowId {
       leads(history.changes + effects, id, work.snapshot(stored, id), work.view(stored, id))
     } by {
@@ -90,6 +163,23 @@ fn take_turn(edit work: Transaction, edit history: Trail, stored: Rows, rule: Ru
     }
 
     history.add_firing(rule.name, round, net.positions, effects)
+  }
+}
+
+// Runs the rule's body on one net change, and returns its effects.
+fn fire(edit work: Transaction, stored: Rows, rule: Rule, change: Change) -> List<Change> {
+  claim if succeeds {
+    interpreter.perform.calls.size == 1 and interpreter.perform(actions: rule.body) returned _
+  }
+
+  interpreter.perform(
+    edit work,
+    stored,
+    :rule(rule.name),
+    rule.body,
+    variables_for(change),
+  ) catch fault {
+    fail RuleFailure.fault(rule.name, change.id, fault)
   }
 }
 

@@ -62,6 +62,18 @@ test "rules may use all of their rounds, and no more" {
   expect firings([count_to_3], [insert_one], limit: 2) fails RuleFailure.unsettled(2)
 }
 
+test "a rule that undoes its own change triggers nothing, but uses a round" {
+  scratch = `rule scratch priority 1 on insert of log { update t set n = 1; update t set n = 0; }`
+  expect firings([scratch, logger("all")], [insert_one], limit: 2) == ["1 all", "2 scratch"]
+  expect firings([scratch, logger("all")], [insert_one], limit: 1) fails RuleFailure.unsettled(1)
+}
+
+test "old and new are the two ends of the net change" {
+  twice = `rule twice on insert of t { update t set n = 1; update t set n = 2; }`
+  ends = `rule ends priority 1 on update of t when old.n = 0 and new.n = 2 { delete t; }`
+  expect firings([twice, ends], [insert_one]) == ["1 twice", "2 ends"]
+}
+
 test "a write that changes nothing triggers nothing" {
   expect firings(
     [`rule same on insert, update of t { update t set n = 7; }`],
