@@ -9,7 +9,7 @@ import ./syntax { Action, Definition, Query }
 import ./trail { Trail }
 import ./transaction { Conflict, Transaction }
 import ./triggers { RoundLimit, RuleFailure }
-import ./values { Row, RowId }
+import ./values { Change, Row, RowId, leads }
 
 // A row that's none is deleted.
 pub data Write { id: RowId, row: Row? }
@@ -19,6 +19,16 @@ pub data Commit { number: Int, writes: List<Write> }
 
 pub spec fn Commit.touches(self, id: RowId) -> Bool {
   any write in @writes { write.id == id }
+}
+
+// Applying the commit to the stored rows does just what the changes do.
+pub spec fn Commit.is_explained_by(self, stored: Rows, changes: [Change]) -> Bool {
+  every write in @writes { leads(changes, write.id, stored.get(write.id), write.row) }
+    and every id: RowId { @touches(id) or cancel_out(changes, id) }
+}
+
+pub spec fn cancel_out(changes: [Change], id: RowId) -> Bool {
+  any row: Row? { leads(changes, id, row, row) }
 }
 
 pub type Verdict = accepted(Commit) | unchanged | failed(RuleFailure) | conflict(Conflict)
@@ -62,7 +72,47 @@ pub fn Database.roll_back(edit self, session: Str) { _ = @open.swap_remove(sessi
 // Ends the session's transaction, runs the rules on it and validates it. If it's accepted, it has
 // to be applied before any other transaction is finished.
 pub fn Database.finish(edit self, session: Str, limit: RoundLimit) -> Outcome {
+  require @open.has(session)
+  spec edited = (old @open)[session]
   claim identical(@stored, old @stored) and not @open.has(session)
+
+  // The trail starts with the session's net changes, and if there are none, no rule runs.
+  claim result.history.edits() == edited.net_changes(@stored)
+  claim if edited.changes_nothing(@stored) {
+    result.verdict is :unchanged and triggers.settle never called
+  } else {
+    triggers.settle.calls.size == 1
+  }
+
+  // It fails only if the rules do. Otherwise they have settled, within the limit.
+  claim before triggers.settle(rules: rules, limit: given) {
+    identical(rules, (old self).catalog.rules[..]) and given == limit
+  }
+
+  claim if result.verdict is :failed(failure) {
+    any triggers.settle failed cause { cause == failure }
+  } else {
+    triggers.settle never failed _
+      and triggers.is_settled(result.history, @catalog.rules)
+      and every firing in result.history.firings { firing.round <= limit }
+  }
+
+  // It's a conflict just when something that the session or the rules read no longer stands.
+  claim if result.verdict is :accepted(_) { edited.is_up_to_date(@stored) }
+  claim every triggers.settle(work: settled) returned _ {
+    settled.continues(edited)
+      and settled.is_explained_by(@stored, result.history.changes)
+      and (result.verdict is :conflict(_)) == not settled.is_up_to_date(@stored)
+  }
+
+  // A commit is whole, has nothing that lacks a cause, and overwrites no change that it didn't see.
+  claim if result.verdict is :accepted(commit) {
+    commit.is_explained_by(@stored, result.history.changes) and commit.number == @last_commit + 1
+  }
+
+  claim if result.verdict is :unchanged {
+    every id: RowId { cancel_out(result.history.changes, id) }
+  }
 
   var work = @open.swap_remove(session) else panic("only an open transaction is finished")
   var history = Trail.new(work.net_changes(@stored))
@@ -77,6 +127,7 @@ fn Database.decide(
   limit: RoundLimit,
 ) -> Verdict {
   proved require work.is_explained_by(@stored, history.changes)
+  claim work.continues(old work) and history.extends(old history)
   claim if result is not :failed(_) { work.is_explained_by(@stored, history.changes) }
   claim if result is :accepted(_) {
     work.is_up_to_date(@stored) and triggers.is_settled(history, @catalog.rules)
