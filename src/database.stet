@@ -42,6 +42,17 @@ pub type Database {
   pub readonly last_commit: Int = 0,
   pub readonly open: Map<Text, Transaction> = Map(),
 }
+  // Only a commit changes the stored rows.
+  claim every method except [apply] {
+    identical(@stored, old @stored) and @last_commit == old @last_commit
+  }
+
+// No other session's transaction has begun, changed or ended.
+pub spec fn Database.has_left_others(self, session: Str, earlier: Database) -> Bool {
+  every other: Text {
+    other == session or identical(@open.get(other), earlier.open.get(other))
+  }
+}
 
 pub fn Database.new() -> Database { Database { catalog: Catalog.new(), stored: Rows.new() } }
 
@@ -54,27 +65,43 @@ pub fn Database.define(edit self, definition: Definition) {
 
 pub fn Database.begin(edit self, session: Str) {
   require not @open.has(session)
+  claim @has_left_others(session, old self)
+  claim @open.get(session) is some(work) and every id: RowId {
+    work.snapshot(@stored, id) == @stored.get(id) and work.view(@stored, id) == @stored.get(id)
+  }
 
   @open[session] = Transaction.new()
 }
 
 pub fn Database.select(edit self, session: Str, query: Query) -> List<Row> {
+  require @open.has(session)
+  claim @has_left_others(session, old self)
+  claim @open.get(session) is some(work) and work.has_only_read_since((old @open)[session])
+
   interpreter.select(edit @open[session], @stored, query)
 }
 
 // After a fault, the action may be partly done, so the transaction has to be rolled back.
 pub fn Database.perform(edit self, session: Str, action: Action) {
+  require @open.has(session)
+  claim @has_left_others(session, old self)
+  claim @open.get(session) is some(work) and work.continues((old @open)[session])
+
   _ = interpreter.perform(edit @open[session], @stored, :session, [action])
 }
 
-pub fn Database.roll_back(edit self, session: Str) { _ = @open.swap_remove(session) }
+pub fn Database.roll_back(edit self, session: Str) {
+  claim @has_left_others(session, old self) and not @open.has(session)
+
+  _ = @open.swap_remove(session)
+}
 
 // Ends the session's transaction, runs the rules on it and validates it. If it's accepted, it has
 // to be applied before any other transaction is finished.
 pub fn Database.finish(edit self, session: Str, limit: RoundLimit) -> Outcome {
   require @open.has(session)
   spec edited = (old @open)[session]
-  claim identical(@stored, old @stored) and not @open.has(session)
+  claim @has_left_others(session, old self) and not @open.has(session)
 
   // The trail starts with the session's net changes, and if there are none, no rule runs.
   claim result.history.edits() == edited.net_changes(@stored)
@@ -177,9 +204,9 @@ pub fn Database.apply(edit self, commit: Commit) {
     }
   }
 
-  // No open transaction notices.
+  // No open transaction notices, or forgets what it has read.
   claim every session, work in old @open {
-    @open.get(session) is some(kept) and every id: RowId {
+    @open.get(session) is some(kept) and identical(kept.reads, work.reads) and every id: RowId {
       kept.view(@stored, id) == work.view(old @stored, id)
         and kept.snapshot(@stored, id) == work.snapshot(old @stored, id)
     }

@@ -20,6 +20,9 @@ unique type Runner {
 // Returns false if any transaction was discarded.
 pub fn run(folder: Path, script: Str, round_limit: RoundLimit) -> Bool {
   claim never uses Storage.commit except [Runner.commit]
+  claim never uses Database.finish except [Runner.commit]
+  claim never uses Database.apply except [Storage.commit, storage.open]
+  claim before Database.finish(_, _, limit) { limit == round_limit }
 
   (files, state) = storage.open(folder)
   statements = parser.parse_script(script, state.catalog)
@@ -40,6 +43,13 @@ pub fn run(folder: Path, script: Str, round_limit: RoundLimit) -> Bool {
 }
 
 fn Runner.run_command(edit self, session: Str, command: Command) {
+  // Neither a half-done action nor the rest of its transaction can be committed.
+  claim if Database.perform failed _ {
+    not @state.open.has(session) and Database.finish never called
+  }
+
+  claim if (old @discarded).has(session) { Runner.dispatch never called }
+
   if @discarded.has(session) {
     // The rest of a failed transaction mustn't run as if each edit stood by itself.
     if command is :commit | :rollback { @discarded.swap_remove(session) }

@@ -52,6 +52,9 @@ pub fn Storage.commit(edit self, edit state: Database, commit: Commit) {
   claim before wal.BlockingLog.append(_, record) { record == bytes.encode(Record.commit(commit)) }
   claim wal.BlockingLog.append.calls.size <= 1
   claim if fails { identical(state, old state) }
+  claim if succeeds {
+    Database.apply(commit: commit) returned _ and state.last_commit == commit.number
+  }
 
   @log.append(bytes.encode(Record.commit(commit)))
   state.apply(commit)
