@@ -77,6 +77,7 @@ pub fn Database.select(edit self, session: Str, query: Query) -> List<Row> {
   require @open.has(session)
   claim @has_left_others(session, old self)
   claim @open.get(session) is some(work) and work.has_only_read_since((old @open)[session])
+  claim if succeeds { interpreter.has_asked(@open[session], query) }
 
   interpreter.select(edit @open[session], @stored, query)
 }

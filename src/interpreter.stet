@@ -7,6 +7,20 @@ import ./values { Change, Row, RowId, Value, leads }
 
 pub type Fault = duplicate_key(RowId) | overflow
 
+// The query is among the transaction's reads, with some value for each of its clauses.
+pub spec fn has_asked(work: Transaction, query: Query) -> Bool {
+  any filter, _ in work.reads { stands_for(filter, query) }
+}
+
+spec fn stands_for(filter: Filter, query: Query) -> Bool {
+  filter.table_id == query.table_id
+    and filter.conditions.size == query.clauses.size
+    and every at, clause in query.clauses {
+      filter.conditions[at].column == clause.column
+        and filter.conditions[at].comparison == clause.comparison
+    }
+}
+
 // Returns the changes that the actions made, in order. After a fault, some of them are still in the
 // transaction, so it has to be discarded.
 pub fn perform(
@@ -30,6 +44,7 @@ pub fn perform(
 
 pub fn select(edit work: Transaction, stored: Rows, query: Query) -> List<Row> {
   claim work.has_only_read_since(old work)
+  claim if succeeds { has_asked(work, query) }
 
   Context { stored, reader: :session, variables: [] }.find(edit work, query)
     .map(((_, row)) => copy row)
@@ -56,25 +71,32 @@ spec fn Context.has_recorded(
 fn Context.perform_all(edit self, edit work: Transaction, actions: [Action]) {
   claim @has_recorded(work, old self, old work)
 
-  for action in actions {
-    match action {
-      :insert(table_id, values) => {
-        row = Frozen.of(values.map(value => @evaluate(edit work, value)))
-        id = RowId { table_id, key: row[0] }
-        if work.exists(@stored, Filter.by_key(id), @reader) { fail Fault.duplicate_key(id) }
-        @write(edit work, id, row)
-      }
-      :update(query, assignments) => @update(edit work, query, assignments)
-      :delete(query) => for (id, _) in @find(edit work, query) { @write(edit work, id, none) }
-      :for_each(query, body) => for (_, row) in @find(edit work, query) {
-        @variables.push(row)
-        @perform_all(edit work, body)
-        _ = @variables.pop()
-      }
-      :branch(condition, if_true, if_false) => {
-        is_true = @is_true(edit work, condition)
-        @perform_all(edit work, if is_true { if_true } else { if_false })
-      }
+  for action in actions { @perform(edit work, action) }
+}
+
+fn Context.perform(edit self, edit work: Transaction, action: Action) {
+  claim @has_recorded(work, old self, old work)
+  claim if succeeds and action is :update(query, _) | :delete(query) | :for_each(query, _) {
+    has_asked(work, query)
+  }
+
+  match action {
+    :insert(table_id, values) => {
+      row = Frozen.of(values.map(value => @evaluate(edit work, value)))
+      id = RowId { table_id, key: row[0] }
+      if work.exists(@stored, Filter.by_key(id), @reader) { fail Fault.duplicate_key(id) }
+      @write(edit work, id, row)
+    }
+    :update(query, assignments) => @update(edit work, query, assignments)
+    :delete(query) => for (id, _) in @find(edit work, query) { @write(edit work, id, none) }
+    :for_each(query, body) => for (_, row) in @find(edit work, query) {
+      @variables.push(row)
+      @perform_all(edit work, body)
+      _ = @variables.pop()
+    }
+    :branch(condition, if_true, if_false) => {
+      is_true = @is_true(edit work, condition)
+      @perform_all(edit work, if is_true { if_true } else { if_false })
     }
   }
 }
@@ -82,6 +104,7 @@ fn Context.perform_all(edit self, edit work: Transaction, actions: [Action]) {
 // Every new row is worked out before any is written, so the order of the keys doesn't matter.
 fn Context.update(edit self, edit work: Transaction, query: Query, assignments: [Assignment]) {
   claim @has_recorded(work, old self, old work)
+  claim if succeeds { has_asked(work, query) }
 
   var updated = @find(edit work, query)
   for edit entry in updated {
@@ -107,6 +130,7 @@ fn Context.write(edit self, edit work: Transaction, id: RowId, row: Row?) {
 
 fn Context.find(self, edit work: Transaction, query: Query) -> List<(RowId, Row)> {
   claim work.has_only_read_since(old work)
+  claim if succeeds { has_asked(work, query) }
 
   filter = @filter_for(edit work, query)
   work.find(@stored, filter, @reader)
@@ -114,6 +138,7 @@ fn Context.find(self, edit work: Transaction, query: Query) -> List<(RowId, Row)
 
 fn Context.filter_for(self, edit work: Transaction, query: Query) -> Filter {
   claim work.has_only_read_since(old work)
+  claim if succeeds { stands_for(result, query) }
 
   conditions = query.clauses.map(clause => {
     Condition {
@@ -128,6 +153,7 @@ fn Context.filter_for(self, edit work: Transaction, query: Query) -> Filter {
 
 fn Context.evaluate(self, edit work: Transaction, expression: Expression) -> Value {
   claim work.has_only_read_since(old work)
+  claim if succeeds and expression is :exists(query) | :count(query) { has_asked(work, query) }
 
   match expression {
     :literal(value) => value

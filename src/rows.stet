@@ -88,6 +88,7 @@ fn buckets_of(id: RowId, row: Row) -> List<Bucket> {
 // Returns the ids of the rows that match, in no particular order.
 pub fn Rows.find(self, filter: Filter) -> List<RowId> {
   claim every id: RowId { result.has(id) == filter.selects(id, @get(id)) }
+  claim result.all_distinct(id => id)
 
   var found = List<RowId>()
   keys = @index.get(@smallest_bucket(filter)) else return found

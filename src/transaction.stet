@@ -112,6 +112,7 @@ pub fn Transaction.find(
   reader: Reader,
 ) -> List<(RowId, Row)> {
   claim @reads.has(filter)
+  claim result.all_distinct(entry => entry.0)
   claim every entry in result {
     @view(stored, entry.0) == entry.1 and filter.matches(entry.0, entry.1)
   }
@@ -125,8 +126,11 @@ pub fn Transaction.find(
   @note_read(filter, reader)
   var found = @written.rows.find(filter)
   found += @displaced.rows.find(filter).filter(id => not @written.covered.has(id))
+  prove found.all_distinct(id => id)
   found += stored.find(filter).filter(id => not @covers(id))
+  prove found.all_distinct(id => id)
   found.sort_with((first, second) => first.is_before(second))
+  prove found.all_distinct(id => id)
   found.map(id => (id, copy @current(stored, id) else panic("a row that was found exists")))
 }
 
