@@ -43,3 +43,28 @@ test "a key that's taken and a sum that's too large are faults" {
   expect after("update t set n = n + 9223372036854775790;") fails Fault.overflow
   expect after("update t set n = -9223372036854775808 - id;") fails Fault.overflow
 }
+
+fn is_true(condition: Str) -> Bool { after("if {condition} \{ delete t; }").is_empty() }
+
+test "values of each type are compared as usual" {
+  (low, high) = each(
+    ("-9223372036854775808", "9223372036854775807"),
+    ("9", "10"),
+    (`""`, `"a"`),
+    (`"10"`, `"9"`),
+    (`"z"`, `"é"`),
+    ("false", "true"),
+  )
+
+  symbols = ["=", "!=", "<", "<=", ">", ">="]
+  expect symbols.filter(symbol => is_true("{low} {symbol} {high}")) == ["!=", "<", "<="]
+  expect symbols.filter(symbol => is_true("{high} {symbol} {low}")) == ["!=", ">", ">="]
+  expect symbols.filter(symbol => is_true("{low} {symbol} {low}")) == ["=", "<=", ">="]
+}
+
+test "conditions are combined as usual" {
+  (left, right) = (each(false, true), each(false, true))
+  expect is_true("{left} and {right}") == (left and right)
+  expect is_true("{left} or {right}") == (left or right)
+  expect is_true("not {left}") == not left
+}

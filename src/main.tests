@@ -108,6 +108,35 @@ test "a session sees its snapshot and its own edits" with scenarios {
   with_marketplace(() => expect_run(script, 0, output))
 }
 
+test "rows are fired on and printed in the order of their keys" with scenarios {
+  script = `
+    table names (name text);
+    table turns (turn int, name text);
+    rule number on insert of names { insert turns (turn = count(turns), name = new.name); }
+    if true { insert names (name = "b"); insert names (name = "ab"); insert names (name = ""); }
+    select names;
+    `
+
+  output = `
+    committed as #2
+      1. insert names (name = "")
+      2. insert names (name = "ab")
+      3. insert names (name = "b")
+      round 1: number, because of 1
+        4. insert turns (turn = 0, name = "")
+      round 1: number, because of 2
+        5. insert turns (turn = 1, name = "ab")
+      round 1: number, because of 3
+        6. insert turns (turn = 2, name = "b")
+    3 rows in names
+      (name = "")
+      (name = "ab")
+      (name = "b")
+    `
+
+  with_marketplace(() => expect_run(script, 0, output))
+}
+
 test "nothing is kept of a transaction that fails or is left open" with scenarios {
   script = `
     ann: begin;

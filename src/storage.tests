@@ -78,3 +78,15 @@ test "a power cut among checkpoints loses no confirmed commit, and tears none" {
   expect state.stored.contents().size == 1100
   expect state.stored.contents().all((_, row) => row[1] == :int(state.last_commit))
 }
+
+fn save_record(record: [u8]) {
+  var (storage, _) = open("db")
+  storage.log.append(record)
+}
+
+test "a whole record that can't be understood is refused, and not skipped" {
+  unreadable: List<u8> = [0xff]
+  save_record(each(unreadable, bytes.encode(Record.definition("view v;"))))
+  expect load("db") fails error.Error { cause: :damaged, .. }
+  expect open("db") fails error.Error { cause: :damaged, .. }
+}

@@ -33,6 +33,14 @@ echo 'update items set stock = stock - 1;' > script
 expect_exit 0 "$PROGRAM" run db < script
 expect_text out 'round 1: sold_out, because of 1'
 
+# If a commit can't be reported, it's still stored, and the script stops there.
+echo 'insert items (id = 2, stock = 1); insert items (id = 3, stock = 1);' > script
+expect_exit 3 sh -c '"$PROGRAM" run db script > /dev/full'
+expect_text err 'output was lost'
+echo 'select items;' > script
+expect_exit 0 "$PROGRAM" run db script
+expect_text out '1 row in items'
+
 expect_exit 2 "$PROGRAM" run db missing
 expect_text err 'no such file or folder'
 
