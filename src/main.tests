@@ -165,6 +165,43 @@ test "nothing is kept of a transaction that fails or is left open" with scenario
   })
 }
 
+test "a failed transaction is skipped up to its end, and no further" with scenarios {
+  (label, ending) = (each("", "ann: "), each("commit", "rollback"))
+  script = """
+    {label}begin;
+    {label}insert themes (id = "aurora", hidden = true);
+    {label}delete members;
+    {label}{ending};
+    {label}delete members;
+    """
+
+  output = """
+    {label}discarded: themes "aurora" already exists
+    {label}skipped, as the transaction was discarded
+    {label}skipped, as the transaction was discarded
+    {label}committed as #2
+      1. delete members (id = 1, bundle = "starter", theme = "aurora")
+    """
+
+  with_marketplace(() => expect_run(script, 1, output))
+}
+
+test "a select that found nothing is relied on until the commit" with scenarios {
+  script = `
+    ann: begin;
+    ann: select themes where hidden = true;
+    update themes set hidden = true;
+    ann: delete releases where id = 1;
+    ann: commit;
+    `
+
+  reason = `the session relied on themes where hidden = true, but themes "aurora" has since changed`
+  with_marketplace(() => {
+    refused = run_command("run db", input: script)
+    expect refused.exit_code == 1 and refused.stdout.contains("ann: discarded: {reason}\n")
+  })
+}
+
 test "the round limit can be chosen, and discards all that the rules did" with scenarios {
   script = `
     table t (id int);

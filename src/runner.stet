@@ -43,6 +43,16 @@ pub fn run(folder: Path, script: Str, round_limit: RoundLimit) -> Bool {
 }
 
 fn Runner.run_command(edit self, session: Str, command: Command) {
+  // A command inside a transaction carries that transaction on, or else discards it.
+  claim if command is :select(_) | :perform(_) and (old @state).open.get(session) is some(earlier) {
+    @discarded.has(session) or (@state.open.get(session) is some(work) and work.continues(earlier))
+  }
+
+  claim before Database.finish(_, finished, _) {
+    finished == session
+      and (command is :commit or (command is :perform(_) and not (old @state).open.has(session)))
+  }
+
   // Neither a half-done action nor the rest of its transaction can be committed.
   claim if Database.perform failed _ {
     not @state.open.has(session) and Database.finish never called
