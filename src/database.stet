@@ -154,7 +154,7 @@ fn Database.decide(
   edit history: Trail,
   limit: RoundLimit,
 ) -> Verdict {
-  proved require work.is_explained_by(@stored, history.changes)
+  proved require work.is_explained_by(@stored, history.changes) and history.is_unread()
   claim work.continues(old work) and history.extends(old history)
   claim if result is not :failed(_) { work.is_explained_by(@stored, history.changes) }
   claim if result is :accepted(_) {

@@ -72,6 +72,8 @@ pub fn Trail.new(take edits: List<Change>) -> Trail {
 // Returns the position of the first change that the rule hasn't been shown.
 pub fn Trail.seen_by(self, rule: Str) -> Position { @seen.get(rule) else 0 }
 
+pub spec fn Trail.is_unread(self) -> Bool { @seen.is_empty() }
+
 // The row as it was when the rule's last turn began, if it was `initial` in the snapshot.
 pub spec fn Trail.last_seen(self, rule: Str, id: RowId, initial: Row?) -> Row? {
   row_after(@changes[..@seen_by(rule)], id, initial)
@@ -180,8 +182,7 @@ pub fn Trail.add_firing(
   @firings.push(Firing { rule, round, causes, start, end: @changes.size })
 }
 
-// From `start` on, a row's first change starts from how it was then, and its last ends as it is
-// now.
+// From `start` on, a row's first change starts as the row was then, and its last ends as it is now.
 proof fn spans_the_difference(changes: [Change], start: Int, id: RowId, initial: Row?, now: Row?) {
   require 0 <= start <= changes.size and leads(changes, id, initial, now)
 

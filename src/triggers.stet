@@ -48,7 +48,7 @@ pub fn settle(
   rules: [Rule],
   limit: RoundLimit,
 ) {
-  proved require work.is_explained_by(stored, history.changes)
+  proved require work.is_explained_by(stored, history.changes) and history.is_unread()
   claim work.continues(old work) and history.extends(old history)
   claim if succeeds { work.is_explained_by(stored, history.changes) }
   claim if succeeds { is_settled(history, rules) }
@@ -135,9 +135,13 @@ fn take_turn(edit work: Transaction, edit history: Trail, stored: Rows, rule: Ru
       and every cause in causes { so_far.changes.get(cause)?.id == change.id }
   }
 
-  // Its next turn starts from the rows as they were when this one began.
+  // Its next turn starts from the rows as they were when this one began, and no other rule's moves.
   claim every id: RowId {
     history.last_seen(rule.name, id, work.snapshot(stored, id)) == (old work).view(stored, id)
+  }
+
+  claim every other: Text {
+    other == rule.name or history.seen_by(other) == (old history).seen_by(other)
   }
 
   unseen = history.take_unseen(rule.name, rule.table_id)
