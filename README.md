@@ -72,32 +72,57 @@ Bob's rule kept the theme visible because of the release that Ann deleted. So he
 
 ## What's proved
 
-- A query finds exactly the matching rows of the snapshot with the transaction's own edits. Another
-  session's commit doesn't change what it sees.
-- A transaction's net changes are exactly the rows that differ from its snapshot, so a row that's
-  inserted and deleted isn't among them.
-- On its turn, a rule is shown every net change to its table since its last turn, each once, and
-  nothing else. Rules are kept in priority order.
-- A transaction is accepted only when no rule has a change left to see. If the rules settle, they
-  made no change in a round past the limit.
-- Every query and write is noted as a read. A transaction is accepted only if each read would give
-  the same answer now, and it's refused as a conflict only if one wouldn't.
-- An accepted commit holds all that the transaction changed, and overwrites no change that it didn't
-  see. Running the rules and validating change no stored row.
-- Only an accepted commit is saved. It takes one append to the log, and is reported only after that.
-  If the append fails, the data in memory is unchanged.
-- Each change in the chain of causes is the session's, or has causes that came before it.
+The numbers are those of the rules in NOTES.md. The proofs are about calls that return, so they
+don't rule out a panic or running out of memory.
+
+1. **Whole commits.** An accepted commit holds all that the session and its rules changed, and
+   overwrites no change that they didn't see. Only a commit changes the stored rows, and only an
+   accepted one is saved. That takes one append to the log, and it's reported only afterwards. If
+   the append fails, the data in memory is unchanged. The proof stops at the append: that it's
+   atomic, survives a crash and is read back is only tested.
+2. **Snapshots.** A transaction's snapshot is the stored rows when it begins, and no other session's
+   command or commit changes what it sees. Once a query's values are worked out, it finds exactly
+   the matching rows of the snapshot with the transaction's own edits, each once. What a comparison
+   takes for a match is only tested.
+3. **Net changes.** They are exactly the rows that differ from the snapshot, each once, so a row
+   that's inserted and deleted isn't among them. If there are none, no rule runs.
+4. **Firing.** Rules are kept in priority order, and each takes one turn a round, in that order. On
+   its turn, a rule fires once for each row of its table that differs from when its last turn began,
+   if that's one of its events, and for nothing else. That includes every row that a rule changed.
+   Only a failure cuts a turn or a round short. The order of ties is only tested.
+5. **Conflicts.** Each query that's run and each write is noted as a read, for a session or a rule,
+   and no read is forgotten before the commit. A read is stale if a row that it matches, in the
+   snapshot or now, differs between the two. A transaction with net changes, whose rules settle, is
+   refused as a conflict just when a read is stale. So `exists` and `count` can conflict though
+   their answer would be the same. Which queries an action reaches, and the values in them, are only
+   tested.
+6. **Settling.** A transaction is accepted only when no rule has a change left to see, and none made
+   a change in a round past the limit. It's refused as unsettled only if one did. At most one round
+   runs past the limit.
+7. **Causes.** The chain of causes starts with the session's net changes. For an accepted commit, it
+   leads each row, step by step, from how it's stored to how the commit leaves it. Every other
+   change in it has causes that came before it, which are changes to the row that its rule fired on.
+   Printing the chain is only tested.
+
+The compiler also keeps a query from going round the conflict check. A transaction can't be copied,
+and by the limits in package.stet, the code that runs actions and rules can neither start another
+nor read the stored rows itself.
 
 ## What's only tested
 
-- Parsing, what actions, expressions and comparisons do, and the printed text.
-- That a query's rows and a commit's changes are in key order, with none listed twice.
-- That rules fire in order on the changes that they're shown, that all their effects are fed back,
-  and that commits match running one at a time. These are compared with a plain model, on generated
-  rules and interleavings.
+- Parsing, what actions, expressions and comparisons do, what `old`, `new` and `row` hold, the
+  printed text and the exit codes.
+- That rows are visited and printed in key order, and that the rest of a failed transaction is
+  skipped.
+- That the right query is relied on, wherever it stands in a command or a rule. Each place is tried
+  against each way for a row to join, leave or miss the answer.
+- That commits match running one at a time. Verdicts, stored rows, and each firing's cause and
+  effects are compared with a plain model, on generated rules and interleavings.
 - Reading the files back, checkpoints, kills, power cuts, failing disks and two runs at once.
 
-It's checked at run time that tables and rules don't change under an open transaction.
+It's checked at run time that tables and rules don't change under an open transaction, that a
+session's transaction is open when it's used and isn't begun twice, and that conditions and sums get
+values of the right type.
 
 ## Size
 
