@@ -83,12 +83,12 @@ don't rule out a panic or running out of memory.
 2. **Snapshots.** A transaction's snapshot is the stored rows when it begins, and no other session's
    command or commit changes what it sees. Once a query's values are worked out, it finds exactly
    the matching rows of the snapshot with the transaction's own edits, each once. What a comparison
-   takes for a match is only tested.
+   takes for a match, and what's done with the rows that are found, are only tested.
 3. **Net changes.** They are exactly the rows that differ from the snapshot, each once, so a row
    that's inserted and deleted isn't among them. If there are none, no rule runs.
 4. **Firing.** Rules are kept in priority order, and each takes one turn a round, in that order. On
    its turn, a rule fires once for each row of its table that differs from when its last turn began,
-   if that's one of its events, and for nothing else. That includes every row that a rule changed.
+   if that's one of its events, and for nothing else. A rule's changes count just as a session's.
    Only a failure cuts a turn or a round short. The order of ties is only tested.
 5. **Conflicts.** Each query that's run and each write is noted as a read, for a session or a rule,
    and no read is forgotten before the commit. A read is stale if a row that it matches, in the

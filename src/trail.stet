@@ -175,6 +175,13 @@ pub fn Trail.add_firing(
 ) {
   proved require causes.size > 0 and every cause in causes { cause < @changes.size }
   claim @changes == old @changes + old effects
+  claim if (old effects).is_empty() {
+    @firings == old @firings
+  } else {
+    @firings
+      == old @firings
+        + [Firing { rule, round, causes, start: (old @changes).size, end: @changes.size }]
+  }
 
   if effects.is_empty() { return }
   start = @changes.size

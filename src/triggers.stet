@@ -74,6 +74,8 @@ pub fn settle(
   var rounds = 0
   loop {
     invariant rounds <= limit
+
+    // Every firing so far is in a round that has been counted against the limit.
     invariant if (old history).firings.is_empty() {
       every firing in history.firings { firing.round <= rounds }
     }
