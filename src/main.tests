@@ -292,6 +292,17 @@ test "two runs at once act as if one ran after the other" with scenarios {
   })
 }
 
+// A commit this large is followed by a checkpoint, which moves the log to its other file.
+fn insert_large_theme() -> Text {
+  "insert themes (id = \"{"x".repeat(4 << 20)}\", hidden = false);"
+}
+
+test "a dump isn't refused because a run makes a checkpoint" with scenarios {
+  with_marketplace(() => {
+    check_concurrent("dump db", "run db", reads: ["dump db"], second_input: insert_large_theme())
+  })
+}
+
 test "a damaged database is refused, and left as it is" with scenarios {
   with_marketplace(() => {
     var log = read_file_bytes("db/log.0") else panic("the log begins in log.0")
