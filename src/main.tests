@@ -279,11 +279,10 @@ test "whatever fails, a rule is replaced or left as it was" with scenarios {
 }
 
 test "two runs at once act as if one ran after the other" with scenarios {
-  second = each("run db", "dump db")
   with_marketplace(() => {
     check_concurrent(
       "run db",
-      second,
+      "run db",
       reads: ["dump db"],
       busy: ["another run is using this database"],
       first_input: "delete releases where id = 1;",
@@ -292,14 +291,28 @@ test "two runs at once act as if one ran after the other" with scenarios {
   })
 }
 
-// A commit this large is followed by a checkpoint, which moves the log to its other file.
-fn insert_large_theme() -> Text {
-  "insert themes (id = \"{"x".repeat(4 << 20)}\", hidden = false);"
+// The last one is large enough to be followed by a checkpoint, which moves the log to another file.
+fn each_kind_of_write() -> Text {
+  each(
+    "delete releases;",
+    "drop rule hide_theme;",
+    "insert themes (id = \"{"x".repeat(4 << 20)}\", hidden = false);",
+  )
 }
 
-test "a dump isn't refused because a run makes a checkpoint" with scenarios {
+test "a dump succeeds whatever a run writes while it reads" with scenarios {
+  set_time_limit(120s)
+  script = each_kind_of_write()
   with_marketplace(() => {
-    check_concurrent("dump db", "run db", reads: ["dump db"], second_input: insert_large_theme())
+    check_concurrent("dump db", "run db", reads: ["dump db"], second_input: script)
+  })
+}
+
+test "a dump succeeds however far a run has got with a write" with scenarios {
+  set_time_limit(120s)
+  script = each_kind_of_write()
+  with_marketplace(() => {
+    check_concurrent("run db", "dump db", reads: ["dump db"], first_input: script)
   })
 }
 
