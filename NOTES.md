@@ -46,8 +46,9 @@
 - Defining a rule again replaces it, and a new rule doesn't fire on rows that are already there. A
   table can be defined again only with the same columns, and can't be dropped.
 - Blocks, and expressions, can nest 200 deep.
-- `run` creates a missing database, even if the script then turns out to have a mistake. `dump` takes
-  no lock, so beside a run it may show a commit that's still being synced.
+- `run` creates a missing database, even if the script then turns out to have a mistake.
+- `dump` takes no lock, so beside a run it may show a commit that's still being synced. If the run's
+  checkpoint gets in its way, it starts again, and only gives up after 10 tries.
 - A damaged log is refused, unless the damage is in its last record. That looks like a crash during
   the write, so the record is dropped.
 - The chain of causes is printed and not stored.

@@ -1,5 +1,6 @@
 // Keeps a database in a folder, as a write-ahead log with checkpoints. A commit is one record,
 // which is what makes it atomic, and it's synced before any session can see it.
+import backoff
 import bytes { Bytes }
 import server/wal
 import ./database { Commit, Database, Write }
@@ -11,6 +12,7 @@ type Record = definition(Text) | commit(Commit)
 Record is Bytes { is_saved = true }
 
 const rows_per_checkpoint_record = 1000
+const max_load_attempts = 10
 
 pub unique type Storage { log: wal.BlockingLog }
 
@@ -21,8 +23,13 @@ pub fn open(folder: Path) -> (Storage, Database) {
   (Storage { log }, loaded)
 }
 
-// Loads a database without locking or changing its files.
+// Loads a database without locking or changing its files. A run's checkpoint can replace the file
+// that's being read, and then it starts again.
 pub fn load(folder: Path) -> Database {
+  backoff.retry(() => load_once(folder), e => e.cause is :busy, max_load_attempts, 10ms)
+}
+
+fn load_once(folder: Path) -> Database {
   var loaded = Database.new()
   wal.read(folder, "log", record => replay(edit loaded, record))
   loaded
