@@ -2,8 +2,12 @@
 import ./syntax { Definition, Rule, Table }
 import ./values { TableId }
 
-// The rules are in the order that they fire: highest priority first, and ties by name.
-pub type Catalog { pub readonly tables: List<Table> = [], pub readonly rules: List<Rule> = [] }
+// The rules are in the order that they fire: highest priority first, and ties by name. The type is
+// unique, since a copy for each definition or command would be slow, and easy to make by accident.
+pub unique type Catalog {
+  pub readonly tables: List<Table> = [],
+  pub readonly rules: List<Rule> = [],
+}
   claim every later in 0..@rules.size {
     every earlier in 0..later {
       @rules[earlier].priority >= @rules[later].priority

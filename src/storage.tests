@@ -6,7 +6,8 @@ with Fs, Disk, FileInfo, FileControl = FakeDisk.new()
 
 fn expect_saved(state: Database) {
   loaded = load("db")
-  expect loaded.catalog == state.catalog
+  expect loaded.catalog.tables == state.catalog.tables
+  expect loaded.catalog.rules == state.catalog.rules
   expect loaded.stored.contents() == state.stored.contents()
   expect loaded.last_commit == state.last_commit
 }
