@@ -17,6 +17,8 @@ pub unique type Catalog {
 
 pub fn Catalog.new() -> Catalog { Catalog {} }
 
+pub fn Catalog.duplicate(self) -> Catalog { Catalog { tables: @tables, rules: @rules } }
+
 pub fn Catalog.find_table(self, name: Str) -> TableId? {
   @tables.find_where(each => each.name == name)
 }

@@ -4,13 +4,18 @@ const byte_order_mark = "\u{feff}"
 
 // Parses a whole script, so that a mistake anywhere in it is found before any of it runs.
 pub fn parse_script(source: Str, known: Catalog) -> List<Statement> {
-  var parser = Parser.new(source, known), statements = List<Statement>(), begun = Set<Text>()
-  _ = parser.input.eat(byte_order_mark)
-  while parser.input.skip_to_token() is not none {
+  var input = scanner(source), defined = known.duplicate()
+  var statements = List<Statement>(), begun = Set<Text>()
+  _ = input.eat(byte_order_mark)
+  while input.skip_to_token() is not none {
+    var parser = Parser { input, catalog: defined }
     statement = parser.statement(edit begun) catch TooDeep(_) {
       fail parser.input.error("this is nested too deeply")
     }
 
+    // The parser borrows `defined`, so each statement gets its own, and `input` catches up with it.
+    _ = input.eat(parser.input.text_since(input.offset()))
+    if statement is :define(definition) { defined.apply(definition) }
     statements.push(statement)
   }
 
@@ -26,7 +31,6 @@ fn Parser.statement(edit self, edit begun: Set<Text>) -> Statement {
       fail @input.error_at(start, "tables and rules can't change while a transaction is open")
     }
 
-    @catalog.apply(definition)
     return :define(definition)
   }
 

@@ -21,11 +21,13 @@ pub const max_nesting = 200
 data Variable { name: Text, table_id: TableId, missing_on: Event? = none }
 
 // `catalog` includes what the script has defined so far.
-type Parser { input: scan.Scanner, catalog: Catalog, variables: List<Variable> = [] }
+type Parser { input: scan.Scanner, catalog: read Catalog, variables: List<Variable> = [] }
 
-fn Parser.new(source: Str, take known: Catalog) -> Parser {
-  Parser { input: scan.new(source, scan.Comments { line: "#" }), catalog: known }
+fn Parser.new(source: Str, known: Catalog) -> Parser {
+  Parser { input: scanner(source), catalog: known }
 }
+
+fn scanner(source: Str) -> scan.Scanner { scan.new(source, scan.Comments { line: "#" }) }
 
 // Returns where the next token starts, for an error that's only noticed after it.
 fn Parser.mark(edit self) -> Size {
