@@ -54,6 +54,22 @@ pub spec fn Database.has_left_others(self, session: Str, earlier: Database) -> B
   }
 }
 
+// The session is open just if it was in `earlier`, and then it sees and relies on the same things.
+pub spec fn Database.has_kept(self, session: Str, earlier: Database) -> Bool {
+  work = earlier.open.get(session) else return not @open.has(session)
+  @open.get(session) is some(kept) and identical(kept.reads, work.reads) and every id: RowId {
+    kept.view(@stored, id) == work.view(earlier.stored, id)
+      and kept.snapshot(@stored, id) == work.snapshot(earlier.stored, id)
+  }
+}
+
+// The session's transaction is open, and sees just what's stored.
+pub spec fn Database.has_just_begun(self, session: Str) -> Bool {
+  @open.get(session) is some(work) and every id: RowId {
+    work.snapshot(@stored, id) == @stored.get(id) and work.view(@stored, id) == @stored.get(id)
+  }
+}
+
 pub fn Database.new() -> Database { Database { catalog: Catalog.new(), stored: Rows.new() } }
 
 pub fn Database.define(edit self, definition: Definition) {
@@ -65,10 +81,7 @@ pub fn Database.define(edit self, definition: Definition) {
 
 pub fn Database.begin(edit self, session: Str) {
   require not @open.has(session)
-  claim @has_left_others(session, old self)
-  claim @open.get(session) is some(work) and every id: RowId {
-    work.snapshot(@stored, id) == @stored.get(id) and work.view(@stored, id) == @stored.get(id)
-  }
+  claim @has_left_others(session, old self) and @has_just_begun(session)
 
   @open[session] = Transaction.new()
 }
@@ -206,12 +219,7 @@ pub fn Database.apply(edit self, commit: Commit) {
   }
 
   // No open transaction notices, or forgets what it has read.
-  claim every session, work in old @open {
-    @open.get(session) is some(kept) and identical(kept.reads, work.reads) and every id: RowId {
-      kept.view(@stored, id) == work.view(old @stored, id)
-        and kept.snapshot(@stored, id) == work.snapshot(old @stored, id)
-    }
-  }
+  claim every session: Text { @has_kept(session, old self) }
 
   for write in commit.writes {
     for _, edit work in @open { work.preserve(@stored, write.id) }

@@ -43,6 +43,22 @@ pub fn run(folder: Path, script: Str, round_limit: RoundLimit) -> Bool {
 }
 
 fn Runner.run_command(edit self, session: Str, command: Command) {
+  // Whatever one session does, every other goes on as it was.
+  claim every other: Text {
+    if other != session {
+      @state.has_kept(other, old @state) and @discarded.has(other) == (old @discarded).has(other)
+    }
+  }
+
+  // A transaction lasts from its begin to its commit or rollback.
+  claim if not (old @discarded).has(session) {
+    match command {
+      :begin => @state.has_just_begun(session)
+      :commit | :rollback => not @state.open.has(session)
+      else => (old @state).open.has(session) or not @state.open.has(session)
+    }
+  }
+
   // A command inside a transaction carries that transaction on, or else discards it.
   claim if command is :select(_) | :perform(_) and (old @state).open.get(session) is some(earlier) {
     @discarded.has(session) or (@state.open.get(session) is some(work) and work.continues(earlier))
