@@ -1,8 +1,11 @@
 // These tests run the real main on a simulated machine.
 import json
+import random
 import server/scenarios {
   CommandResult, check_all_or_nothing, check_concurrent, read_file_bytes, run_command, write_file,
 }
+import ./model { Trigger }
+import ./scripts { Caller, Script, Step }
 
 const marketplace: Str = embed "../examples/marketplace.txt"
 const race: Str = embed "../examples/race.txt"
@@ -200,6 +203,56 @@ test "a select that found nothing is relied on until the commit" with scenarios 
     refused = run_command("run db", input: script)
     expect refused.exit_code == 1 and refused.stdout.contains("ann: discarded: {reason}\n")
   })
+}
+
+fn expect_as_modeled(script: Script) {
+  scenarios.run(main, autostart: false, () => {
+    ran = run_command("run db --rounds {scripts.round_limit}", input: script.source)
+    expect ran.exit_code == script.exit_code
+
+    headings = ran.stdout.lines().filter(line => not line.starts_with(" "))
+    expect headings.size == script.headings.size
+    for at, line in headings {
+      expect Caller.all.first_where(caller => line.starts_with(caller.label))
+        == script.headings[at].caller
+      expect line.contains(script.headings[at].words)
+    }
+
+    dumped = run_command("dump db").stdout
+    expect dumped.lines().filter(line => line.starts_with("insert")).map(line => "{line}")
+      == script.inserts()
+  })
+}
+
+test "interleaved sessions print, store and exit as the model says" (
+  rules: List<Trigger>,
+  steps: List<(Caller, Step)>,
+) with scenarios {
+  expect_as_modeled(Script.new(rules.first_items(3), steps))
+}
+
+test "so do long scripts, which reach every ending" with scenarios {
+  var rng = random.new(1)
+  drawn = List.filled_by(20, _ => Script.random(edit rng))
+  for words in ["skipped", "already exists", "didn't settle", "failed on", "relied on", "ended"] {
+    expect drawn.any(script => script.headings.any(heading => heading.words.contains(words)))
+  }
+
+  expect_as_modeled(drawn[each(0..drawn.size)])
+}
+
+test "a rule's fault is enough to exit with 1" with scenarios {
+  script = `
+    rule again on insert of bundles { insert bundles (id = new.id, hidden = true); }
+    insert bundles (id = "b", hidden = false);
+    `
+
+  output = `
+    discarded: rule again failed on bundles "b": bundles "b" already exists
+      1. insert bundles (id = "b", hidden = false)
+    `
+
+  with_marketplace(() => expect_run(script, 1, output))
 }
 
 test "the round limit can be chosen, and discards all that the rules did" with scenarios {

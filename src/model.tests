@@ -1,5 +1,6 @@
 // A slow, plain engine, written from the spec. It shares no code with the real one. A snapshot is a
 // full copy, and a rule finds net changes by comparing the data with its own copy from last time.
+import random
 
 pub type Digit = Int where 0 <= it <= 2
 pub type Side = left | right
@@ -36,6 +37,18 @@ pub data Trigger {
   watched: Side,
   operation: Operation,
   target: Side,
+}
+
+pub fn pick<T: Copy>(edit rng: random.Rng, choices: [T]) -> T { choices[rng.below(choices.size)] }
+
+pub fn Trigger.random(edit rng: random.Rng) -> Trigger {
+  Trigger {
+    priority: rng.below(3),
+    events: pick(edit rng, Events.all),
+    watched: pick(edit rng, Side.all),
+    operation: pick(edit rng, Operation.all),
+    target: pick(edit rng, Side.all),
+  }
 }
 
 pub type Ending = stored | unchanged | unsettled | fault | conflict

@@ -2,9 +2,10 @@
 import random
 import ./database { Database, Verdict }
 import ./model {
-  Difference, Digit, Edit, Ending, Events, Fired, Operation, Session, Side, Trigger, World,
+  Difference, Digit, Edit, Ending, Fired, Operation, Session, Side, Trigger, World, pick,
 }
 import ./parser
+import ./sources
 import ./syntax { Clause, Query }
 import ./trail { Trail }
 import ./values { Change, Value }
@@ -16,36 +17,9 @@ type Step =
   | select(session: Digit, Side, value: Digit)
   | commit(session: Digit)
 
-fn source_of(operation: Operation, side: Side, key: Str, value: Str) -> Text {
-  insert = "insert {side.name} (id = {key}, n = {value});"
-  by_key = "{side.name} where id = {key}"
-  by_value = "{side.name} where n = {value}"
-  match operation {
-    :put => "if exists({by_key}) \{ {update(side, key, value)} } else \{ {insert} }"
-    :bump =>
-      "{update(side, key, "n + 1")} if exists({by_key} and n = 3) \{ {update(side, key, "0")} }"
-    :delete_by_value => "delete {by_value};"
-    :insert_if_new_value => "if not exists({by_value}) \{ {insert} }"
-    :put_count => source_of(:put, side, key, "count({by_value} and id != {key})")
-    :replace_value => "update {side.name} set n = {key} where n = {value};"
-    :copy_by_value =>
-      "for held in {by_value} \{ {source_of(:put, side.other(), "held.id", "held.n")} }"
-  }
-}
-
-fn update(side: Side, key: Str, value: Str) -> Text {
-  "update {side.name} set n = {value} where id = {key};"
-}
-
 fn engine_with(rules: [Trigger]) -> Database {
-  var sources = Side.all.map(side => "table {side.name} (id int, n int);")
-  for number, rule in rules {
-    head = "rule r{number} priority {rule.priority} on {rule.events.source} of {rule.watched.name}"
-    sources.push("{head} \{ {source_of(rule.operation, rule.target, "row.id", "row.n")} }")
-  }
-
   var engine = Database.new()
-  for source in sources {
+  for source in sources.definitions(rules) {
     engine.define(parser.parse_definition(source, engine.catalog))
   }
 
@@ -130,8 +104,7 @@ fn Pair.select(edit self, name: Str, side: Side, value: Int) {
 
 fn Pair.make(edit self, name: Str, change: Edit) {
   @begin_if_needed(name)
-  source = source_of(change.operation, change.side, "{change.key}", "{change.value}")
-  action = parser.parse_action("if true \{ {source} }", @engine.catalog)
+  action = parser.parse_action(sources.action(change), @engine.catalog)
   if @sessions[name].make(change) { return @engine.perform(name, action) }
 
   expect @engine.perform(name, action) fails :duplicate_key(_)
@@ -178,19 +151,10 @@ test "the engine agrees with the model" (rules: List<Trigger>, steps: List<Step>
   _ = compare(rules.first_items(10), steps)
 }
 
-fn pick<T: Copy>(edit rng: random.Rng, choices: [T]) -> T { choices[rng.below(choices.size)] }
-
 test "they agree in long runs, which reach every ending" {
   var rng = random.new(1), endings = List<Ending>()
   for _ in 0..300 {
-    rules = List.filled_by(4, _ => Trigger {
-      priority: rng.below(3),
-      events: pick(edit rng, Events.all),
-      watched: pick(edit rng, Side.all),
-      operation: pick(edit rng, Operation.all),
-      target: pick(edit rng, Side.all),
-    })
-
+    rules = List.filled_by(4, _ => Trigger.random(edit rng))
     steps = List.filled_by(100, _ => {
       if rng.below(3) == 0 { return Step.commit(rng.below(3)) }
       (operation, side) = (pick(edit rng, Operation.all), pick(edit rng, Side.all))

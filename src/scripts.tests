@@ -1,0 +1,132 @@
+// Writes a script of interleaved sessions, and works out by the model what it should print and
+// store.
+import random
+import ./model { Digit, Edit, Operation, Session, Side, Trigger, World, pick }
+import ./sources
+
+pub const round_limit = 2
+
+pub table Caller | label: Str {
+  ann            | "ann: "
+  bob            | "bob: "
+  unlabeled      | ""
+}
+
+// A step that would be a mistake, such as a second begin, is left out of the script.
+pub type Step = begin | make(Edit) | select(Side, value: Digit) | commit | rollback
+
+// A line that isn't indented has to be for this caller, and to contain these words.
+pub data Heading { caller: Caller, words: Text }
+
+// A transaction is in `open` until it ends, and is none there once it has been discarded.
+pub type Script {
+  pub readonly source: Text,
+  pub readonly headings: List<Heading> = [],
+  pub readonly exit_code: Int = 0,
+  rules: List<Trigger>,
+  world: World = Map(),
+  open: Map<Caller, Session?> = Map(),
+  commit_count: Int = 0,
+}
+
+pub fn Script.new(rules: [Trigger], steps: [(Caller, Step)]) -> Script {
+  var script = Script { source: sources.definitions(rules).join("\n"), rules }
+  for (caller, step) in steps { script.add(caller, step) }
+
+  for caller in [Caller.unlabeled, :ann, :bob] {
+    if script.open.get(caller) is some(some(_)) { script.lose(caller, "the script ended") }
+  }
+
+  script
+}
+
+pub fn Script.random(edit rng: random.Rng) -> Script {
+  rules = List.filled_by(3, _ => Trigger.random(edit rng))
+  steps = List.filled_by(300, _ => {
+    (operation, side) = (pick(edit rng, Operation.all), pick(edit rng, Side.all))
+    change = Edit { operation, side, key: rng.below(3), value: rng.below(3) }
+    others: List<Step> = [:begin, :begin, :select(side, change.value), :commit, :commit, :rollback]
+    step = if rng.below(2) == 0 { Step.make(change) } else { pick(edit rng, others) }
+    (pick(edit rng, Caller.all), step)
+  })
+
+  Script.new(rules, steps)
+}
+
+// The inserts that a dump should have afterwards, in order.
+pub fn Script.inserts(self) -> List<Text> {
+  var lines = List<Text>()
+  for side in Side.all {
+    for key in 0..3 {
+      if @world.get((side, key)) is some(value) {
+        lines.push("insert {side.name} (id = {key}, n = {value});")
+      }
+    }
+  }
+
+  lines
+}
+
+fn Script.add(edit self, caller: Caller, step: Step) {
+  was_open = @open.has(caller)
+  if (step is :begin and was_open) or (step is :commit | :rollback and not was_open) { return }
+  @source += "\n{caller.label}{source_of(step)}"
+
+  var session = (@open.swap_remove(caller) else some(Session.new(@world))) else {
+    if step is not :commit | :rollback { @open[caller] = none }
+    return @say(caller, "skipped")
+  }
+
+  match step {
+    :begin => {}
+    :make(change) => if not session.make(change) {
+      if was_open { @open[caller] = none }
+      return @lose(caller, "already exists")
+    }
+    :select(side, value) =>
+      @say(caller, "{session.select(side, value).size.with_noun("row", "rows")} in {side.name}")
+    :commit => return @commit(caller, session)
+    :rollback => return @say(caller, "rolled back")
+  }
+
+  if was_open or step is :begin {
+    @open[caller] = session
+  } else if step is :make(_) {
+    @commit(caller, session)
+  }
+}
+
+fn source_of(step: Step) -> Text {
+  match step {
+    :begin => "begin;"
+    :make(change) => sources.action(change)
+    :select(side, value) => "select {side.name} where n = {value};"
+    :commit => "commit;"
+    :rollback => "rollback;"
+  }
+}
+
+fn Script.commit(edit self, caller: Caller, take session: Session) {
+  match session.commit(@world, @rules, round_limit) {
+    :stored => {
+      @world.retain((place, _) => session.view.has(place) or not session.snapshot.has(place))
+      for place, value in session.view {
+        if session.snapshot.get(place) != value { @world[place] = value }
+      }
+
+      @commit_count += 1
+      @say(caller, "committed as #{@commit_count}")
+    }
+    :unchanged => @say(caller, "committed with no net changes")
+    :unsettled => @lose(caller, "didn't settle")
+    :fault => @lose(caller, "failed on")
+    :conflict => @lose(caller, "relied on")
+  }
+}
+
+fn Script.say(edit self, caller: Caller, words: Str) { @headings.push(Heading { caller, words }) }
+
+fn Script.lose(edit self, caller: Caller, words: Str) {
+  @exit_code = 1
+  @say(caller, words)
+}
