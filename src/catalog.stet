@@ -25,6 +25,16 @@ pub fn Catalog.find_table(self, name: Str) -> TableId? {
 
 // A rule replaces any other of its name.
 pub fn Catalog.apply(edit self, definition: Definition) {
+  // No table moves, since rows name it by its position, and no other rule is lost.
+  claim (old @tables).is_prefix_of(@tables)
+  claim every rule: Rule {
+    @rules.has(rule) == match definition {
+      :add_table(_) => (old @rules).has(rule)
+      :add_rule(added) => rule == added or ((old @rules).has(rule) and rule.name != added.name)
+      :drop_rule(name) => (old @rules).has(rule) and rule.name != name
+    }
+  }
+
   match definition {
     :add_table(added) => if @find_table(added.name) is none { @tables.push(added) }
     :add_rule(added) => {

@@ -47,6 +47,9 @@ pub type Database {
     identical(@stored, old @stored) and @last_commit == old @last_commit
   }
 
+  // Only a definition changes the tables and the rules.
+  claim every method except [define] { identical(@catalog, old @catalog) }
+
 // No other session's transaction has begun, changed or ended.
 pub spec fn Database.has_left_others(self, session: Str, earlier: Database) -> Bool {
   every other: Text {

@@ -72,7 +72,10 @@ pub fn Trail.new(take edits: List<Change>) -> Trail {
 // Returns the position of the first change that the rule hasn't been shown.
 pub fn Trail.seen_by(self, rule: Str) -> Position { @seen.get(rule) else 0 }
 
-pub spec fn Trail.is_unread(self) -> Bool { @seen.is_empty() }
+// Every rule's first turn is still to come, and will start from the snapshot.
+pub spec fn Trail.is_unread(self) -> Bool {
+  every rule: Text { @seen_by(rule) == 0 }
+}
 
 // The row as it was when the rule's last turn began, if it was `initial` in the snapshot.
 pub spec fn Trail.last_seen(self, rule: Str, id: RowId, initial: Row?) -> Row? {

@@ -30,6 +30,12 @@ pub data Change { id: RowId, before: Row?, after: Row? }
 pub type Event = insert | update | delete
 
 pub fn Change.event(self) -> Event {
+  claim match result {
+    :insert => @before is none
+    :update => @before is not none and @after is not none
+    :delete => @before is not none and @after is none
+  }
+
   if @before is none { :insert } else if @after is none { :delete } else { :update }
 }
 
