@@ -380,3 +380,19 @@ test "a damaged database is refused, and left as it is" with scenarios {
     expect read_file_bytes("db/log.0") == log
   })
 }
+
+test "a commit that the disk refuses stops the script, and says why" with scenarios {
+  script = "insert bundles (id = \"{"x".repeat(100_000)}\", hidden = true); delete members;"
+  is_full = each(true, false)
+  with_marketplace(() => {
+    before = run_command("dump db")
+    scenarios.main_host().edit_disk(disk => {
+      if is_full { disk.free_bytes = 0 } else { disk.max_file_size = 50_000 }
+    })
+
+    refused = run_command("run db", input: script)
+    expect refused.exit_code == 3 and refused.stdout == ""
+    expect refused.stderr.contains(if is_full { "full" } else { "large" })
+    expect run_command("dump db") == before
+  })
+}
