@@ -66,7 +66,7 @@ fn storage_problem(folder: Path, problem: error.Error) -> Text {
     _ if not problem.had_no_effect() => "{problem}, and the last change may or may not be stored"
     :missing => "there is no database here"
     :busy => "another run is using this database"
-    else => "{problem}"
+    else => problem.operator_message()
   }
 
   "{folder.display()}: {reason}"
