@@ -317,6 +317,15 @@ test "a database that's missing can't be dumped" with scenarios {
   })
 }
 
+test "a dump doesn't deny that there's a database if one of its files is missing" with scenarios {
+  (kept, lost) = each(("log.0", "log.1"), ("log.1", "log.0"))
+  with_marketplace(() => {
+    write_file("copy/{kept}", read_file_bytes("db/{kept}") else panic("a log has two files"))
+    refused = run_command("dump copy")
+    expect refused.exit_code == 3 and refused.stderr.contains(lost)
+  })
+}
+
 test "whatever fails, a commit and its effects are stored together or not at all" with scenarios {
   with_marketplace(() => {
     check_all_or_nothing("run db", input: "delete releases;", reads: ["dump db"])
