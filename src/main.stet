@@ -64,7 +64,7 @@ fn dump(folder: Path) -> u8 {
 fn storage_problem(folder: Path, problem: error.Error) -> Text {
   reason: Text = match problem.cause {
     _ if not problem.had_no_effect() => "{problem}, and the last change may or may not be stored"
-    :missing => "there is no database here"
+    :missing => "there is no database here, or it has lost log.0 or log.1"
     :busy => "another run is using this database"
     else => problem.operator_message()
   }

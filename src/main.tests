@@ -311,9 +311,9 @@ test "a dump makes the same database again" (name: Text, number: Int) with scena
 }
 
 test "a database that's missing can't be dumped" with scenarios {
+  stderr = "settle: other: there is no database here, or it has lost log.0 or log.1\n"
   with_marketplace(() => {
-    expect run_command("dump other")
-      == CommandResult { exit_code: 3, stderr: "settle: other: there is no database here\n" }
+    expect run_command("dump other") == CommandResult { exit_code: 3, stderr }
   })
 }
 
