@@ -66,7 +66,8 @@ fn storage_problem(folder: Path, problem: error.Error) -> Text {
     _ if not problem.had_no_effect() => "{problem}, and the last change may or may not be stored"
     :missing => "there is no database here, or it has lost log.0 or log.1"
     :busy => "another run is using this database"
-    else => problem.operator_message()
+    _ if system.fs_error_of(problem) is some(cause) => "{problem}: {cause}"
+    else => "{problem}"
   }
 
   "{folder.display()}: {reason}"
