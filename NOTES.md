@@ -41,11 +41,12 @@
 - Only rounds are limited, so rules that multiply rows can run out of memory first. That ends the
   run, and stores nothing of that transaction.
 - An insert gives every column, and a key can't be updated. An update works out all of its rows
-  before it writes any, and a `for` visits the rows that matched when it began.
+  and columns before it writes any, and a `for` visits the rows that matched when it began. Its name
+  for the row hides an outer one.
 - Each definition is stored by itself, and none is allowed while a transaction is open.
 - Defining a rule again replaces it, and a new rule doesn't fire on rows that are already there. A
   table can be defined again only with the same columns, and can't be dropped.
-- Blocks, and expressions, can nest 200 deep.
+- Actions, and expressions, can nest 200 deep, counting the innermost action or value.
 - `run` creates a missing database, even if the script then turns out to have a mistake.
 - `dump` takes no lock, so beside a run it may show a commit that's still being synced. If the run's
   checkpoint gets in its way, it starts again, and only gives up after 10 tries.

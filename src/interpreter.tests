@@ -34,6 +34,12 @@ test "a loop visits the rows that matched when it began" {
   ) == [(3, 0)]
 }
 
+test "a loop's row hides an outer one of the same name, until the loop ends" {
+  inner = `for r in t where id = r.id + 1 { update t set n = 0 where id = r.id; }`
+  expect after("for r in t where id = 1 \{ {inner} delete t where id = r.id; }")
+    == [(2, 0), (3, 30)]
+}
+
 test "a key that's taken and a sum that's too large are faults" {
   expect after("insert t (id = 2, n = 0);") fails Fault.duplicate_key(RowId {
     table_id: 0,

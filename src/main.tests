@@ -272,6 +272,47 @@ test "the round limit can be chosen, and discards all that the rules did" with s
   })
 }
 
+test "rules get 100 rounds by default" with scenarios {
+  depth = each(100, 101)
+  script = """
+    table t (id int);
+    rule next on insert of t when new.id < {depth} \{ insert t (id = new.id + 1); }
+    insert t (id = 0);
+    """
+
+  verdict: Str = if depth == 100 { "committed as #2" } else { "didn't settle in 100 rounds" }
+  with_marketplace(() => {
+    expect run_command("run db", input: script).stdout.contains(verdict)
+  })
+}
+
+test "every value in an update is worked out from the row as it was" with scenarios {
+  script = `
+    table t (id int, a int, b int);
+    insert t (id = 1, a = 1, b = 2);
+    update t set a = b, b = a;
+    `
+
+  with_marketplace(() => {
+    expect run_command("run db", input: script).stdout.ends_with("t 1: a 1 -> 2, b 2 -> 1\n")
+  })
+}
+
+// The delete is `actions` deep, and its value is `values` deep.
+fn nested_rule(actions: Int, values: Int) -> Text {
+  delete = "delete bundles where hidden = {"(".repeat(values - 1)}false{")".repeat(values - 1)};"
+  "rule r on delete of members {"\{ if true ".repeat(actions - 1)}\{ {delete} {"}".repeat(actions)}"
+}
+
+test "a rule that's nested to the limit is read back and fired" with scenarios {
+  with_marketplace(() => {
+    expect run_command("run db", input: nested_rule(201, 1)).exit_code == 2
+    expect run_command("run db", input: nested_rule(1, 201)).exit_code == 2
+    expect run_command("run db", input: nested_rule(200, 200)).exit_code == 0
+    expect run_command("run db", input: "delete members;").stdout.contains("2. delete bundles")
+  })
+}
+
 fn expect_refused(script: [u8], message: Str) {
   expect run_command("run db", input: concat(["delete members;\n", script]))
     == CommandResult { exit_code: 2, stderr: "settle: {message}\n" }
@@ -403,5 +444,15 @@ test "a commit that the disk refuses stops the script, and says why" with scenar
     expect refused.exit_code == 3 and refused.stdout == ""
     expect refused.stderr.contains(if is_full { "full" } else { "large" })
     expect run_command("dump db") == before
+  })
+}
+
+test "a commit whose sync fails isn't reported as stored, or as lost" with scenarios {
+  syncs_to_open = 3
+  with_marketplace(() => {
+    scenarios.main_host().edit_disk(disk => disk.syncs_before_failure = syncs_to_open)
+    stopped = run_command("run db", input: "delete members;")
+    expect stopped.exit_code == 3 and stopped.stdout == ""
+    expect stopped.stderr.ends_with("the last change may or may not be stored\n")
   })
 }
