@@ -23,17 +23,20 @@ pub fn Catalog.find_table(self, name: Str) -> TableId? {
   @tables.find_where(each => each.name == name)
 }
 
-// A rule replaces any other of its name.
-pub fn Catalog.apply(edit self, definition: Definition) {
-  // No table moves, since rows name it by its position, and no other rule is lost.
-  claim (old @tables).is_prefix_of(@tables)
-  claim every rule: Rule {
+// A rule replaces any other of its name, and no other is lost. No table moves, since rows name it
+// by its position.
+pub spec fn Catalog.has_applied(self, definition: Definition, earlier: Catalog) -> Bool {
+  earlier.tables.is_prefix_of(@tables) and every rule: Rule {
     @rules.has(rule) == match definition {
-      :add_table(_) => (old @rules).has(rule)
-      :add_rule(added) => rule == added or ((old @rules).has(rule) and rule.name != added.name)
-      :drop_rule(name) => (old @rules).has(rule) and rule.name != name
+      :add_table(_) => earlier.rules.has(rule)
+      :add_rule(added) => rule == added or (earlier.rules.has(rule) and rule.name != added.name)
+      :drop_rule(name) => earlier.rules.has(rule) and rule.name != name
     }
   }
+}
+
+pub fn Catalog.apply(edit self, definition: Definition) {
+  claim @has_applied(definition, old self)
 
   match definition {
     :add_table(added) => if @find_table(added.name) is none { @tables.push(added) }

@@ -78,6 +78,7 @@ pub fn Database.new() -> Database { Database { catalog: Catalog.new(), stored: R
 pub fn Database.define(edit self, definition: Definition) {
   // Definitions aren't part of a snapshot, so they mustn't change under one.
   require @open.is_empty()
+  claim @catalog.has_applied(definition, old @catalog)
 
   @catalog.apply(definition)
 }
