@@ -1,17 +1,31 @@
 # Notes
 
 ## Open questions about the spec
+- **Does "inserted and deleted triggers nothing" hold when a rule does the deleting?** It holds only
+  for rules whose turn didn't begin while the row existed. The others see the insert and then the
+  delete, since otherwise a rule that keeps a count would end up wrong. That can surprise in two
+  ways:
+  - Say that `refund` fires on delete, `reject` deletes a new order, and `take` fires on insert, in
+    that order of priority. The order is refunded, though nothing was taken for it. It works if
+    `reject` comes before both or after both. The alternative is to show every rule the same changes
+    in a round, but then no rule could keep a rejected row from the others.
+  - Say that a rule deletes the other rows with a new row's name, and I insert two with one name. It
+    fires on both, so both go. The alternative is to skip a row that's already gone. For now, such a
+    rule has to ask whether its row still `exists`.
+- **Should anything but rounds limit the rules?** Taken as no. So a rule that inserts two rows for
+  each new one uses up the memory long before 100 rounds. That ends the run and its other sessions,
+  and stores nothing of that transaction. The alternative is to limit the changes in a commit too,
+  which would also refuse some that are meant.
 - **What is a round?** Taken as one turn for every rule, highest priority first. A rule sees what
   the rules before it did in the same round. The limit counts the rounds in which a rule changes a
   row, so the last round, which only finds that nothing changes, is free. A round counts even if the
   rules undo in it all that they changed.
-- **Does "inserted and deleted triggers nothing" hold when a rule does the deleting?** It holds for
-  every rule that hadn't seen the insert yet. A rule that had seen it sees the delete too, since
-  otherwise a rule that keeps a count would end up wrong.
 - **Has a row "since changed" if others changed it and then changed it back?** Taken as no. What the
   transaction relied on is true when it commits.
 - **Do concurrent sessions span processes?** Taken as no. Sessions interleave in one script, and a
   second run on the same database is refused while the first has it open.
+- **How large may it get?** The spec gives no size. README.md's last section has the two costs that
+  grow faster than the input. Removing them would mean keeping snapshots another way.
 
 ## Rules that must always hold
 1. My commit is stored whole, with all that its rules did, or not at all. Once I'm told that it's
@@ -38,8 +52,7 @@
   commands are then skipped, up to its commit or rollback.
 - If the rules fail or don't settle, that's the reason given, even if there's a conflict too.
 - Nothing is retried. A transaction that's open when the script ends is discarded.
-- Only rounds are limited, so rules that multiply rows can run out of memory first. That ends the
-  run, and stores nothing of that transaction.
+- If a run is killed or runs out of memory, its last commit may be stored without being reported.
 - An insert gives every column, and a key can't be updated. An update works out all of its rows
   and columns before it writes any, and a `for` visits the rows that matched when it began. Its name
   for the row hides an outer one.
@@ -50,6 +63,6 @@
 - `run` creates a missing database, even if the script then turns out to have a mistake.
 - `dump` takes no lock, so beside a run it may show a commit that's still being synced. If the run's
   checkpoint gets in its way, it starts again, and only gives up after 10 tries.
-- A damaged log is refused, unless the damage is in its last record. That looks like a crash during
-  the write, so the record is dropped.
+- A damaged log is refused, unless it looks like a crash during a write. So a log that has lost its
+  end, as a partial copy has, opens without the commits that were there, and may give no warning.
 - The chain of causes is printed and not stored.

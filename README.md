@@ -33,6 +33,7 @@ Bob's rule kept the theme visible because of the release that Ann deleted. So he
 | 1 | The script ran, and at least one was discarded. |
 | 2 | The command line or the script has a mistake, so none of it ran. |
 | 3 | The database or the output failed, so the script stopped there. |
+| 102 | Memory ran out, unless the system killed the run first. |
 
 ## Scripts
 
@@ -81,15 +82,16 @@ don't rule out a panic or running out of memory.
    the append fails, the data in memory is unchanged. The proof stops at the append: that it's
    atomic, survives a crash and is read back is only tested.
 2. **Snapshots.** A transaction's snapshot is the stored rows when it begins, and no other session's
-   command or commit changes what it sees. Once a query's values are worked out, it finds exactly
-   the matching rows of the snapshot with the transaction's own edits, each once. What a comparison
-   takes for a match, and what's done with the rows that are found, are only tested.
+   command or commit changes what it sees, or ends it. Once a query's values are worked out, it
+   finds exactly the matching rows of the snapshot with the transaction's own edits, each once. What
+   a comparison takes for a match, and what's done with the rows that are found, are only tested.
 3. **Net changes.** They are exactly the rows that differ from the snapshot, each once, so a row
    that's inserted and deleted isn't among them. If there are none, no rule runs.
-4. **Firing.** Rules are kept in priority order, and each takes one turn a round, in that order. On
-   its turn, a rule fires once for each row of its table that differs from when its last turn began,
-   if that's one of its events, and for nothing else. A rule's changes count just as a session's.
-   Only a failure cuts a turn or a round short. The order of ties is only tested.
+4. **Firing.** A rule is kept until it's replaced or dropped, though that it's saved and read back
+   is only tested. Each takes one turn a round, in priority order. On its turn, a rule fires once
+   for each row of its table that differs from when its last turn began, or at first from the
+   snapshot, if that's one of its events, and for nothing else. A rule's changes count just as a
+   session's. Only a failure cuts a turn or a round short. The order of ties is only tested.
 5. **Conflicts.** Each query that's run and each write is noted as a read, for a session or a rule,
    and no read is forgotten before the commit. A read is stale if a row that it matches, in the
    snapshot or now, differs between the two. A transaction with net changes, whose rules settle, is
@@ -117,8 +119,10 @@ nor read the stored rows itself.
 - That the right query is relied on, wherever it stands in a command or a rule. Each place is tried
   against each way for a row to join, leave or miss the answer.
 - That commits match running one at a time. Verdicts, stored rows, and each firing's cause and
-  effects are compared with a plain model, on generated rules and interleavings.
-- Reading the files back, checkpoints, kills, power cuts, failing disks and two runs at once.
+  effects are compared with a plain model, on generated rules and interleavings. So are the
+  verdicts, exit code and dump of whole scripts.
+- Reading the files back, checkpoints, kills, power cuts, failing disks, two runs at once and a dump
+  beside a run.
 
 It's checked at run time that tables and rules don't change under an open transaction, that a
 session's transaction is open when it's used and isn't begun twice, and that conditions and sums get
@@ -130,3 +134,6 @@ Each run loads the whole database into memory, and indexes every column. With 50
 in half a second and takes 300 MB, and a commit of 200,000 deletes with 200,000 effects takes 4
 seconds. A query visits the rows that share its rarest `=` value, or the whole table if it has none.
 So deleting 20,000 releases of a single theme, where each firing looks at them all, takes 6 seconds.
+
+Each open transaction keeps its own copy of every row that others change. So updating 50,000 rows
+takes 80 MB alone, but 2.6 GB while 100 transactions are open.
