@@ -153,6 +153,7 @@ fn take_turn(edit work: Transaction, edit history: Trail, stored: Rows, rule: Ru
     }
 
     if not rule.events.has(net.change.event()) { continue }
+    prove is_due(old work, old history, stored, rule, net.change)
     spec earlier = work
     effects = fire(edit work, stored, rule, net.change)
     prove every id: RowId {
