@@ -22,6 +22,14 @@ fn expect_run(script: Str, exit_code: Int, output: Str) {
   expect run_command("run db", input: script) == CommandResult { exit_code, stdout: "{output}\n" }
 }
 
+// Runs a script where there's no database yet.
+fn expect_first_run(script: Str, exit_code: Int, output: Str) {
+  scenarios.run(main, autostart: false, () => {
+    ran = run_command("run db", input: script)
+    expect (ran.exit_code, ran.stdout) == (exit_code, "{output}\n")
+  })
+}
+
 test "a rule's read loses a race, and the retry hides the theme and its bundle" with scenarios {
   output = `
     ann: committed as #2
@@ -64,6 +72,120 @@ test "every row that a loop changes is given a cause, and fires the next rule" w
     `
 
   with_marketplace(() => expect_run(script, 0, output))
+}
+
+test "a rule that deletes duplicates keeps the first of two new ones" with scenarios {
+  script = `
+    table tags (id int, name text);
+    table gone (id int);
+    rule unique_name priority 1 on insert of tags { delete tags where name = new.name and id != new.id; }
+    rule note_gone on delete of tags { insert gone (id = old.id); }
+    begin;
+    insert tags (id = 1, name = "dark");
+    insert tags (id = 2, name = "dark");
+    commit;
+    select tags;
+    `
+
+  output = `
+    committed as #1
+      1. insert tags (id = 1, name = "dark")
+      2. insert tags (id = 2, name = "dark")
+      round 1: unique_name, because of 1
+        3. delete tags (id = 2, name = "dark")
+    1 row in tags
+      (id = 1, name = "dark")
+    `
+
+  expect_first_run(script, 0, output)
+}
+
+test "of two new releases that are marked current, one stays so" with scenarios {
+  script = `
+    table releases (id int, current bool);
+    rule one_current on insert, update of releases when new.current {
+      update releases set current = false where id != new.id;
+    }
+    begin;
+    insert releases (id = 1, current = true);
+    insert releases (id = 2, current = true);
+    commit;
+    select releases;
+    `
+
+  output = `
+    committed as #1
+      1. insert releases (id = 1, current = true)
+      2. insert releases (id = 2, current = true)
+      round 1: one_current, because of 1
+        3. update releases 2: current true -> false
+    2 rows in releases
+      (id = 1, current = true)
+      (id = 2, current = false)
+    `
+
+  expect_first_run(script, 0, output)
+}
+
+test "a firing takes in what its rule did to the row earlier in the turn" with scenarios {
+  script = `
+    table tanks (id int, level int);
+    begin;
+    insert tanks (id = 1, level = 0);
+    insert tanks (id = 2, level = 0);
+    insert tanks (id = 3, level = 0);
+    commit;
+    rule pass_on on update of tanks {
+      update tanks set level = level + new.level - old.level where id = new.id + 1;
+    }
+    update tanks set level = 5 where id < 3;
+    `
+
+  output = `
+    committed as #1
+      1. insert tanks (id = 1, level = 0)
+      2. insert tanks (id = 2, level = 0)
+      3. insert tanks (id = 3, level = 0)
+    committed as #2
+      1. update tanks 1: level 0 -> 5
+      2. update tanks 2: level 0 -> 5
+      round 1: pass_on, because of 1
+        3. update tanks 2: level 5 -> 10
+      round 1: pass_on, because of 2, 3
+        4. update tanks 3: level 0 -> 10
+    `
+
+  expect_first_run(script, 0, output)
+}
+
+test "a rule isn't shown the delete of a row that it never saw" with scenarios {
+  script = `
+    table tags (id int, name text);
+    table seen (id int, tag int);
+    rule tidy on insert, delete of tags {
+      insert seen (id = count(seen) + 1, tag = row.id);
+      delete tags where name = row.name and id > row.id;
+    }
+    begin;
+    insert tags (id = 1, name = "dark");
+    insert tags (id = 2, name = "dark");
+    insert tags (id = 3, name = "light");
+    commit;
+    `
+
+  output = `
+    committed as #1
+      1. insert tags (id = 1, name = "dark")
+      2. insert tags (id = 2, name = "dark")
+      3. insert tags (id = 3, name = "light")
+      round 1: tidy, because of 1
+        4. insert seen (id = 1, tag = 1)
+        5. delete tags (id = 2, name = "dark")
+      round 1: tidy, because of 3
+        6. insert seen (id = 2, tag = 3)
+    `
+
+  expect_first_run(script, 0, output)
 }
 
 test "a session that counted an empty table loses to an insert" with scenarios {
