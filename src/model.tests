@@ -58,13 +58,18 @@ type Read = key(Side, Int) | value(Side, Int)
 // A row, and its value before and after.
 pub data Difference { place: (Side, Int), was: Int?, now: Int? }
 
-// A firing that changed something, and the data as it left it.
-pub data Fired { round: Int, rule: Int, cause: Difference, after: World }
+// A firing that changed something, and the data as it left it. Changes are numbered from 0.
+pub data Fired { round: Int, rule: Int, cause: Difference, because_of: List<Int>, after: World }
 
+// How a rule last saw a row, and how many changes had been made by then.
+data Sighting { value: Int?, change_count: Int }
+
+// `changed` has the row of each change so far. A commit starts it again from the net changes.
 pub type Session {
   pub readonly snapshot: World,
   pub readonly view: World,
   reads: List<Read> = [],
+  changed: List<(Side, Int)> = [],
   pub readonly edits: List<Edit> = [],
   pub readonly firings: List<Fired> = [],
 }
@@ -88,12 +93,13 @@ fn Session.operate(edit self, operation: Operation, side: Side, key: Int, value:
     :put => @put(side, key, value)
     :bump => {
       @reads.push(:key(side, key))
-      if edit @view.get((side, key)) is some(held) { held = (held + 1) % 3 }
+      if @view.get((side, key)) is some(held) { @put(side, key, held + 1) }
+      if @view.get((side, key)) == 3 { @put(side, key, 0) }
     }
-    :delete_by_value => for holder in @select(side, value) { @view.swap_remove((side, holder)) }
+    :delete_by_value => for holder in @select(side, value) { @put(side, holder, none) }
     :insert_if_new_value => if @select(side, value).is_empty() {
-      @reads.push(:key(side, key))
-      return @view.put((side, key), value) is none
+      if @view.has((side, key)) { return false }
+      @put(side, key, value)
     }
     :put_count => {
       holders = @select(side, value)
@@ -106,20 +112,26 @@ fn Session.operate(edit self, operation: Operation, side: Side, key: Int, value:
   true
 }
 
-fn Session.put(edit self, side: Side, key: Int, value: Int) {
+fn Session.put(edit self, side: Side, key: Int, value: Int?) {
   @reads.push(:key(side, key))
-  @view[(side, key)] = value
+  if @view.get((side, key)) == value { return }
+  @changed.push((side, key))
+  if value is some(held) { @view[(side, key)] = held } else { @view.swap_remove((side, key)) }
 }
 
 pub fn Session.commit(edit self, world: World, rules: [Trigger], limit: Int) -> Ending {
   if @view == @snapshot { return :unchanged }
 
-  var last_seen = List.filled(rules.size, @snapshot)
+  places = Side.all.flat_map(side => [0, 1, 2].map(key => (side, key)))
+  @changed = places.filter(place => @view.get(place) != @snapshot.get(place))
+  var last_seen = rules.map(rule => {
+    [0, 1, 2].map(key => Sighting { value: @snapshot.get((rule.watched, key)), change_count: 0 })
+  })
+
   order = List.filled_by(rules.size, number => number).sorted_by(number => -rules[number].priority)
   for round in 1..=limit + 1 {
     for number in order {
-      before = replace(edit last_seen[number], copy @view)
-      if not @fire(rules[number], round, number, before, last_seen[number]) { return :fault }
+      if not @take_turn(rules[number], round, number, edit last_seen[number]) { return :fault }
     }
   }
 
@@ -128,25 +140,38 @@ pub fn Session.commit(edit self, world: World, rules: [Trigger], limit: Int) -> 
   if @view == @snapshot { :unchanged } else { :stored }
 }
 
-fn Session.fire(
+fn Session.look(self, side: Side, key: Int) -> Sighting {
+  Sighting { value: @view.get((side, key)), change_count: @changed.size }
+}
+
+fn Session.take_turn(
   edit self,
   rule: Trigger,
   round: Int,
   number: Int,
-  before: World,
-  after: World,
+  edit last_seen: List<Sighting>,
 ) -> Bool {
+  differing = [0, 1, 2].filter(key => @view.get((rule.watched, key)) != last_seen[key].value)
   for key in 0..3 {
-    (was, now) = (before.get((rule.watched, key)), after.get((rule.watched, key)))
+    if not differing.has(key) { last_seen[key] = @look(rule.watched, key) }
+  }
+
+  for key in differing {
+    place = (rule.watched, key)
+    earlier = replace(edit last_seen[key], @look(rule.watched, key))
+    (was, now) = (earlier.value, last_seen[key].value)
     event = if was is none { "insert" } else if now is none { "delete" } else { "update" }
     if was == now or not rule.events.source.contains(event) { continue }
 
-    untouched = copy @view
+    change_count = @changed.size
+    because_of = List
+      .filled_by(change_count, at => at)
+      .filter(at => at >= earlier.change_count and @changed[at] == place)
     value = now else was else panic("the row differs")
     if not @operate(rule.operation, rule.target, key, value) { return false }
-    if @view != untouched {
-      cause = Difference { place: (rule.watched, key), was, now }
-      @firings.push(Fired { round, rule: number, cause, after: @view })
+    if @changed.size > change_count {
+      cause = Difference { place, was, now }
+      @firings.push(Fired { round, rule: number, cause, because_of, after: @view })
     }
   }
 

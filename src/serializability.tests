@@ -76,6 +76,7 @@ fn firings_in(history: Trail, snapshot: World) -> List<Fired> {
       round: firing.round,
       rule: firing.rule.trim_prefix("r").to_int() else panic("rules are named by their numbers"),
       cause: Difference { ..causes[causes.size - 1], was: causes[0].was },
+      because_of: firing.causes.map(position => Int(position)),
       after: world,
     }
   })

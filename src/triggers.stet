@@ -119,6 +119,9 @@ fn take_turn(edit work: Transaction, edit history: Trail, stored: Rows, rule: Ru
   claim if succeeds { work.is_explained_by(stored, history.changes) }
   claim has_grown(old history, history, round)
 
+  // Each firing starts from its row as it is at that moment.
+  claim before fire(work: now, change: change) { change.after == now.view(stored, change.id) }
+
   // It fires on every change that's due, once, and on nothing else.
   claim before fire(change: change) {
     is_due(old work, old history, stored, rule, change) and not fire(change: change) called
