@@ -3,15 +3,9 @@
 ## Open questions about the spec
 - **Does "inserted and deleted triggers nothing" hold when a rule does the deleting?** It holds only
   for rules whose turn didn't begin while the row existed. The others see the insert and then the
-  delete, since otherwise a rule that keeps a count would end up wrong. That can surprise in two
-  ways:
-  - Say that `refund` fires on delete, `reject` deletes a new order, and `take` fires on insert, in
-    that order of priority. The order is refunded, though nothing was taken for it. It works if
-    `reject` comes before both or after both. The alternative is to show every rule the same changes
-    in a round, but then no rule could keep a rejected row from the others.
-  - Say that a rule deletes the other rows with a new row's name, and I insert two with one name. It
-    fires on both, so both go. The alternative is to skip a row that's already gone. For now, such a
-    rule has to ask whether its row still `exists`.
+  delete, since otherwise a rule that keeps a count would end up wrong. That can surprise in
+  this way. Say that `refund` fires on delete, `reject` deletes a new order, and `take` fires on
+  insert, in that order of priority. The order is refunded, though nothing was taken for it.
 - **Should anything but rounds limit the rules?** Taken as no. So a rule that inserts two rows for
   each new one uses up the memory long before 100 rounds. That ends the run and its other sessions,
   and stores nothing of that transaction. The alternative is to limit the changes in a commit too,
@@ -32,7 +26,8 @@
    committed, no crash loses it.
 2. I see the data as it was when I began, with my own edits, whatever others commit meanwhile.
 3. Edits that cancel out, such as a row that I insert and delete, trigger nothing.
-4. Each rule sees each net change once, and rules take their turns in priority order.
+4. Each rule sees each net change once, and each firing starts from its row as it is at that moment.
+   Rules take their turns in priority order.
 5. Nothing is committed if I or my rules relied on data that has since changed. That includes rows
    that we looked for and didn't find.
 6. Nothing is committed until the rules have settled, and they get no more rounds than the limit.
@@ -40,7 +35,11 @@
 
 ## Other rules
 - A rule's priority is 0 by default, and ties go by name. Rows are visited and printed by key.
-- A rule's `old` and `new` are fixed when its turn begins. Its queries see every change so far.
+- A firing's event, `old`, `new` and `row` are fixed when the turn reaches its row. Its queries see
+  every change so far.
+- A rule has seen a row once its turn reaches it, whether or not it fires, so it's never shown the
+  delete of a row that it never saw. It sees all other rows as of the turn's beginning.
+- "Because of" lists every change to the row since the rule last saw it.
 - A session's own queries never see its rules' effects, since those come at commit.
 - An update that changes nothing, or is undone, is no change. A delete and an insert of one key are
   an update.

@@ -68,8 +68,11 @@ Bob's rule kept the theme visible because of the release that Ann deleted. So he
   `count(QUERY)`. Text is quoted as in JSON. After `set`, a bare column is the updated row's.
 - **In a rule,** `old` and `new` are the row before and after the net change. A rule on `insert` has
   no `old`, and one on `delete` has no `new`. `row` is the new row, or the old one after a delete.
-- **In a round,** each rule takes a turn, highest priority first. It fires once for each row that
-  differs from when its last turn began. Rules may make changes in 100 rounds, or `--rounds N`.
+- **In a round,** each rule takes a turn, highest priority first. Rules may make changes in 100
+  rounds, or `--rounds N`.
+- **A turn** goes, by key, through the rows that differ from how the rule last saw them when it
+  begins. The rule takes each row as it is on reaching it, and fires if the change that's left is
+  one of its events. Changes to other rows, or to one that it has passed, wait for its next turn.
 
 ## What's proved
 

@@ -10,15 +10,18 @@ pub data Firing { rule: Text, round: Int, causes: List<Position>, start: Positio
 // What the changes at `positions`, which are all to one row, add up to.
 pub data NetChange { change: Change, positions: List<Position> }
 
+// The changes to a table that a rule hasn't seen: those in `rows`, and all from `position` on.
+data Backlog { position: Position = 0, rows: Map<RowId, NetChange> = Map() }
+
 // The first `edit_count` changes are the session's, and the firings made the rest.
 pub type Trail {
   pub readonly changes: List<Change>,
   pub readonly edit_count: Size,
   pub readonly firings: List<Firing> = [],
-  seen: Map<Text, Position> = Map(),
+  backlogs: Map<(Text, TableId), Backlog> = Map(),
 }
   claim @edit_count <= @changes.size
-  claim every _, position in @seen { position <= @changes.size }
+  claim every key, backlog in @backlogs { backlog.is_kept_for(@changes, key.1) }
 
   // Every change is the session's, or has causes that came before it. So each leads back to an
   // edit.
@@ -69,17 +72,34 @@ pub fn Trail.new(take edits: List<Change>) -> Trail {
   Trail { edit_count: edits.size, changes: edits }
 }
 
-// Returns the position of the first change that the rule hasn't been shown.
-pub fn Trail.seen_by(self, rule: Str) -> Position { @seen.get(rule) else 0 }
+// Each of its rows is in the table, and sums up that row's latest changes before `position`.
+spec fn Backlog.is_kept_for(self, changes: [Change], table_id: TableId) -> Bool {
+  @position <= changes.size and every id, net in @rows {
+    net.change.id == id
+      and id.table_id == table_id
+      and sums_up(changes[..@position], @start_of(id), net)
+  }
+}
+
+spec fn Backlog.start_of(self, id: RowId) -> Position {
+  net = @rows.get(id) else return @position
+  net.positions.first() else @position
+}
+
+// The rule has seen the row's changes before this position, and none from it on.
+pub spec fn Trail.seen_by(self, rule: Text, id: RowId) -> Position {
+  backlog = @backlogs.get((rule, id.table_id)) else return 0
+  backlog.start_of(id)
+}
 
 // Every rule's first turn is still to come, and will start from the snapshot.
 pub spec fn Trail.is_unread(self) -> Bool {
-  every rule: Text { @seen_by(rule) == 0 }
+  every rule: Text, id: RowId { @seen_by(rule, id) == 0 }
 }
 
-// The row as it was when the rule's last turn began, if it was `initial` in the snapshot.
-pub spec fn Trail.last_seen(self, rule: Str, id: RowId, initial: Row?) -> Row? {
-  row_after(@changes[..@seen_by(rule)], id, initial)
+// The row as the rule last saw it, if it was `initial` in the snapshot.
+pub spec fn Trail.last_seen(self, rule: Text, id: RowId, initial: Row?) -> Row? {
+  row_after(@changes[..@seen_by(rule, id)], id, initial)
 }
 
 spec fn row_after(changes: [Change], id: RowId, initial: Row?) -> Row? {
@@ -91,20 +111,21 @@ spec fn row_after(changes: [Change], id: RowId, initial: Row?) -> Row? {
   if last.id == id { last.after } else { row_after(changes[..changes.size - 1], id, initial) }
 }
 
-// Returns the table's net changes since the rule last asked, in the order of their keys.
-pub fn Trail.take_unseen(edit self, rule: Str, table_id: TableId) -> List<NetChange> {
+// Begins a rule's turn. Returns how its table's rows differ from how it last saw them, by key.
+pub fn Trail.take_unseen(edit self, rule: Text, table_id: TableId) -> List<NetChange> {
   // The rule is shown only real net changes, all of them, and each of them once.
   claim every net in result {
-    sums_up(@changes, (old self).seen_by(rule), net)
+    sums_up(@changes, (old self).seen_by(rule, net.change.id), net)
       and net.change.id.table_id == table_id
       and net.change.before != net.change.after
   }
 
-  claim every first: Int, last: Int {
-    if spans(@changes, (old self).seen_by(rule), first, last)
-        and @changes[first].id.table_id == table_id
+  claim every id: RowId, first: Int, last: Int {
+    if spans(@changes, (old self).seen_by(rule, id), first, last)
+        and @changes[first].id == id
+        and id.table_id == table_id
         and @changes[first].before != @changes[last].after {
-      any net in result { net.change.id == @changes[first].id }
+      any net in result { net.change.id == id }
     }
   }
 
@@ -118,54 +139,53 @@ pub fn Trail.take_unseen(edit self, rule: Str, table_id: TableId) -> List<NetCha
       shows(result, Change { id, before: (old self).last_seen(rule, id, initial), after: now })
     }
   } by {
-    spans_the_difference(@changes, (old self).seen_by(rule), id, initial, now)
+    spans_the_difference(@changes, (old self).seen_by(rule, id), id, initial, now)
   }
 
-  // Its next turn starts where this one ends, and no other rule misses anything.
-  claim @seen_by(rule) == @changes.size
-  claim every other: Text {
-    other == rule or @seen_by(other) == (old self).seen_by(other)
+  // It has now seen the whole table, and no other rule misses anything.
+  claim every other: Text, id: RowId {
+    @seen_by(other, id)
+      == if other == rule and id.table_id == table_id {
+        @changes.size
+      } else {
+        (old self).seen_by(other, id)
+      }
   }
 
-  start = @seen_by(rule)
-  @seen[rule] = @changes.size
+  var backlog = @backlogs.put((rule, table_id), Backlog { position: @changes.size }) else Backlog {}
+  backlog.merge(@changes, table_id)
 
-  var unseen = merge(@changes, start, table_id).values()
+  var unseen = backlog.rows.values()
   unseen.retain(net => net.change.before != net.change.after)
   unseen.sort_with((first, second) => first.change.id.is_before(second.change.id))
   unseen
 }
 
-// Adds up the table's changes from `start` on, for each row.
-fn merge(changes: [Change], start: Position, table_id: TableId) -> Map<RowId, NetChange> {
-  claim every id, net in result {
-    net.change.id == id and id.table_id == table_id and sums_up(changes, start, net)
+// The rule's turn has reached a row that `take_unseen` gave it. Returns that net change with what
+// has been done to the row since, which may leave no difference at all.
+pub fn Trail.catch_up(edit self, rule: Text, take net: NetChange) -> NetChange {
+  id = net.change.id
+  edit backlog = @backlogs.get_or_insert((rule, id.table_id), Backlog {})
+  backlog.merge(@changes, id.table_id)
+
+  later = backlog.rows.swap_remove(id) else return net
+  NetChange {
+    change: Change { ..net.change, after: later.change.after },
+    positions: net.positions + later.positions,
   }
+}
 
-  claim every position in start..changes.size {
-    changes[position].id.table_id != table_id or result.has(changes[position].id)
-  }
-
-  var merged = Map<RowId, NetChange>()
-  for position in start..changes.size {
-    invariant every id, known in merged {
-      known.change.id == id
-        and id.table_id == table_id
-        and sums_up(changes[..position], start, known)
-    }
-
-    invariant every earlier in start..position {
-      changes[earlier].id.table_id != table_id or merged.has(changes[earlier].id)
-    }
-
+// Adds the table's changes from `position` on to their rows.
+fn Backlog.merge(edit self, changes: [Change], table_id: TableId) {
+  for position in @position..changes.size {
     change = changes[position]
     if change.id.table_id != table_id { continue }
-    edit net = merged.get_or_insert(change.id, NetChange { change, positions: [] })
+    edit net = @rows.get_or_insert(change.id, NetChange { change, positions: [] })
     net.change.after = change.after
     net.positions.push(position)
   }
 
-  merged
+  @position = changes.size
 }
 
 // A firing that changed nothing isn't a cause of anything, and is left out.

@@ -25,6 +25,23 @@ test "each rule sees the net change since its own last turn" {
   expect trail.take_unseen("last", 0).is_empty()
 }
 
+test "a turn takes in changes to the rows ahead of it, and leaves the rest for the next" {
+  var trail = Trail.new([change_of(1, none, 5), change_of(2, none, 5)])
+  listed = trail.take_unseen("rule", 0)
+  expect trail.catch_up("rule", listed[0]) == listed[0]
+
+  trail.add_firing("rule", 1, [0], [change_of(1, 5, 6), change_of(2, 5, 6), change_of(3, none, 6)])
+  expect trail.catch_up("rule", listed[1])
+    == NetChange { change: change_of(2, none, 6), positions: [1, 3] }
+
+  trail.add_firing("rule", 1, [1, 3], [change_of(1, 6, 7), change_of(2, 6, 7)])
+  expect trail.take_unseen("rule", 0) == [
+    NetChange { change: change_of(1, 5, 7), positions: [2, 5] },
+    NetChange { change: change_of(2, 6, 7), positions: [6] },
+    NetChange { change: change_of(3, none, 6), positions: [4] },
+  ]
+}
+
 type Step = write(key: Small, value: Small?) | look(rule: Small)
 
 test "a rule that applies what it's shown keeps an exact copy of the table" (steps: List<Step>) {

@@ -26,9 +26,37 @@ pub spec fn is_due(
     and change.before != change.after
 }
 
+// The row isn't as the rule last saw it.
+spec fn differs(work: Transaction, history: Trail, stored: Rows, rule: Rule, id: RowId) -> Bool {
+  history.last_seen(rule.name, id, work.snapshot(stored, id)) != work.view(stored, id)
+}
+
+// The change is how the rule's picture of a row moved between two trails, and is one of its events.
+spec fn is_step(
+  work: Transaction,
+  earlier: Trail,
+  later: Trail,
+  stored: Rows,
+  rule: Rule,
+  change: Change,
+) -> Bool {
+  initial = work.snapshot(stored, change.id)
+  change.id.table_id == rule.table_id
+    and rule.events.has(change.event())
+    and change.before == earlier.last_seen(rule.name, change.id, initial)
+    and change.after == later.last_seen(rule.name, change.id, initial)
+    and change.before != change.after
+}
+
 // No change is left that some rule hasn't been shown.
 pub spec fn is_settled(history: Trail, rules: [Rule]) -> Bool {
-  every rule in rules { history.seen_by(rule.name) == history.changes.size }
+  every rule in rules { has_seen_up_to(history, rule, history.changes.size) }
+}
+
+spec fn has_seen_up_to(history: Trail, rule: Rule, position: Int) -> Bool {
+  every id: RowId {
+    id.table_id != rule.table_id or history.seen_by(rule.name, id) >= position
+  }
 }
 
 // Once they've settled, every rule has seen each row as the transaction leaves it.
@@ -69,6 +97,7 @@ pub fn settle(
   // No change is marked as seen, and no rule runs, outside that rule's turn.
   claim never uses take_turn except [run_round]
   claim never uses Trail.take_unseen except [take_turn]
+  claim never uses Trail.catch_up except [take_turn]
   claim never uses interpreter.perform except [take_turn]
 
   var rounds = 0
@@ -112,7 +141,8 @@ fn run_round(edit work: Transaction, edit history: Trail, stored: Rows, rules: [
   for rule in rules { take_turn(edit work, edit history, stored, rule, round) }
 }
 
-// Fires the rule on each net change since its last turn. It sees its own effects in its next turn.
+// Goes through the rows that differ from how the rule last saw them, and takes each as it is on
+// reaching it. What the rule does to any other row, or to one that it has passed, waits a turn.
 fn take_turn(edit work: Transaction, edit history: Trail, stored: Rows, rule: Rule, round: Int) {
   proved require work.is_explained_by(stored, history.changes)
   claim work.continues(old work) and history.extends(old history)
@@ -122,14 +152,17 @@ fn take_turn(edit work: Transaction, edit history: Trail, stored: Rows, rule: Ru
   // Each firing starts from its row as it is at that moment.
   claim before fire(work: now, change: change) { change.after == now.view(stored, change.id) }
 
-  // It fires on every change that's due, once, and on nothing else.
-  claim before fire(change: change) {
-    is_due(old work, old history, stored, rule, change) and not fire(change: change) called
+  // It fires only on its own events, from how it last saw the row, and at most once for each row.
+  claim before fire(work: now, change: change) {
+    is_due(now, old history, stored, rule, change)
+      and differs(old work, old history, stored, rule, change.id)
+      and every fire(change: done) returned _ { done.id != change.id }
   }
 
+  // It has fired on just the steps from how it saw the rows before to how it has seen them now.
   claim if succeeds {
     every change: Change {
-      if is_due(old work, old history, stored, rule, change) { fire(change: change) returned _ }
+      (fire(change: change) returned _) == is_step(work, old history, history, stored, rule, change)
     }
   }
 
@@ -140,23 +173,23 @@ fn take_turn(edit work: Transaction, edit history: Trail, stored: Rows, rule: Ru
       and every cause in causes { so_far.changes.get(cause)?.id == change.id }
   }
 
-  // Its next turn starts from the rows as they were when this one began, and no other rule's moves.
+  // It has seen all that came before the turn, and the rows that it didn't go through as they were
+  // then. No other rule has seen anything.
+  claim has_seen_up_to(history, rule, (old history).changes.size)
   claim every id: RowId {
-    history.last_seen(rule.name, id, work.snapshot(stored, id)) == (old work).view(stored, id)
-  }
-
-  claim every other: Text {
-    other == rule.name or history.seen_by(other) == (old history).seen_by(other)
-  }
-
-  unseen = history.take_unseen(rule.name, rule.table_id)
-  for at, net in unseen {
-    invariant every done in unseen[..at] {
-      not rule.events.has(done.change.event()) or fire(change: done.change) returned _
+    if id.table_id == rule.table_id and not differs(old work, old history, stored, rule, id) {
+      history.last_seen(rule.name, id, work.snapshot(stored, id)) == (old work).view(stored, id)
     }
+  }
 
-    if not rule.events.has(net.change.event()) { continue }
-    prove is_due(old work, old history, stored, rule, net.change)
+  claim every other: Text, id: RowId {
+    (other == rule.name and id.table_id == rule.table_id)
+      or history.seen_by(other, id) == (old history).seen_by(other, id)
+  }
+
+  for listed in history.take_unseen(rule.name, rule.table_id) {
+    net = history.catch_up(rule.name, listed)
+    if net.change.before == net.change.after or not rule.events.has(net.change.event()) { continue }
     spec earlier = work
     effects = fire(edit work, stored, rule, net.change)
     prove every id: RowId {

@@ -52,16 +52,15 @@ test "a rule that saw an insert sees a later rule delete the row" {
   expect firings([undo, logger("early", 1)], [insert_one]) == ["1 early", "1 undo", "2 early"]
 }
 
-// The next two are the cases in NOTES.md's question about a row that a rule deletes.
 test "a rule on delete fires if its last turn came while the row existed" {
   undo = `rule undo priority 1 on insert of t { delete t; }`
   rules = [logger("refund", 2, "delete"), undo, logger("take", 0, "insert")]
   expect firings(rules, [insert_one]) == ["1 undo", "2 refund"]
 }
 
-test "a rule fires on a row that it has deleted earlier in the same turn" {
+test "a rule doesn't fire on a row that it has deleted earlier in the same turn" {
   only = `rule only on insert of t { delete t where n = new.n and id != new.id; }`
-  expect firings([only], [insert_one, "insert t (id = 2, n = 0);"]) == ["1 only", "1 only"]
+  expect firings([only], [insert_one, "insert t (id = 2, n = 0);"]) == ["1 only"]
 }
 
 test "several edits of a row are one event" {
