@@ -23,9 +23,9 @@ fn expect_run(script: Str, exit_code: Int, output: Str) {
 }
 
 // Runs a script where there's no database yet.
-fn expect_first_run(script: Str, exit_code: Int, output: Str) {
+fn expect_first_run(script: Str, exit_code: Int, output: Str, command: Str = "run db") {
   scenarios.run(main, autostart: false, () => {
-    ran = run_command("run db", input: script)
+    ran = run_command(command, input: script)
     expect (ran.exit_code, ran.stdout) == (exit_code, "{output}\n")
   })
 }
@@ -406,6 +406,51 @@ test "rules get 100 rounds by default" with scenarios {
   with_marketplace(() => {
     expect run_command("run db", input: script).stdout.contains(verdict)
   })
+}
+
+test "the change that's one too many fails its rule, and the script goes on" with scenarios {
+  script = `
+    table themes (id int, hidden bool);
+    table bundles (id int, theme int, hidden bool);
+    begin;
+    insert themes (id = 1, hidden = false);
+    insert themes (id = 2, hidden = false);
+    insert bundles (id = 1, theme = 1, hidden = false);
+    insert bundles (id = 2, theme = 2, hidden = false);
+    insert bundles (id = 3, theme = 2, hidden = false);
+    insert bundles (id = 4, theme = 2, hidden = true);
+    commit;
+    rule hide on update of themes { update bundles set hidden = true where theme = new.id; }
+    update themes set hidden = true;
+    update themes set hidden = true where id = 2;
+    update themes set hidden = true where id = 1;
+    `
+
+  output = `
+    committed as #1
+      1. insert themes (id = 1, hidden = false)
+      2. insert themes (id = 2, hidden = false)
+      3. insert bundles (id = 1, theme = 1, hidden = false)
+      4. insert bundles (id = 2, theme = 2, hidden = false)
+      5. insert bundles (id = 3, theme = 2, hidden = false)
+      6. insert bundles (id = 4, theme = 2, hidden = true)
+    discarded: rule hide failed on themes 2: the rules made more than 2 changes
+      1. update themes 1: hidden false -> true
+      2. update themes 2: hidden false -> true
+      round 1: hide, because of 1
+        3. update bundles 1: hidden false -> true
+    committed as #2
+      1. update themes 2: hidden false -> true
+      round 1: hide, because of 1
+        2. update bundles 2: hidden false -> true
+        3. update bundles 3: hidden false -> true
+    committed as #3
+      1. update themes 1: hidden false -> true
+      round 1: hide, because of 1
+        2. update bundles 1: hidden false -> true
+    `
+
+  expect_first_run(script, 1, output, "run db --changes 2")
 }
 
 test "every value in an update is worked out from the row as it was" with scenarios {
