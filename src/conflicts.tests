@@ -3,6 +3,7 @@ import ./database { Database, Verdict }
 import ./parser
 import ./samples { id_of, with_value }
 import ./transaction { Conflict, Reader }
+import ./triggers { Limits }
 
 const setup = `
   table t (id int, n int);
@@ -55,7 +56,7 @@ fn last_verdict(script: Str) -> Verdict {
       :command(session, :perform(action)) => state.perform(session, action)
       :command(session, :rollback) => state.roll_back(session)
       :command(session, :commit) => {
-        verdict = state.finish(session, 10).verdict
+        verdict = state.finish(session, Limits { rounds: 10, changes: 100 }).verdict
         if verdict is :accepted(commit) { state.apply(commit) }
       }
     }

@@ -8,7 +8,7 @@ import ./rows { Rows }
 import ./syntax { Action, Definition, Query }
 import ./trail { Trail }
 import ./transaction { Conflict, Transaction }
-import ./triggers { RoundLimit, RuleFailure }
+import ./triggers { Limits, RuleFailure }
 import ./values { Change, Row, RowId, leads }
 
 // A row that's none is deleted.
@@ -116,7 +116,7 @@ pub fn Database.roll_back(edit self, session: Str) {
 
 // Ends the session's transaction, runs the rules on it and validates it. If it's accepted, it has
 // to be applied before any other transaction is finished.
-pub fn Database.finish(edit self, session: Str, limit: RoundLimit) -> Outcome {
+pub fn Database.finish(edit self, session: Str, limits: Limits) -> Outcome {
   require @open.has(session)
   spec edited = (old @open)[session]
   claim @has_left_others(session, old self) and not @open.has(session)
@@ -129,9 +129,12 @@ pub fn Database.finish(edit self, session: Str, limit: RoundLimit) -> Outcome {
     triggers.settle.calls.size == 1
   }
 
-  // It fails only if the rules do. Otherwise they have settled, within the limit.
-  claim before triggers.settle(rules: rules, limit: given) {
-    identical(rules, (old self).catalog.rules[..]) and given == limit
+  // The rules never make more changes than the limit.
+  claim result.history.changes.size <= edited.net_changes(@stored).size + limits.changes
+
+  // It fails only if the rules do. Otherwise they have settled, within the limit on rounds.
+  claim before triggers.settle(rules: rules, limits: given) {
+    identical(rules, (old self).catalog.rules[..]) and given == limits
   }
 
   claim if result.verdict is :failed(failure) {
@@ -139,7 +142,7 @@ pub fn Database.finish(edit self, session: Str, limit: RoundLimit) -> Outcome {
   } else {
     triggers.settle never failed _
       and triggers.is_settled(result.history, @catalog.rules)
-      and every firing in result.history.firings { firing.round <= limit }
+      and every firing in result.history.firings { firing.round <= limits.rounds }
   }
 
   // It's a conflict just when something that the session or the rules read no longer stands.
@@ -161,16 +164,11 @@ pub fn Database.finish(edit self, session: Str, limit: RoundLimit) -> Outcome {
 
   var work = @open.swap_remove(session) else panic("only an open transaction is finished")
   var history = Trail.new(work.net_changes(@stored))
-  verdict = @decide(edit work, edit history, limit)
+  verdict = @decide(edit work, edit history, limits)
   Outcome { verdict, history }
 }
 
-fn Database.decide(
-  self,
-  edit work: Transaction,
-  edit history: Trail,
-  limit: RoundLimit,
-) -> Verdict {
+fn Database.decide(self, edit work: Transaction, edit history: Trail, limits: Limits) -> Verdict {
   proved require work.is_explained_by(@stored, history.changes) and history.is_unread()
   claim work.continues(old work) and history.extends(old history)
   claim if result is not :failed(_) { work.is_explained_by(@stored, history.changes) }
@@ -198,7 +196,7 @@ fn Database.decide(
   // With no net changes it has only read its snapshot, which was consistent when it began.
   if history.changes.is_empty() { return :unchanged }
 
-  triggers.settle(edit work, edit history, @stored, @catalog.rules, limit) catch failure {
+  triggers.settle(edit work, edit history, @stored, @catalog.rules, limits) catch failure {
     return :failed(failure)
   }
 

@@ -36,7 +36,7 @@ fn Database.run(edit self, session: Str, source: Str) {
 }
 
 fn Database.commit(edit self, session: Str) -> Verdict {
-  outcome = @finish(session, 10)
+  outcome = @finish(session, Limits { rounds: 10, changes: 100 })
   if outcome.verdict is :accepted(commit) { @apply(commit) }
   outcome.verdict
 }

@@ -5,6 +5,8 @@ import ./syntax { Action, Assignment, Expression, Query, Term }
 import ./transaction { Reader, Transaction }
 import ./values { Change, Row, RowId, Value, leads }
 
+pub type ChangeLimit = Int where it >= 1
+
 pub type Fault = duplicate_key(RowId) | overflow
 
 // The query is among the transaction's reads, with some value for each of its clauses.

@@ -4,10 +4,11 @@ import error
 import io
 import scan
 import system
+import ./interpreter { ChangeLimit }
 import ./report
 import ./runner
 import ./storage
-import ./triggers { RoundLimit }
+import ./triggers { Limits, RoundLimit }
 
 // A storage engine whose rules run at commit.
 type Command =
@@ -16,7 +17,8 @@ type Command =
 
 data Run {
   script: cli.File?,
-  rounds: RoundLimit = 100,  // how many rounds of changes the rules may make in one commit
+  rounds: RoundLimit = 100,          // how many rounds of changes the rules may make in one commit
+  changes: ChangeLimit = 1_000_000,  // how many changes the rules may make in one commit
 }
 
 Command is cli.Cli
@@ -40,7 +42,8 @@ fn run(folder: Path, options: Run) -> u8 {
   }
 
   script = input.utf8() else return complain(exit_bad_input, "the script isn't UTF-8")
-  is_all_kept = runner.run(folder, script, options.rounds) catch failure {
+  limits = Limits { rounds: options.rounds, changes: options.changes }
+  is_all_kept = runner.run(folder, script, limits) catch failure {
     return match failure {
       scan.ParseError(e) =>
         complain(exit_bad_input, "line {e.line}, column {e.column}: {e.message}")

@@ -329,7 +329,8 @@ test "a select that found nothing is relied on until the commit" with scenarios 
 
 fn expect_as_modeled(script: Script) {
   scenarios.run(main, autostart: false, () => {
-    ran = run_command("run db --rounds {scripts.round_limit}", input: script.source)
+    limits = "--rounds {scripts.round_limit} --changes {scripts.change_limit}"
+    ran = run_command("run db {limits}", input: script.source)
     expect ran.exit_code == script.exit_code
 
     headings = ran.stdout.lines().filter(line => not line.starts_with(" "))
@@ -356,7 +357,9 @@ test "interleaved sessions print, store and exit as the model says" (
 test "so do long scripts, which reach every ending" with scenarios {
   var rng = random.new(1)
   drawn = List.filled_by(20, _ => Script.random(edit rng))
-  for words in ["skipped", "already exists", "didn't settle", "failed on", "relied on", "ended"] {
+  for words in [
+    "skipped", "already exists", "didn't settle", "failed on", "more than", "relied on", "ended",
+  ] {
     expect drawn.any(script => script.headings.any(heading => heading.words.contains(words)))
   }
 

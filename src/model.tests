@@ -51,7 +51,7 @@ pub fn Trigger.random(edit rng: random.Rng) -> Trigger {
   }
 }
 
-pub type Ending = stored | unchanged | unsettled | fault | conflict
+pub type Ending = stored | unchanged | unsettled | fault | too_many_changes | conflict
 
 type Read = key(Side, Int) | value(Side, Int)
 
@@ -119,23 +119,31 @@ fn Session.put(edit self, side: Side, key: Int, value: Int?) {
   if value is some(held) { @view[(side, key)] = held } else { @view.swap_remove((side, key)) }
 }
 
-pub fn Session.commit(edit self, world: World, rules: [Trigger], limit: Int) -> Ending {
+pub fn Session.commit(
+  edit self,
+  world: World,
+  rules: [Trigger],
+  round_limit: Int,
+  change_limit: Int,
+) -> Ending {
   if @view == @snapshot { return :unchanged }
 
   places = Side.all.flat_map(side => [0, 1, 2].map(key => (side, key)))
   @changed = places.filter(place => @view.get(place) != @snapshot.get(place))
+  max_changed = @changed.size + change_limit
   var last_seen = rules.map(rule => {
     [0, 1, 2].map(key => Sighting { value: @snapshot.get((rule.watched, key)), change_count: 0 })
   })
 
   order = List.filled_by(rules.size, number => number).sorted_by(number => -rules[number].priority)
-  for round in 1..=limit + 1 {
+  for round in 1..=round_limit + 1 {
     for number in order {
-      if not @take_turn(rules[number], round, number, edit last_seen[number]) { return :fault }
+      failure = @take_turn(rules[number], round, number, edit last_seen[number], max_changed)
+      if failure is some(ending) { return ending }
     }
   }
 
-  if @firings.any(firing => firing.round > limit) { return :unsettled }
+  if @firings.any(firing => firing.round > round_limit) { return :unsettled }
   if @reads.any(read => answer(@snapshot, read) != answer(world, read)) { return :conflict }
   if @view == @snapshot { :unchanged } else { :stored }
 }
@@ -144,13 +152,15 @@ fn Session.look(self, side: Side, key: Int) -> Sighting {
   Sighting { value: @view.get((side, key)), change_count: @changed.size }
 }
 
+// Returns how the commit ends if the rule fails.
 fn Session.take_turn(
   edit self,
   rule: Trigger,
   round: Int,
   number: Int,
   edit last_seen: List<Sighting>,
-) -> Bool {
+  max_changed: Int,
+) -> Ending? {
   differing = [0, 1, 2].filter(key => @view.get((rule.watched, key)) != last_seen[key].value)
   for key in 0..3 {
     if not differing.has(key) { last_seen[key] = @look(rule.watched, key) }
@@ -168,14 +178,15 @@ fn Session.take_turn(
       .filled_by(change_count, at => at)
       .filter(at => at >= earlier.change_count and @changed[at] == place)
     value = now else was else panic("the row differs")
-    if not @operate(rule.operation, rule.target, key, value) { return false }
+    if not @operate(rule.operation, rule.target, key, value) { return :fault }
+    if @changed.size > max_changed { return :too_many_changes }
     if @changed.size > change_count {
       cause = Difference { place, was, now }
       @firings.push(Fired { round, rule: number, cause, because_of, after: @view })
     }
   }
 
-  true
+  none
 }
 
 fn answer(world: World, read: Read) -> World {

@@ -1,5 +1,6 @@
 import ./database { Database }
 import ./parser
+import ./triggers { Limits }
 
 const definitions: List<Text> = [
   "table t (id text, n int, m int);",
@@ -12,7 +13,7 @@ fn report_of(action: Str) -> Text {
   for source in definitions { state.define(parser.parse_definition(source, state.catalog)) }
   state.begin("ann")
   state.perform("ann", parser.parse_action(action, state.catalog))
-  outcome = state.finish("ann", 1)
+  outcome = state.finish("ann", Limits { rounds: 1, changes: 100 })
   commit(state.catalog, outcome)
 }
 

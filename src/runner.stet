@@ -6,28 +6,28 @@ import ./parser
 import ./report
 import ./storage { Storage }
 import ./syntax { Action, Command, Query }
-import ./triggers { RoundLimit }
+import ./triggers { Limits }
 
 // `discarded` has the sessions whose transaction failed before its commit or rollback.
 unique type Runner {
   files: Storage,
   state: Database,
-  round_limit: RoundLimit,
+  limits: Limits,
   discarded: Set<Text> = Set(),
   has_lost_work: Bool = false,
 }
 
 // Returns false if any transaction was discarded.
-pub fn run(folder: Path, script: Str, round_limit: RoundLimit) -> Bool {
+pub fn run(folder: Path, script: Str, limits: Limits) -> Bool {
   claim never uses Storage.commit except [Runner.commit]
   claim never uses Database.finish except [Runner.commit]
   claim never uses Database.apply except [Storage.commit, storage.open]
-  claim before Database.finish(_, _, limit) { limit == round_limit }
+  claim before Database.finish(_, _, given) { given == limits }
 
   (files, state) = storage.open(folder)
   statements = parser.parse_script(script, state.catalog)
 
-  var runner = Runner { files, state, round_limit }
+  var runner = Runner { files, state, limits }
   for statement in take statements {
     match statement {
       :define(definition) => runner.files.define(edit runner.state, definition)
@@ -132,7 +132,7 @@ fn Runner.commit(edit self, session: Str) {
     reported.verdict is not :accepted(_) or Storage.commit returned _
   }
 
-  outcome = @state.finish(session, @round_limit)
+  outcome = @state.finish(session, @limits)
   match outcome.verdict {
     :accepted(commit) => @files.commit(edit @state, commit)
     :unchanged => {}

@@ -5,6 +5,7 @@ import ./model { Digit, Edit, Operation, Session, Side, Trigger, World, pick }
 import ./sources
 
 pub const round_limit = 2
+pub const change_limit = 6
 
 pub table Caller | label: Str {
   ann            | "ann: "
@@ -107,7 +108,7 @@ fn source_of(step: Step) -> Text {
 }
 
 fn Script.commit(edit self, caller: Caller, take session: Session) {
-  match session.commit(@world, @rules, round_limit) {
+  match session.commit(@world, @rules, round_limit, change_limit) {
     :stored => {
       @world.retain((place, _) => session.view.has(place) or not session.snapshot.has(place))
       for place, value in session.view {
@@ -120,6 +121,7 @@ fn Script.commit(edit self, caller: Caller, take session: Session) {
     :unchanged => @say(caller, "committed with no net changes")
     :unsettled => @lose(caller, "didn't settle")
     :fault => @lose(caller, "failed on")
+    :too_many_changes => @lose(caller, "made more than {change_limit} changes")
     :conflict => @lose(caller, "relied on")
   }
 }

@@ -1,6 +1,7 @@
 // Runs generated rules and interleaved sessions on both the engine and the model.
 import random
 import ./database { Database, Verdict }
+import ./interpreter { ChangeLimit }
 import ./model {
   Difference, Digit, Edit, Ending, Fired, Operation, Session, Side, Trigger, World, pick,
 }
@@ -8,9 +9,14 @@ import ./parser
 import ./sources
 import ./syntax { Clause, Query }
 import ./trail { Trail }
+import ./triggers { Limits }
 import ./values { Change, Value }
 
 const round_limit = 3
+const no_limit = 1_000_000
+
+// A limit on changes that generated rules often reach.
+type TightLimit = Int where 1 <= it <= 8
 
 type Step =
   | make(session: Digit, Edit)
@@ -85,6 +91,7 @@ fn firings_in(history: Trail, snapshot: World) -> List<Fired> {
 type Pair {
   rules: List<Trigger>,
   engine: Database,
+  change_limit: ChangeLimit,
   world: World = Map(),
   sessions: Map<Text, Session> = Map(),
   endings: List<Ending> = [],
@@ -115,8 +122,8 @@ fn Pair.make(edit self, name: Str, change: Edit) {
 
 fn Pair.commit(edit self, name: Str) {
   var session = @sessions.swap_remove(name) else return
-  ending = session.commit(@world, @rules, round_limit)
-  outcome = @engine.finish(name, round_limit)
+  ending = session.commit(@world, @rules, round_limit, @change_limit)
+  outcome = @engine.finish(name, Limits { rounds: round_limit, changes: @change_limit })
   expect ending_of(outcome.verdict) == ending
   expect firings_in(outcome.history, session.snapshot) == session.firings
 
@@ -126,7 +133,7 @@ fn Pair.commit(edit self, name: Str) {
     // The result has to be that of making the same edits now, with nobody else about.
     var alone = Session.new(@world)
     for change in session.edits { expect alone.make(change) }
-    expect alone.commit(@world, @rules, round_limit) is :stored
+    expect alone.commit(@world, @rules, round_limit, @change_limit) is :stored
     @world = alone.view
   }
 
@@ -134,8 +141,8 @@ fn Pair.commit(edit self, name: Str) {
   @endings.push(ending)
 }
 
-fn compare(rules: [Trigger], steps: [Step]) -> List<Ending> {
-  var pair = Pair { rules, engine: engine_with(rules) }
+fn compare(rules: [Trigger], steps: [Step], change_limit: ChangeLimit) -> List<Ending> {
+  var pair = Pair { rules, engine: engine_with(rules), change_limit }
   for step in steps {
     match step {
       :make(session, change) => pair.make("s{session}", change)
@@ -147,9 +154,13 @@ fn compare(rules: [Trigger], steps: [Step]) -> List<Ending> {
   pair.endings
 }
 
-test "the engine agrees with the model" (rules: List<Trigger>, steps: List<Step>) {
+test "the engine agrees with the model" (
+  rules: List<Trigger>,
+  steps: List<Step>,
+  tight_limit: TightLimit,
+) {
   // With one digit in each rule's name, ties by name are ties by number, as the model has them.
-  _ = compare(rules.first_items(10), steps)
+  for limit in [Int(tight_limit), no_limit] { _ = compare(rules.first_items(10), steps, limit) }
 }
 
 test "they agree in long runs, which reach every ending" {
@@ -163,7 +174,7 @@ test "they agree in long runs, which reach every ending" {
       Step.make(rng.below(3), Edit { operation, side, key: rng.below(3), value: rng.below(3) })
     })
 
-    endings += compare(rules, steps)
+    for limit in [1 + rng.below(8), no_limit] { endings += compare(rules, steps, limit) }
   }
 
   for ending in Ending.all { expect endings.count(each => each == ending) >= 50 }

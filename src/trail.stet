@@ -63,6 +63,9 @@ pub spec fn shows(listed: [NetChange], difference: Change) -> Bool {
 // The session's own changes.
 pub spec fn Trail.edits(self) -> [Change] { @changes[..@edit_count] }
 
+// How many changes the rules have made.
+pub fn Trail.effect_count(self) -> Size { @changes.size - @edit_count }
+
 // It has only been added to since it was `earlier`.
 pub spec fn Trail.extends(self, earlier: Trail) -> Bool {
   @edit_count == earlier.edit_count and earlier.changes.is_prefix_of(@changes)

@@ -1,5 +1,5 @@
 // Fires rules on a transaction's net changes, and on their own, until nothing changes.
-import ./interpreter { Fault }
+import ./interpreter { ChangeLimit, Fault }
 import ./rows { Rows }
 import ./syntax { Rule }
 import ./trail { Trail }
@@ -7,6 +7,9 @@ import ./transaction { Transaction }
 import ./values { Change, Row, RowId, leads }
 
 pub type RoundLimit = Int where it >= 1
+
+// How much all the rules together may do in one commit.
+pub data Limits { rounds: RoundLimit, changes: ChangeLimit }
 
 // `trigger` is the row whose change the rule was firing on.
 pub type RuleFailure = unsettled(RoundLimit) | fault(rule: Text, trigger: RowId, Fault)
@@ -74,24 +77,29 @@ pub fn settle(
   edit history: Trail,
   stored: Rows,
   rules: [Rule],
-  limit: RoundLimit,
+  limits: Limits,
 ) {
   proved require work.is_explained_by(stored, history.changes) and history.is_unread()
   claim work.continues(old work) and history.extends(old history)
   claim if succeeds { work.is_explained_by(stored, history.changes) }
   claim if succeeds { is_settled(history, rules) }
   claim if succeeds and (old history).firings.is_empty() {
-    every firing in history.firings { firing.round <= limit }
+    every firing in history.firings { firing.round <= limits.rounds }
+  }
+
+  // However it ends, the rules have made no more changes than the limit.
+  claim if (old history).effect_count() <= limits.changes {
+    history.effect_count() <= limits.changes
   }
 
   // Rounds are numbered as they run, and the one past the limit only checks that nothing changes.
   claim before run_round(rules: order, round: round) {
-    identical(order, rules) and round == run_round.calls.size + 1 and round <= limit + 1
+    identical(order, rules) and round == run_round.calls.size + 1 and round <= limits.rounds + 1
   }
 
   // It gives up only if the rules needed another round.
   claim if fails RuleFailure.unsettled(_) {
-    any firing in history.firings { firing.round > limit }
+    any firing in history.firings { firing.round > limits.rounds }
   }
 
   // No change is marked as seen, and no rule runs, outside that rule's turn.
@@ -102,7 +110,7 @@ pub fn settle(
 
   var rounds = 0
   loop {
-    invariant rounds <= limit
+    invariant rounds <= limits.rounds
 
     // Every firing so far is in a round that has been counted against the limit.
     invariant if (old history).firings.is_empty() {
@@ -112,7 +120,7 @@ pub fn settle(
     size = history.changes.size
     run_round(edit work, edit history, stored, rules, rounds + 1)
     if history.changes.size == size { return }
-    if rounds == limit { fail RuleFailure.unsettled(limit) }
+    if rounds == limits.rounds { fail RuleFailure.unsettled(limits.rounds) }
     rounds += 1
   }
 }

@@ -18,7 +18,7 @@ fn firings(rules: [Str], edits: [Str], limit: RoundLimit = 10) -> List<Text> {
     edits.map(each => parser.parse_action(each, known)),
   )
   var history = Trail.new(work.net_changes(stored))
-  settle(edit work, edit history, stored, known.rules, limit)
+  settle(edit work, edit history, stored, known.rules, Limits { rounds: limit, changes: 100 })
   history.firings.map(firing => "{firing.round} {firing.rule}")
 }
 
