@@ -6,10 +6,6 @@
   delete, since otherwise a rule that keeps a count would end up wrong. That can surprise in
   this way. Say that `refund` fires on delete, `reject` deletes a new order, and `take` fires on
   insert, in that order of priority. The order is refunded, though nothing was taken for it.
-- **Should anything but rounds limit the rules?** Taken as no. So a rule that inserts two rows for
-  each new one uses up the memory long before 100 rounds. That ends the run and its other sessions,
-  and stores nothing of that transaction. The alternative is to limit the changes in a commit too,
-  which would also refuse some that are meant.
 - **What is a round?** Taken as one turn for every rule, highest priority first. A rule sees what
   the rules before it did in the same round. The limit counts the rounds in which a rule changes a
   row, so the last round, which only finds that nothing changes, is free. A round counts even if the
@@ -32,6 +28,8 @@
    that we looked for and didn't find.
 6. Nothing is committed until the rules have settled, and they get no more rounds than the limit.
 7. Every change that a rule made is traced back to an edit of mine.
+8. The rules never make more changes in a commit than the limit. If they try, nothing of that
+   transaction is stored, and the script goes on.
 
 ## Other rules
 - A rule's priority is 0 by default, and ties go by name. Rows are visited and printed by key.
@@ -49,6 +47,9 @@
   conflict though their answer would be the same.
 - Inserting a key that's taken, or a sum outside 64 bits, discards the transaction. The session's
   commands are then skipped, up to its commit or rollback.
+- Each change of a rule that the chain would number counts against `--changes`, even if it's later
+  undone. The session's own don't. The one that's too many fails its rule at once, even in the
+  middle of a firing, and then only the first 20 lines of the chain are printed.
 - If the rules fail or don't settle, that's the reason given, even if there's a conflict too.
 - Nothing is retried. A transaction that's open when the script ends is discarded.
 - If a run is killed or runs out of memory, its last commit may be stored without being reported.

@@ -70,6 +70,8 @@ Bob's rule kept the theme visible because of the release that Ann deleted. So he
   no `old`, and one on `delete` has no `new`. `row` is the new row, or the old one after a delete.
 - **In a round,** each rule takes a turn, highest priority first. Rules may make changes in 100
   rounds, or `--rounds N`.
+- **In a commit,** all the rules together may make 1,000,000 changes, or `--changes N`. The one
+  that's too many fails its rule, which discards the transaction.
 - **A turn** goes, by key, through the rows that differ from how the rule last saw them when it
   begins. The rule takes each row as it is on reaching it, and fires if the change that's left is
   one of its events. Changes to other rows, or to one that it has passed, wait for its next turn.

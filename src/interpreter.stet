@@ -7,7 +7,10 @@ import ./values { Change, Row, RowId, Value, leads }
 
 pub type ChangeLimit = Int where it >= 1
 
-pub type Fault = duplicate_key(RowId) | overflow
+// The rules may make `limit` changes in a commit, and have made `used` before these actions.
+pub data Allowance { limit: ChangeLimit, used: Size }
+
+pub type Fault = duplicate_key(RowId) | overflow | too_many_changes(ChangeLimit)
 
 // The query is among the transaction's reads, with some value for each of its clauses.
 pub spec fn has_asked(work: Transaction, query: Query) -> Bool {
@@ -24,13 +27,14 @@ spec fn stands_for(filter: Filter, query: Query) -> Bool {
 }
 
 // Returns the changes that the actions made, in order. After a fault, some of them are still in the
-// transaction, so it has to be discarded.
+// transaction, so it has to be discarded. A session has no allowance, and so no limit.
 pub fn perform(
   edit work: Transaction,
   stored: Rows,
   reader: Reader,
   actions: [Action],
   take variables: List<Row> = [],
+  allowance: Allowance? = none,
 ) -> List<Change> {
   claim work.continues(old work)
   claim if succeeds {
@@ -39,7 +43,11 @@ pub fn perform(
     }
   }
 
-  var context = Context { stored, reader, variables }
+  claim if succeeds and allowance is some(given) and given.used <= given.limit {
+    given.used + result.size <= given.limit
+  }
+
+  var context = Context { stored, reader, variables, allowance }
   context.perform_all(edit work, actions)
   context.effects
 }
@@ -52,7 +60,22 @@ pub fn select(edit work: Transaction, stored: Rows, query: Query) -> List<Row> {
     .map(((_, row)) => copy row)
 }
 
-type Context { stored: read Rows, reader: Reader, variables: List<Row>, effects: List<Change> = [] }
+type Context {
+  stored: read Rows,
+  reader: Reader,
+  variables: List<Row>,
+  allowance: Allowance? = none,
+  effects: List<Change> = [],
+}
+
+spec fn Context.is_over_limit(self) -> Bool {
+  @allowance is some(given) and given.used + @effects.size > given.limit
+}
+
+// It has the allowance of `earlier`, and if that was within it, so is this.
+spec fn Context.has_kept_to_limit(self, earlier: Context) -> Bool {
+  @allowance == earlier.allowance and (earlier.is_over_limit() or not @is_over_limit())
+}
 
 // The effects have kept up with all that was done to the transaction since `earlier_work`.
 spec fn Context.has_recorded(
@@ -72,12 +95,14 @@ spec fn Context.has_recorded(
 
 fn Context.perform_all(edit self, edit work: Transaction, actions: [Action]) {
   claim @has_recorded(work, old self, old work)
+  claim if succeeds { @has_kept_to_limit(old self) }
 
   for action in actions { @perform(edit work, action) }
 }
 
 fn Context.perform(edit self, edit work: Transaction, action: Action) {
   claim @has_recorded(work, old self, old work)
+  claim if succeeds { @has_kept_to_limit(old self) }
   claim if succeeds and action is :update(query, _) | :delete(query) | :for_each(query, _) {
     has_asked(work, query)
   }
@@ -106,6 +131,7 @@ fn Context.perform(edit self, edit work: Transaction, action: Action) {
 // Every new row is worked out before any is written, so the order of the keys doesn't matter.
 fn Context.update(edit self, edit work: Transaction, query: Query, assignments: [Assignment]) {
   claim @has_recorded(work, old self, old work)
+  claim if succeeds { @has_kept_to_limit(old self) }
   claim if succeeds { has_asked(work, query) }
 
   var updated = @find(edit work, query)
@@ -125,9 +151,15 @@ fn Context.update(edit self, edit work: Transaction, query: Query, assignments: 
 
 fn Context.write(edit self, edit work: Transaction, id: RowId, row: Row?) {
   claim @has_recorded(work, old self, old work)
+  claim if succeeds { @has_kept_to_limit(old self) }
+  claim fails == (row != (old work).view(@stored, id) and @is_over_limit())
 
   change = work.write(@stored, id, row, @reader)
-  if change.before != change.after { @effects.push(change) }
+  if change.before == change.after { return }
+  @effects.push(change)
+  if @allowance is some(given) and @effects.size > given.limit - given.used {
+    fail Fault.too_many_changes(given.limit)
+  }
 }
 
 fn Context.find(self, edit work: Transaction, query: Query) -> List<(RowId, Row)> {

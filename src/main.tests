@@ -456,6 +456,37 @@ test "the change that's one too many fails its rule, and the script goes on" wit
   expect_first_run(script, 1, output, "run db --changes 2")
 }
 
+test "a runaway rule leaves the other sessions alone" with scenarios {
+  script = `
+    table t (id int);
+    rule next on insert of t when new.id > 0 { insert t (id = new.id + 1); }
+    ann: begin;
+    ann: insert t (id = 0);
+    bob: insert t (id = 1);
+    ann: commit;
+    select t;
+    `
+
+  output = `
+    bob: discarded: rule next failed on t 2: the rules made more than 1 change
+      1. insert t (id = 1)
+      round 1: next, because of 1
+        2. insert t (id = 2)
+    ann: committed as #1
+      1. insert t (id = 0)
+    1 row in t
+      (id = 0)
+    `
+
+  expect_first_run(script, 1, output, "run db --changes 1")
+}
+
+test "the limit on changes is at least 1" with scenarios {
+  with_marketplace(() => {
+    expect run_command("run db --changes {each("0", "-1", "many")}").exit_code == 2
+  })
+}
+
 test "every value in an update is worked out from the row as it was" with scenarios {
   script = `
     table t (id int, a int, b int);

@@ -9,6 +9,8 @@ import ./trail { Trail }
 import ./transaction { Conflict }
 import ./values { Change, Row, RowId, Value }
 
+const max_runaway_lines = 20
+
 pub fn selection(owner: Table, found: [Row]) -> Text {
   var text = "{found.size.with_noun("row", "rows")} in {owner.name}\n"
   for row in found { text += "  {row_text(owner, row)}\n" }
@@ -17,7 +19,13 @@ pub fn selection(owner: Table, found: [Row]) -> Text {
 
 // The verdict, and then the chain of causes, which for a discarded transaction is what was tried.
 pub fn commit(names: Catalog, outcome: Outcome) -> Text {
-  "{verdict_text(names, outcome.verdict)}\n{chain_of_causes(names, outcome.history)}"
+  chain = if outcome.verdict is :failed(:fault(_, _, :too_many_changes(_))) {
+    start_of_chain(names, outcome.history)
+  } else {
+    chain_of_causes(names, outcome.history, outcome.history.changes.size)
+  }
+
+  "{verdict_text(names, outcome.verdict)}\n{chain}"
 }
 
 // A script that makes the same database. The rules come last, so that the rows don't fire them.
@@ -42,6 +50,10 @@ pub fn fault_text(names: Catalog, fault: Fault) -> Text {
   match fault {
     :duplicate_key(id) => "{id_text(names, id)} already exists"
     :overflow => "a sum doesn't fit in 64 bits"
+    :too_many_changes(limit) => {
+      noun: Str = if limit == 1 { "change" } else { "changes" }
+      "the rules made more than {limit} {noun}"  // with_noun would put commas in the number.
+    }
   }
 }
 
@@ -67,12 +79,20 @@ fn conflict_text(names: Catalog, conflict: Conflict) -> Text {
   "{reader} relied on {filter_text(names, conflict.filter)}, but {changed} has since changed"
 }
 
-fn chain_of_causes(names: Catalog, history: Trail) -> Text {
-  var text = numbered_changes(names, history, 0, history.edit_count, "  ")
+// Each change takes a line, so there's no need to write out more changes than lines.
+fn start_of_chain(names: Catalog, history: Trail) -> Text {
+  chain = chain_of_causes(names, history, max_runaway_lines)
+  chain.lines().first_items(max_runaway_lines).map(line => "{line}\n").join("")
+}
+
+// The chain as far as its first `change_count` changes.
+fn chain_of_causes(names: Catalog, history: Trail, change_count: Size) -> Text {
+  var text = numbered_changes(names, history, 0, min(history.edit_count, change_count), "  ")
   for firing in history.firings {
+    if firing.start >= change_count { break }
     causes = firing.causes.map(position => "{position + 1}").join(", ")
     text += "  round {firing.round}: {firing.rule}, because of {causes}\n"
-    text += numbered_changes(names, history, firing.start, firing.end, "    ")
+    text += numbered_changes(names, history, firing.start, min(firing.end, change_count), "    ")
   }
 
   text

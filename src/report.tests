@@ -48,3 +48,30 @@ test "a discarded transaction shows why, and what was tried" {
 
     `
 }
+
+// A rule deletes each of the new rows, and on the last one it goes on to overflow.
+fn lines_of_failure(row_count: Int, changes: Int) -> List<Text> {
+  var state = Database.new()
+  overflow = "if new.id = {row_count} and new.id + 9223372036854775807 > 0 \{}"
+  rule = "rule r on insert of t \{ delete t where id = new.id; {overflow} }"
+  for source in ["table t (id int);", rule] {
+    state.define(parser.parse_definition(source, state.catalog))
+  }
+
+  state.begin("ann")
+  for id in 1..=row_count {
+    state.perform("ann", parser.parse_action("insert t (id = {id});", state.catalog))
+  }
+
+  outcome = state.finish("ann", Limits { rounds: 1, changes })
+  commit(state.catalog, outcome).lines().map(line => "{line}")
+}
+
+test "too many changes cut the chain to its first 20 lines, and no other failure does" {
+  row_count = each(2..=22)
+  whole = lines_of_failure(row_count, changes: row_count)
+  expect whole[0].ends_with("64 bits") and whole[1..].size == 3 * row_count - 2
+
+  cut = lines_of_failure(row_count, changes: row_count - 1)
+  expect cut[0].contains("more than") and cut[1..] == whole[1..].first_items(20)
+}

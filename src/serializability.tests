@@ -37,6 +37,7 @@ fn ending_of(verdict: Verdict) -> Ending {
     :accepted(_) => :stored
     :unchanged => :unchanged
     :failed(:unsettled(_)) => :unsettled
+    :failed(:fault(_, _, :too_many_changes(_))) => :too_many_changes
     :failed(:fault(_, _, _)) => :fault
     :conflict(_) => :conflict
   }

@@ -1,5 +1,5 @@
 // Fires rules on a transaction's net changes, and on their own, until nothing changes.
-import ./interpreter { ChangeLimit, Fault }
+import ./interpreter { Allowance, ChangeLimit, Fault }
 import ./rows { Rows }
 import ./syntax { Rule }
 import ./trail { Trail }
@@ -118,7 +118,7 @@ pub fn settle(
     }
 
     size = history.changes.size
-    run_round(edit work, edit history, stored, rules, rounds + 1)
+    run_round(edit work, edit history, stored, rules, rounds + 1, limits.changes)
     if history.changes.size == size { return }
     if rounds == limits.rounds { fail RuleFailure.unsettled(limits.rounds) }
     rounds += 1
@@ -136,7 +136,14 @@ spec fn has_grown(before: Trail, after: Trail, round: Int) -> Bool {
     }
 }
 
-fn run_round(edit work: Transaction, edit history: Trail, stored: Rows, rules: [Rule], round: Int) {
+fn run_round(
+  edit work: Transaction,
+  edit history: Trail,
+  stored: Rows,
+  rules: [Rule],
+  round: Int,
+  limit: ChangeLimit,
+) {
   proved require work.is_explained_by(stored, history.changes)
 
   // Every rule takes one turn, in order.
@@ -146,16 +153,26 @@ fn run_round(edit work: Transaction, edit history: Trail, stored: Rows, rules: [
 
   claim if succeeds { take_turn.calls.size == rules.size }
 
-  for rule in rules { take_turn(edit work, edit history, stored, rule, round) }
+  for rule in rules {
+    take_turn(edit work, edit history, stored, rule, round, limit)
+  }
 }
 
 // Goes through the rows that differ from how the rule last saw them, and takes each as it is on
 // reaching it. What the rule does to any other row, or to one that it has passed, waits a turn.
-fn take_turn(edit work: Transaction, edit history: Trail, stored: Rows, rule: Rule, round: Int) {
+fn take_turn(
+  edit work: Transaction,
+  edit history: Trail,
+  stored: Rows,
+  rule: Rule,
+  round: Int,
+  limit: ChangeLimit,
+) {
   proved require work.is_explained_by(stored, history.changes)
   claim work.continues(old work) and history.extends(old history)
   claim if succeeds { work.is_explained_by(stored, history.changes) }
   claim has_grown(old history, history, round)
+  claim if (old history).effect_count() <= limit { history.effect_count() <= limit }
 
   // Each firing starts from its row as it is at that moment.
   claim before fire(work: now, change: change) { change.after == now.view(stored, change.id) }
@@ -199,7 +216,8 @@ fn take_turn(edit work: Transaction, edit history: Trail, stored: Rows, rule: Ru
     net = history.catch_up(rule.name, listed)
     if net.change.before == net.change.after or not rule.events.has(net.change.event()) { continue }
     spec earlier = work
-    effects = fire(edit work, stored, rule, net.change)
+    allowance = Allowance { limit, used: history.effect_count() }
+    effects = fire(edit work, stored, rule, net.change, allowance)
     prove every id: RowId {
       leads(history.changes + effects, id, work.snapshot(stored, id), work.view(stored, id))
     } by {
@@ -218,7 +236,13 @@ fn take_turn(edit work: Transaction, edit history: Trail, stored: Rows, rule: Ru
 }
 
 // Runs the rule's body on one net change, and returns its effects.
-fn fire(edit work: Transaction, stored: Rows, rule: Rule, change: Change) -> List<Change> {
+fn fire(
+  edit work: Transaction,
+  stored: Rows,
+  rule: Rule,
+  change: Change,
+  allowance: Allowance,
+) -> List<Change> {
   claim if succeeds {
     interpreter.perform.calls.size == 1 and interpreter.perform(actions: rule.body) returned _
   }
@@ -229,6 +253,7 @@ fn fire(edit work: Transaction, stored: Rows, rule: Rule, change: Change) -> Lis
     :rule(rule.name),
     rule.body,
     variables_for(change),
+    allowance,
   ) catch fault {
     fail RuleFailure.fault(rule.name, change.id, fault)
   }

@@ -2,7 +2,12 @@ import ./catalog { Catalog }
 import ./parser
 
 // Makes the edits in empty tables and settles. Returns the round and the rule of each firing.
-fn firings(rules: [Str], edits: [Str], limit: RoundLimit = 10) -> List<Text> {
+fn firings(
+  rules: [Str],
+  edits: [Str],
+  limit: RoundLimit = 10,
+  changes: ChangeLimit = 100,
+) -> List<Text> {
   var known = Catalog.new(), work = Transaction.new()
   for name in ["t", "log"] {
     known.apply(parser.parse_definition("table {name} (id int, n int);", known))
@@ -18,7 +23,7 @@ fn firings(rules: [Str], edits: [Str], limit: RoundLimit = 10) -> List<Text> {
     edits.map(each => parser.parse_action(each, known)),
   )
   var history = Trail.new(work.net_changes(stored))
-  settle(edit work, edit history, stored, known.rules, Limits { rounds: limit, changes: 100 })
+  settle(edit work, edit history, stored, known.rules, Limits { rounds: limit, changes })
   history.firings.map(firing => "{firing.round} {firing.rule}")
 }
 
@@ -96,4 +101,32 @@ test "a write that changes nothing triggers nothing" {
 test "a rule's fault says which rule it was" {
   again = `rule again on insert of t { insert t (id = new.id, n = 0); }`
   expect firings([again], [insert_one]) fails RuleFailure.fault("again", _, :duplicate_key(_))
+}
+
+test "the rules share their limit on changes, and the session's don't count" {
+  (rules, edits) = ([logger("a"), logger("b")], [insert_one, "insert t (id = 2, n = 0);"])
+  expect firings(rules, edits, changes: 4).size == 4
+  expect firings(rules, edits, changes: 3) fails RuleFailure.fault("b", _, :too_many_changes(3))
+}
+
+test "a change that's undone counts against the limit, and a write that changes nothing doesn't" {
+  body = "update t set n = 1; update t set n = 0; update t set n = 0;"
+  rules = ["rule scratch on insert of t \{ {body} }"]
+  expect firings(rules, [insert_one], changes: 2) == ["1 scratch"]
+  expect firings(rules, [insert_one], changes: 1) fails RuleFailure.fault(
+    _,
+    _,
+    :too_many_changes(1),
+  )
+}
+
+test "the change that's one too many stops its firing at once" {
+  body = "update t set n = 1; update t set n = 2; insert t (id = 1, n = 0);"
+  rules = ["rule late on insert of t \{ {body} }"]
+  expect firings(rules, [insert_one], changes: 1) fails RuleFailure.fault(
+    _,
+    _,
+    :too_many_changes(1),
+  )
+  expect firings(rules, [insert_one], changes: 2) fails RuleFailure.fault(_, _, :duplicate_key(_))
 }
