@@ -536,6 +536,15 @@ test "none of a script runs if it has a mistake" with scenarios {
   })
 }
 
+test "a mistyped folder isn't left as an empty database" with scenarios {
+  scenarios.run(main, autostart: false, () => {
+    refused = run_command("run shpo", input: "select tags;\n")
+    expect refused.exit_code == 2 and refused.stdout == "" and refused.stderr.contains("tags")
+    dumped = run_command("dump shpo")
+    expect dumped.exit_code == 3 and dumped.stdout == "" and dumped.stderr.contains("database")
+  })
+}
+
 test "a dump makes the same database again" (name: Text, number: Int) with scenarios {
   script = """
     table odd (name text, number int);
