@@ -545,6 +545,56 @@ test "a mistyped folder isn't left as an empty database" with scenarios {
   })
 }
 
+// A creation that's cut short can leave a database's files there, but empty.
+type Place = nowhere | under_missing_folder | among_other_files | half_created | in_database
+
+// Sets the place up, and returns its folder.
+fn Place.prepare(self) -> Str {
+  match self {
+    :nowhere => {}
+    :under_missing_folder => return "shops/db"
+    :among_other_files => write_file("db/notes.txt", "not a database")
+    :half_created => write_file("db/log.0", "")
+    :in_database => expect run_command("run db", input: marketplace).exit_code == 0
+  }
+
+  "db"
+}
+
+fn names_on_disk() -> List<Text> {
+  scenarios.main_host().edit_disk(disk => (disk.files.keys() + disk.folders.keys()).sorted())
+}
+
+// Each has what's added to the command line, and what's added to the script.
+const mistakes: List<(Text, List<u8>)> = [
+  ("", copy "select tags;".bytes),
+  ("", copy "comit;".bytes),
+  ("", copy "table left (id text);".bytes),
+  ("", copy "cat: commit;".bytes),
+  ("", [0xff]),
+  (" --changes 0", []),
+  (" missing.txt", []),
+]
+
+test "a refused run creates nothing, and the same run without its mistake has a database" (
+  place: Place,
+  mistake: Size,
+  rules: List<Trigger>,
+  steps: List<(Caller, Step)>,
+) with scenarios {
+  (arguments, ending) = mistakes[mistake % mistakes.size]
+  source = Script.new(rules.first_items(3), steps).source
+  scenarios.run(main, autostart: false, () => {
+    folder = place.prepare()
+    (names, dumped) = (names_on_disk(), run_command("dump {folder}"))
+    expect run_command("run {folder}{arguments}", input: concat([source, ending])).exit_code == 2
+    expect names_on_disk() == names and run_command("dump {folder}") == dumped
+
+    expect run_command("run {folder}", input: source).exit_code <= 1
+    expect run_command("dump {folder}").stdout.contains("table left")
+  })
+}
+
 test "a dump makes the same database again" (name: Text, number: Int) with scenarios {
   script = """
     table odd (name text, number int);
