@@ -30,6 +30,7 @@
 7. Every change that a rule made is traced back to an edit of mine.
 8. The rules never make more changes in a commit than the limit. If they try, nothing of that
    transaction is stored, and the script goes on.
+9. A run that's refused for a mistake leaves no new database behind.
 
 ## Other rules
 - A rule's priority is 0 by default, and ties go by name. Rows are visited and printed by key.
@@ -60,7 +61,7 @@
 - Defining a rule again replaces it, and a new rule doesn't fire on rows that are already there. A
   table can be defined again only with the same columns, and can't be dropped.
 - Actions, and expressions, can nest 200 deep, counting the innermost action or value.
-- `run` creates a missing database, even if the script then turns out to have a mistake.
+- `run` creates a missing database, if the script has no mistake.
 - `dump` takes no lock, so beside a run it may show a commit that's still being synced. If the run's
   checkpoint gets in its way, it starts again, and only gives up after 10 tries.
 - A damaged log is refused, unless it looks like a crash during a write. So a log that has lost its

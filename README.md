@@ -31,7 +31,7 @@ Bob's rule kept the theme visible because of the release that Ann deleted. So he
 |-|-|
 | 0 | The script ran, and no transaction was discarded. |
 | 1 | The script ran, and at least one was discarded. |
-| 2 | The command line or the script has a mistake, so none of it ran. |
+| 2 | The command line or the script has a mistake, so none of it ran, and no database was created. |
 | 3 | The database or the output failed, so the script stopped there. |
 | 102 | Memory ran out, unless the system killed the run first. |
 

@@ -627,6 +627,19 @@ test "a dump doesn't deny that there's a database if one of its files is missing
   })
 }
 
+test "a script runs on a database that has lost only its older file" with scenarios {
+  with_marketplace(() => {
+    scenarios.remove_file("db/log.1")
+    expect run_command("run db", input: "select members;").stdout.starts_with("1 row")
+  })
+}
+
+test "a file isn't taken for a missing database" with scenarios {
+  with_marketplace(() => {
+    expect run_command("run marketplace.txt", input: "select members;").exit_code == 3
+  })
+}
+
 test "whatever fails, a commit and its effects are stored together or not at all" with scenarios {
   with_marketplace(() => {
     check_all_or_nothing("run db", input: "delete releases;", reads: ["dump db"])
@@ -650,6 +663,20 @@ test "two runs at once act as if one ran after the other" with scenarios {
       busy: ["another run is using this database"],
       first_input: "delete releases where id = 1;",
       second_input: "delete releases where id = 2;",
+    )
+  })
+}
+
+test "two runs that both find no database act as if one ran after the other" with scenarios {
+  second_input = each("table b (id int); insert b (id = 2);", "table a (id text);", "select a;")
+  scenarios.run(main, autostart: false, () => {
+    check_concurrent(
+      "run db",
+      "run db",
+      reads: ["dump db"],
+      busy: ["another run is using this database"],
+      first_input: "table a (id int); insert a (id = 1);",
+      second_input: second_input,
     )
   })
 }

@@ -1,11 +1,12 @@
 // Runs a script's statements in order, and prints what happens to each session.
 import io
+import ./catalog { Catalog }
 import ./database { Database }
 import ./interpreter { Fault }
 import ./parser
 import ./report
 import ./storage { Storage }
-import ./syntax { Action, Command, Query }
+import ./syntax { Action, Command, Query, Statement }
 import ./triggers { Limits }
 
 // `discarded` has the sessions whose transaction failed before its commit or rollback.
@@ -24,8 +25,19 @@ pub fn run(folder: Path, script: Str, limits: Limits) -> Bool {
   claim never uses Database.apply except [Storage.commit, storage.open]
   claim before Database.finish(_, _, given) { given == limits }
 
+  // A missing database is only created for a script that has no mistake.
+  claim never uses files except [storage.is_missing, storage.open, Storage.define, Storage.commit]
+  claim before storage.open(_) {
+    storage.is_missing returned false or parser.parse_script(source: script) returned _
+  }
+
+  var checked: List<Statement>? = none
+  if storage.is_missing(folder) { checked = parser.parse_script(script, Catalog.new()) }
   (files, state) = storage.open(folder)
-  statements = parser.parse_script(script, state.catalog)
+
+  // Another run may have created the database meanwhile, and then its tables count.
+  if not state.catalog.tables.is_empty() { checked = none }
+  statements = take checked else parser.parse_script(script, state.catalog)
 
   var runner = Runner { files, state, limits }
   for statement in take statements {

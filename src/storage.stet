@@ -2,6 +2,7 @@
 // which is what makes it atomic, and it's synced before any session can see it.
 import backoff
 import bytes { Bytes }
+import io
 import server/wal
 import ./database { Commit, Database, Write }
 import ./parser
@@ -15,6 +16,18 @@ const rows_per_checkpoint_record = 1000
 const max_load_attempts = 10
 
 pub unique type Storage { log: wal.BlockingLog }
+
+// Returns true if `open` would make a new database. A creation that was cut short may have left
+// empty files.
+pub fn is_missing(folder: Path) -> Bool {
+  entries = io.list(folder) catch e {
+    if e.reason is :missing { return true }
+    if e.reason is :not_folder | :denied { return false }  // `open` will refuse it, and say why.
+    fail e.no_effect_error()
+  }
+
+  not entries.any(entry => entry.name is "log.0" | "log.1" and entry.stat.size > 0)
+}
 
 // Creates the folder if it's missing, and keeps other writers out until the program ends.
 pub fn open(folder: Path) -> (Storage, Database) {

@@ -44,5 +44,8 @@ expect_text out '1 row in items'
 expect_exit 2 "$PROGRAM" run db missing
 expect_text err 'no such file or folder'
 
+expect_exit 2 "$PROGRAM" run mistyped script
+[ ! -e mistyped ] || { echo 'a run that was refused left a folder'; exit 1; }
+
 expect_exit 0 "$PROGRAM" --help
 expect_text out usage
