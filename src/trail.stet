@@ -52,6 +52,14 @@ pub spec fn sums_up(changes: [Change], start: Int, net: NetChange) -> Bool {
     and every position in net.positions {
       first <= position <= last and changes[position].id == net.change.id
     }
+    and every position in first..=last {
+      changes[position].id != net.change.id or net.positions.has(position)
+    }
+}
+
+// No change from `start` up to `end` is to the row.
+pub spec fn skips(changes: [Change], id: RowId, start: Int, end: Int) -> Bool {
+  0 <= start <= end <= changes.size and every position in start..end { changes[position].id != id }
 }
 
 // The difference is listed if it's a real one, and nothing else is listed for its row.
@@ -91,6 +99,8 @@ spec fn Backlog.start_of(self, id: RowId) -> Position {
 
 // The rule has seen the row's changes before this position, and none from it on.
 pub spec fn Trail.seen_by(self, rule: Text, id: RowId) -> Position {
+  claim result <= @changes.size
+
   backlog = @backlogs.get((rule, id.table_id)) else return 0
   backlog.start_of(id)
 }
@@ -166,7 +176,36 @@ pub fn Trail.take_unseen(edit self, rule: Text, table_id: TableId) -> List<NetCh
 
 // The rule's turn has reached a row that `take_unseen` gave it. Returns that net change with what
 // has been done to the row since, which may leave no difference at all.
-pub fn Trail.catch_up(edit self, rule: Text, take net: NetChange) -> NetChange {
+pub fn Trail.catch_up(edit self, rule: Text, net: NetChange) -> NetChange {
+  spec since = (old self).seen_by(rule, net.change.id)
+  claim result.change.id == net.change.id
+  claim every start: Int, end: Int {
+    if skips(@changes, net.change.id, end, since) and sums_up(@changes[..end], start, net) {
+      sums_up(@changes, start, result)
+    }
+  }
+
+  // It has now seen that row, and no other change.
+  claim @seen_by(rule, net.change.id) == @changes.size
+  claim every id: RowId {
+    if id.table_id == net.change.id.table_id and id != net.change.id {
+      skips(@changes, id, (old self).seen_by(rule, id), @seen_by(rule, id))
+    }
+  }
+
+  claim every id: RowId, initial: Row? {
+    if id.table_id == net.change.id.table_id and id != net.change.id {
+      @last_seen(rule, id, initial) == (old self).last_seen(rule, id, initial)
+    }
+  } by {
+    skipping_keeps_row(@changes, id, (old self).seen_by(rule, id), @seen_by(rule, id), initial)
+  }
+
+  claim every other: Text, id: RowId {
+    (other == rule and id.table_id == net.change.id.table_id)
+      or @seen_by(other, id) == (old self).seen_by(other, id)
+  }
+
   id = net.change.id
   edit backlog = @backlogs.get_or_insert((rule, id.table_id), Backlog {})
   backlog.merge(@changes, id.table_id)
@@ -180,7 +219,27 @@ pub fn Trail.catch_up(edit self, rule: Text, take net: NetChange) -> NetChange {
 
 // Adds the table's changes from `position` on to their rows.
 fn Backlog.merge(edit self, changes: [Change], table_id: TableId) {
+  proved require @is_kept_for(changes, table_id)
+  claim @position == changes.size and @is_kept_for(changes, table_id)
+  claim every id: RowId {
+    id.table_id != table_id or skips(changes, id, (old self).start_of(id), @start_of(id))
+  }
+
+  claim every id, net in @rows { sums_up(changes, (old self).start_of(id), net) }
+
   for position in @position..changes.size {
+    invariant every id, known in @rows {
+      known.change.id == id
+        and id.table_id == table_id
+        and sums_up(changes[..position], (old self).start_of(id), known)
+    }
+
+    invariant every id: RowId {
+      id.table_id != table_id
+        or @rows.has(id)
+        or skips(changes, id, (old self).start_of(id), position)
+    }
+
     change = changes[position]
     if change.id.table_id != table_id { continue }
     edit net = @rows.get_or_insert(change.id, NetChange { change, positions: [] })
@@ -201,6 +260,11 @@ pub fn Trail.add_firing(
 ) {
   proved require causes.size > 0 and every cause in causes { cause < @changes.size }
   claim @changes == old @changes + old effects
+  claim every other: Text, id: RowId { @seen_by(other, id) == (old self).seen_by(other, id) }
+  claim every other: Text, id: RowId, initial: Row? {
+    @last_seen(other, id, initial) == (old self).last_seen(other, id, initial)
+  }
+
   claim if (old effects).is_empty() {
     @firings == old @firings
   } else {
@@ -238,4 +302,30 @@ proof fn spans_the_difference(changes: [Change], start: Int, id: RowId, initial:
       if latest.id == id { latest.before } else { now },
     )
   }
+}
+
+proof fn skipping_keeps_row(changes: [Change], id: RowId, start: Int, end: Int, initial: Row?) {
+  claim if skips(changes, id, start, end) {
+    row_after(changes[..end], id, initial) == row_after(changes[..start], id, initial)
+  }
+
+  if 0 <= start < end { skipping_keeps_row(changes, id, start, end - 1, initial) }
+}
+
+// What a rule hadn't seen of a row in `earlier` adds up to how the row has come to differ.
+pub proof fn adds_up_to_the_difference(
+  earlier: Trail,
+  later: Trail,
+  rule: Text,
+  net: NetChange,
+  initial: Row?,
+  now: Row?,
+) {
+  require later.extends(earlier) and leads(later.changes, net.change.id, initial, now)
+  require sums_up(later.changes, earlier.seen_by(rule, net.change.id), net)
+  claim net.change.before == earlier.last_seen(rule, net.change.id, initial)
+  claim net.change.after == now
+
+  id = net.change.id
+  spans_the_difference(later.changes, earlier.seen_by(rule, id), id, initial, now)
 }

@@ -2,7 +2,7 @@
 import ./interpreter { Allowance, ChangeLimit, Fault }
 import ./rows { Rows }
 import ./syntax { Rule }
-import ./trail { Trail }
+import ./trail { NetChange, Position, Trail }
 import ./transaction { Transaction }
 import ./values { Change, Row, RowId, leads }
 
@@ -158,6 +158,10 @@ fn run_round(
   }
 }
 
+spec fn lists(listed: [NetChange], id: RowId) -> Bool {
+  any net in listed { net.change.id == id }
+}
+
 // Goes through the rows that differ from how the rule last saw them, and takes each as it is on
 // reaching it. What the rule does to any other row, or to one that it has passed, waits a turn.
 fn take_turn(
@@ -191,11 +195,14 @@ fn take_turn(
     }
   }
 
-  // A firing's effects are put down to this rule, and to changes of the row that it fired on.
+  // A firing's effects are put down to this rule, and to just the changes of the row that it fired
+  // on since it last saw that row.
   claim before Trail.add_firing(so_far, name, _, causes, _) {
-    last fire(change: change) returned _
-      and name == rule.name
-      and every cause in causes { so_far.changes.get(cause)?.id == change.id }
+    last fire(change: change) returned _ and name == rule.name and every cause: Position {
+      causes.has(cause)
+        == (cause >= (old history).seen_by(rule.name, change.id)
+          and so_far.changes.get(cause)?.id == change.id)
+    }
   }
 
   // It has seen all that came before the turn, and the rows that it didn't go through as they were
@@ -212,8 +219,59 @@ fn take_turn(
       or history.seen_by(other, id) == (old history).seen_by(other, id)
   }
 
-  for listed in history.take_unseen(rule.name, rule.table_id) {
+  spec began = history.changes.size
+  unseen = history.take_unseen(rule.name, rule.table_id)
+  prove every listed in unseen {
+    differs(old work, old history, stored, rule, listed.change.id)
+  }
+
+  for at, listed in unseen {
+    invariant work.continues(old work) and history.extends(old history)
+    invariant work.is_explained_by(stored, history.changes)
+    invariant has_seen_up_to(history, rule, began)
+    invariant every other: Text, id: RowId {
+      (other == rule.name and id.table_id == rule.table_id)
+        or history.seen_by(other, id) == (old history).seen_by(other, id)
+    }
+
+    // It has seen the rows that it hasn't reached as they were when the turn began.
+    invariant every id: RowId {
+      if id.table_id == rule.table_id and not lists(unseen[..at], id) {
+        trail.skips(history.changes, id, began, history.seen_by(rule.name, id))
+      }
+    }
+
+    invariant every id: RowId {
+      if id.table_id == rule.table_id and not lists(unseen[..at], id) {
+        history.last_seen(rule.name, id, work.snapshot(stored, id)) == (old work).view(stored, id)
+      }
+    }
+
+    invariant every fire(change: done) returned _ {
+      lists(unseen[..at], done.id) and is_step(work, old history, history, stored, rule, done)
+    }
+
+    invariant every change: Change {
+      if lists(unseen[..at], change.id)
+          and is_step(work, old history, history, stored, rule, change) {
+        fire(change: change) returned _
+      }
+    }
+
+    spec row = listed.change.id
+    prove not lists(unseen[..at], row)
+    prove trail.sums_up(history.changes[..began], (old history).seen_by(rule.name, row), listed)
     net = history.catch_up(rule.name, listed)
+    prove trail.sums_up(history.changes, (old history).seen_by(rule.name, row), net)
+    proof trail.adds_up_to_the_difference(
+      old history,
+      history,
+      rule.name,
+      net,
+      work.snapshot(stored, row),
+      work.view(stored, row),
+    )
+    prove history.last_seen(rule.name, row, work.snapshot(stored, row)) == net.change.after
     if net.change.before == net.change.after or not rule.events.has(net.change.event()) { continue }
     spec earlier = work
     allowance = Allowance { limit, used: history.effect_count() }
