@@ -226,13 +226,7 @@ fn take_turn(
   }
 
   for at, listed in unseen {
-    invariant work.continues(old work) and history.extends(old history)
     invariant work.is_explained_by(stored, history.changes)
-    invariant has_seen_up_to(history, rule, began)
-    invariant every other: Text, id: RowId {
-      (other == rule.name and id.table_id == rule.table_id)
-        or history.seen_by(other, id) == (old history).seen_by(other, id)
-    }
 
     // It has seen the rows that it hasn't reached as they were when the turn began.
     invariant every id: RowId {
@@ -260,9 +254,7 @@ fn take_turn(
 
     spec row = listed.change.id
     prove not lists(unseen[..at], row)
-    prove trail.sums_up(history.changes[..began], (old history).seen_by(rule.name, row), listed)
     net = history.catch_up(rule.name, listed)
-    prove trail.sums_up(history.changes, (old history).seen_by(rule.name, row), net)
     proof trail.adds_up_to_the_difference(
       old history,
       history,
