@@ -1,21 +1,10 @@
 # Notes
 
 ## Open questions about the spec
-- **Does "inserted and deleted triggers nothing" hold when a rule does the deleting?** It holds only
-  for rules whose turn didn't begin while the row existed. The others see the insert and then the
-  delete, since otherwise a rule that keeps a count would end up wrong. That can surprise in
-  this way. Say that `refund` fires on delete, `reject` deletes a new order, and `take` fires on
-  insert, in that order of priority. The order is refunded, though nothing was taken for it.
-- **What is a round?** Taken as one turn for every rule, highest priority first. A rule sees what
-  the rules before it did in the same round. The limit counts the rounds in which a rule changes a
-  row, so the last round, which only finds that nothing changes, is free. A round counts even if the
-  rules undo in it all that they changed.
-- **Has a row "since changed" if others changed it and then changed it back?** Taken as no. What the
-  transaction relied on is true when it commits.
-- **Do concurrent sessions span processes?** Taken as no. Sessions interleave in one script, and a
-  second run on the same database is refused while the first has it open.
-- **How large may it get?** The spec gives no size. README.md's last section has the two costs that
-  grow faster than the input. Removing them would mean keeping snapshots another way.
+- **May a refused run still mend a database that's there?** Taken as yes. The script's names can't
+  be checked until the database is open, and opening it puts back a lost log file that it can do
+  without, or saves a torn end in log.torn. So in those two cases a run that exits 2 creates a
+  file. The alternative is to read every database twice, and to refuse one that has lost a file.
 
 ## Rules that must always hold
 1. My commit is stored whole, with all that its rules did, or not at all. Once I'm told that it's
@@ -38,20 +27,27 @@
   every change so far.
 - A rule has seen a row once its turn reaches it, whether or not it fires, so it's never shown the
   delete of a row that it never saw. It sees all other rows as of the turn's beginning.
+- A rule that saw a row before another rule deleted it is shown that delete.
 - "Because of" lists every change to the row since the rule last saw it.
 - A session's own queries never see its rules' effects, since those come at commit.
 - An update that changes nothing, or is undone, is no change. A delete and an insert of one key are
   an update.
 - A session with no net changes always commits, as of its snapshot. A commit that stores nothing
   gets no number.
+- A row that others have changed and then changed back hasn't changed, and so is no conflict.
 - `exists` and `count` rely on every row that matches, and on all of its columns. So they can
   conflict though their answer would be the same.
 - Inserting a key that's taken, or a sum outside 64 bits, discards the transaction. The session's
   commands are then skipped, up to its commit or rollback.
+- The limit on rounds counts those in which a rule changes a row, even if the rules undo it all in
+  that round. So the last round, which only finds that nothing changes, is free. A rule sees what
+  the rules before it did in the same round.
 - Each change of a rule that the chain would number counts against `--changes`, even if it's later
   undone. The session's own don't. The one that's too many fails its rule at once, even in the
   middle of a firing, and then only the first 20 lines of the chain are printed.
 - If the rules fail or don't settle, that's the reason given, even if there's a conflict too.
+- Sessions stay within one process. A second run on a database is refused while the first has it
+  open.
 - Nothing is retried. A transaction that's open when the script ends is discarded.
 - If a run is killed or runs out of memory, its last commit may be stored without being reported.
 - An insert gives every column, and a key can't be updated. An update works out all of its rows
@@ -67,3 +63,4 @@
 - A damaged log is refused, unless it looks like a crash during a write. So a log that has lost its
   end, as a partial copy has, opens without the commits that were there, and may give no warning.
 - The chain of causes is printed and not stored.
+- The sizes and costs in README.md are acceptable.

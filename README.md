@@ -75,6 +75,11 @@ Bob's rule kept the theme visible because of the release that Ann deleted. So he
 - **A turn** goes, by key, through the rows that differ from how the rule last saw them when it
   begins. The rule takes each row as it is on reaching it, and fires if the change that's left is
   one of its events. Changes to other rows, or to one that it has passed, wait for its next turn.
+- **A rule that deletes new rows needs the highest priority on its table.** Otherwise a rule that
+  comes before it sees the row, and is then shown its delete, while those after it see neither. Say
+  that `refund` fires on delete, `reject` deletes a new order and `take` fires on insert, in that
+  order of priority. The order is refunded, though nothing was taken for it. A row that a rule
+  inserts is still seen by the rules after that one in the round, before `reject`'s next turn.
 
 ## What's proved
 
@@ -93,10 +98,13 @@ don't rule out a panic or running out of memory.
 3. **Net changes.** They are exactly the rows that differ from the snapshot, each once, so a row
    that's inserted and deleted isn't among them. If there are none, no rule runs.
 4. **Firing.** A rule is kept until it's replaced or dropped, though that it's saved and read back
-   is only tested. Each takes one turn a round, in priority order. On its turn, a rule fires once
-   for each row of its table that differs from when its last turn began, or at first from the
-   snapshot, if that's one of its events, and for nothing else. A rule's changes count just as a
-   session's. Only a failure cuts a turn or a round short. The order of ties is only tested.
+   is only tested. Each takes one turn a round, in priority order. On its turn, a rule fires at most
+   once for each row of its table that differed from how it last saw it, or at first from the
+   snapshot, and for nothing else. A firing goes from how the rule last saw the row to how the row
+   is at that moment, and is one of the rule's events. Whenever a turn moves what a rule has seen
+   of a row by one of its events, the rule has fired on just that change. A rule's changes count
+   just as a session's. Only a failure cuts a turn or a round short. The order of ties, and that a
+   turn goes by key, are only tested.
 5. **Conflicts.** Each query that's run and each write is noted as a read, for a session or a rule,
    and no read is forgotten before the commit. A read is stale if a row that it matches, in the
    snapshot or now, differs between the two. A transaction with net changes, whose rules settle, is
@@ -108,8 +116,13 @@ don't rule out a panic or running out of memory.
    runs past the limit.
 7. **Causes.** The chain of causes starts with the session's net changes. For an accepted commit, it
    leads each row, step by step, from how it's stored to how the commit leaves it. Every other
-   change in it has causes that came before it, which are changes to the row that its rule fired on.
-   Printing the chain is only tested.
+   change in it has causes that came before it, which are all the changes to the row that its rule
+   fired on since the rule last saw it. Printing the chain is only tested.
+8. **The limit on changes.** The chain of causes never has more changes by rules than the limit, and
+   that chain is all that an accepted commit stores. That a rule is only failed for the change
+   that's one too many, and that the script goes on, are only tested.
+9. **No stray database.** A run only opens or creates a database after finding that it isn't
+   missing, or that the script parses. Telling whether it's missing is only tested.
 
 The compiler also keeps a query from going round the conflict check. A transaction can't be copied,
 and by the limits in package.stet, the code that runs actions and rules can neither start another
@@ -123,7 +136,7 @@ nor read the stored rows itself.
   skipped.
 - That the right query is relied on, wherever it stands in a command or a rule. Each place is tried
   against each way for a row to join, leave or miss the answer.
-- That commits match running one at a time. Verdicts, stored rows, and each firing's cause and
+- That commits match running one at a time. Verdicts, stored rows, and each firing's causes and
   effects are compared with a plain model, on generated rules and interleavings. So are the
   verdicts, exit code and dump of whole scripts.
 - Reading the files back, checkpoints, kills, power cuts, failing disks, two runs at once and a dump
@@ -139,6 +152,8 @@ Each run loads the whole database into memory, and indexes every column. With 50
 in half a second and takes 300 MB, and a commit of 200,000 deletes with 200,000 effects takes 4
 seconds. A query visits the rows that share its rarest `=` value, or the whole table if it has none.
 So deleting 20,000 releases of a single theme, where each firing looks at them all, takes 6 seconds.
+
+A rule that runs away with small rows reaches 1,000,000 changes in under 2 seconds, and takes 700 MB.
 
 Each open transaction keeps its own copy of every row that others change. So updating 50,000 rows
 takes 80 MB alone, but 2.6 GB while 100 transactions are open.

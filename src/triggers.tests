@@ -63,6 +63,16 @@ test "a rule on delete fires if its last turn came while the row existed" {
   expect firings(rules, [insert_one]) == ["1 undo", "2 refund"]
 }
 
+test "a rule with the highest priority hides the session's new row, but not a rule's" {
+  reject = `rule reject priority 9 on insert of t { delete t; }`
+  expect firings([reject, logger("refund", 2, "delete"), logger("take", 0, "insert")], [insert_one])
+    == ["1 reject"]
+
+  place = `rule place priority 5 on insert of log when new.id = 9 { insert t (id = 1, n = 0); }`
+  expect firings([reject, place, logger("all")], ["insert log (id = 9, n = 0);"])
+    == ["1 place", "1 all", "2 reject", "2 all"]
+}
+
 test "a rule doesn't fire on a row that it has deleted earlier in the same turn" {
   only = `rule only on insert of t { delete t where n = new.n and id != new.id; }`
   expect firings([only], [insert_one, "insert t (id = 2, n = 0);"]) == ["1 only"]
