@@ -176,25 +176,26 @@ pub fn Trail.take_unseen(edit self, rule: Text, table_id: TableId) -> List<NetCh
 
 // The rule's turn has reached a row that `take_unseen` gave it. Returns that net change with what
 // has been done to the row since, which may leave no difference at all.
-pub fn Trail.catch_up(edit self, rule: Text, net: NetChange) -> NetChange {
-  spec since = (old self).seen_by(rule, net.change.id)
-  claim result.change.id == net.change.id
+pub fn Trail.catch_up(edit self, rule: Text, take net: NetChange) -> NetChange {
+  spec row = (old net).change.id
+  spec since = (old self).seen_by(rule, row)
+  claim result.change.id == row
   claim every start: Int, end: Int {
-    if skips(@changes, net.change.id, end, since) and sums_up(@changes[..end], start, net) {
+    if skips(@changes, row, end, since) and sums_up(@changes[..end], start, old net) {
       sums_up(@changes, start, result)
     }
   }
 
   // It has now seen that row, and no other change.
-  claim @seen_by(rule, net.change.id) == @changes.size
+  claim @seen_by(rule, row) == @changes.size
   claim every id: RowId {
-    if id.table_id == net.change.id.table_id and id != net.change.id {
+    if id.table_id == row.table_id and id != row {
       skips(@changes, id, (old self).seen_by(rule, id), @seen_by(rule, id))
     }
   }
 
   claim every id: RowId, initial: Row? {
-    if id.table_id == net.change.id.table_id and id != net.change.id {
+    if id.table_id == row.table_id and id != row {
       @last_seen(rule, id, initial) == (old self).last_seen(rule, id, initial)
     }
   } by {
@@ -202,7 +203,7 @@ pub fn Trail.catch_up(edit self, rule: Text, net: NetChange) -> NetChange {
   }
 
   claim every other: Text, id: RowId {
-    (other == rule and id.table_id == net.change.id.table_id)
+    (other == rule and id.table_id == row.table_id)
       or @seen_by(other, id) == (old self).seen_by(other, id)
   }
 

@@ -220,12 +220,13 @@ fn take_turn(
   }
 
   spec began = history.changes.size
-  unseen = history.take_unseen(rule.name, rule.table_id)
+  differing = history.take_unseen(rule.name, rule.table_id)
+  spec unseen = differing
   prove every listed in unseen {
     differs(old work, old history, stored, rule, listed.change.id)
   }
 
-  for at, listed in unseen {
+  for at, listed in take differing {
     invariant work.is_explained_by(stored, history.changes)
 
     // It has seen the rows that it hasn't reached as they were when the turn began.
