@@ -31,7 +31,7 @@ Bob's rule kept the theme visible because of the release that Ann deleted. So he
 |-|-|
 | 0 | The script ran, and no transaction was discarded. |
 | 1 | The script ran, and at least one was discarded. |
-| 2 | The command line or the script has a mistake, so none of it ran, and no database was created. |
+| 2 | The command line or the script has a mistake, so nothing ran and no database was made. |
 | 3 | The database or the output failed, so the script stopped there. |
 | 102 | Memory ran out, unless the system killed the run first. |
 
@@ -153,7 +153,7 @@ in half a second and takes 300 MB, and a commit of 200,000 deletes with 200,000 
 seconds. A query visits the rows that share its rarest `=` value, or the whole table if it has none.
 So deleting 20,000 releases of a single theme, where each firing looks at them all, takes 6 seconds.
 
-A rule that runs away with small rows reaches 1,000,000 changes in under 2 seconds, and takes 700 MB.
+A rule that runs away with small rows takes 700 MB and under 2 seconds to reach the default limit.
 
 Each open transaction keeps its own copy of every row that others change. So updating 50,000 rows
 takes 80 MB alone, but 2.6 GB while 100 transactions are open.
