@@ -1,10 +1,7 @@
 # Notes
 
 ## Open questions about the spec
-- **May a refused run still mend a database that's there?** Taken as yes. The script's names can't
-  be checked until the database is open, and opening it puts back a lost log file that it can do
-  without, or saves a torn end in log.torn. So in those two cases a run that exits 2 creates a
-  file. The alternative is to read every database twice, and to refuse one that has lost a file.
+None.
 
 ## Rules that must always hold
 1. My commit is stored whole, with all that its rules did, or not at all. Once I'm told that it's
@@ -20,6 +17,10 @@
 8. The rules never make more changes in a commit than the limit. If they try, nothing of that
    transaction is stored, and the script goes on.
 9. A run that's refused for a mistake leaves no new database behind.
+10. Every stored check is true of every stored row of its table, however sessions interleave, and
+    after any crash.
+11. A check changes no data, and discards my transaction only if storing it would make that check
+    untrue.
 
 ## Other rules
 - A rule's priority is 0 by default, and ties go by name. Rows are visited and printed by key.
@@ -46,6 +47,10 @@
   undone. The session's own don't. The one that's too many fails its rule at once, even in the
   middle of a firing, and then only the first 20 lines of the chain are printed.
 - If the rules fail or don't settle, that's the reason given, even if there's a conflict too.
+  A conflict is given before a check that fails.
+- A check's `and` and `or` stop at the first part that decides them, as a rule's do. So a sum that
+  isn't reached can't fail a row. One that's reached fails it even under a `not`.
+- A check on an empty table passes, whatever its condition.
 - Sessions stay within one process. A second run on a database is refused while the first has it
   open.
 - Nothing is retried. A transaction that's open when the script ends is discarded.
@@ -58,6 +63,8 @@
   table can be defined again only with the same columns, and can't be dropped.
 - Actions, and expressions, can nest 200 deep, counting the innermost action or value.
 - `run` creates a missing database, if the script has no mistake.
+- A refused run may still mend a database that's there. Opening it puts back a lost log file that it
+  can do without, or saves a torn end in log.torn, before the script's names can be checked.
 - `dump` takes no lock, so beside a run it may show a commit that's still being synced. If the run's
   checkpoint gets in its way, it starts again, and only gives up after 10 tries.
 - A damaged log is refused, unless it looks like a crash during a write. So a log that has lost its
