@@ -1,12 +1,14 @@
 // The definitions that a database holds.
-import ./syntax { Definition, Rule, Table }
+import ./syntax { Check, Definition, Rule, Table }
 import ./values { TableId }
 
-// The rules are in the order that they fire: highest priority first, and ties by name. The type is
-// unique, since a copy for each definition or command would be slow, and easy to make by accident.
+// The rules are in the order that they fire: highest priority first, and ties by name. The checks
+// are by name. The type is unique, since a copy for each definition or command would be slow, and
+// easy to make by accident.
 pub unique type Catalog {
   pub readonly tables: List<Table> = [],
   pub readonly rules: List<Rule> = [],
+  pub readonly checks: List<Check> = [],
 }
   claim every later in 0..@rules.size {
     every earlier in 0..later {
@@ -17,18 +19,22 @@ pub unique type Catalog {
 
 pub fn Catalog.new() -> Catalog { Catalog {} }
 
-pub fn Catalog.duplicate(self) -> Catalog { Catalog { tables: @tables, rules: @rules } }
+pub fn Catalog.duplicate(self) -> Catalog {
+  Catalog { tables: @tables, rules: @rules, checks: @checks }
+}
 
 pub fn Catalog.find_table(self, name: Str) -> TableId? {
   @tables.find_where(each => each.name == name)
 }
+
+pub fn Catalog.has_check(self, name: Str) -> Bool { @checks.any(check => check.name == name) }
 
 // A rule replaces any other of its name, and no other is lost. No table moves, since rows name it
 // by its position.
 pub spec fn Catalog.has_applied(self, definition: Definition, earlier: Catalog) -> Bool {
   earlier.tables.is_prefix_of(@tables) and every rule: Rule {
     @rules.has(rule) == match definition {
-      :add_table(_) => earlier.rules.has(rule)
+      :add_table(_) | :add_check(_) | :drop_check(_) => earlier.rules.has(rule)
       :add_rule(added) => rule == added or (earlier.rules.has(rule) and rule.name != added.name)
       :drop_rule(name) => earlier.rules.has(rule) and rule.name != name
     }
@@ -46,6 +52,12 @@ pub fn Catalog.apply(edit self, definition: Definition) {
       @rules.insert(place, added)
     }
     :drop_rule(name) => @rules.retain(rule => rule.name != name)
+    :add_check(added) => {
+      @checks.retain(check => check.name != added.name)
+      place = @checks.find_where(check => added.name < check.name) else @checks.size
+      @checks.insert(place, added)
+    }
+    :drop_check(name) => @checks.retain(check => check.name != name)
   }
 }
 

@@ -3,9 +3,10 @@
 // A commit takes two calls, so that it can be saved in between. `finish` decides it and changes no
 // stored row, and `apply` makes it visible.
 import ./catalog { Catalog }
+import ./checks { Violation }
 import ./interpreter
 import ./rows { Rows }
-import ./syntax { Action, Definition, Query }
+import ./syntax { Action, Check, Definition, Query }
 import ./trail { Trail }
 import ./transaction { Conflict, Transaction }
 import ./triggers { Limits, RuleFailure }
@@ -47,7 +48,7 @@ pub type Database {
     identical(@stored, old @stored) and @last_commit == old @last_commit
   }
 
-  // Only a definition changes the tables and the rules.
+  // Only a definition changes the tables, the rules and the checks.
   claim every method except [define] { identical(@catalog, old @catalog) }
 
 // No other session's transaction has begun, changed or ended.
@@ -74,6 +75,12 @@ pub spec fn Database.has_just_begun(self, session: Str) -> Bool {
 }
 
 pub fn Database.new() -> Database { Database { catalog: Catalog.new(), stored: Rows.new() } }
+
+// A new check has to pass this before it's defined. One that's read back from a file already has.
+pub fn Database.try_check(self, check: Check) -> Violation? {
+  var trial = Transaction.new()
+  checks.try_in_full(edit trial, @stored, check)
+}
 
 pub fn Database.define(edit self, definition: Definition) {
   // Definitions aren't part of a snapshot, so they mustn't change under one.

@@ -60,6 +60,24 @@ pub fn select(edit work: Transaction, stored: Rows, query: Query) -> List<Row> {
     .map(((_, row)) => copy row)
 }
 
+// Returns the rows that a check's condition isn't true of, including those for which it overflows.
+pub fn failing_rows(
+  edit work: Transaction,
+  stored: Rows,
+  condition: Expression,
+  candidates: [(RowId, Row)],
+) -> List<(RowId, Row)> {
+  var context = Context { stored, reader: :session, variables: [] }
+  var failing = List<(RowId, Row)>()
+  for (id, row) in candidates {
+    context.variables = [row]
+    passes = context.is_true(edit work, condition) catch _ { false }
+    if not passes { failing.push((id, row)) }
+  }
+
+  failing
+}
+
 type Context {
   stored: read Rows,
   reader: Reader,

@@ -743,3 +743,95 @@ test "a commit whose sync fails isn't reported as stored, or as lost" with scena
     expect stopped.stderr.ends_with("the last change may or may not be stored\n")
   })
 }
+
+test "a refused check counts all of its failing rows, and shows the first 20" with scenarios {
+  (size, count) = each((22, "21 rows"), (1001, "1,000 rows"))
+  inserts = List.filled_by(size, at => "insert seats (id = {at + 1})")
+  script = """
+    table seats (id int);
+    begin; {inserts.reversed().join("; ")}; commit;
+    check first on seats: row.id = 1;
+    """
+
+  output = """
+    committed as #1
+    {List.filled_by(size, at => "  {at + 1}. {inserts[at]}").join("\n")}
+    refused: check first fails for {count} in seats
+    {List.filled_by(20, at => "  (id = {at + 2})").join("\n")}
+    """
+
+  expect_first_run(script, 1, output)
+}
+
+test "a refused check leaves the earlier one, and dropping it does nothing" with scenarios {
+  script = `
+    table t (id int);
+    insert t (id = 1);
+    check b on t: row.id > 0;
+    check b on t: row.id > 1;
+    check c on t: false;
+    drop check c;
+    check a on t :  row.id<5 ;
+    rule b on delete of t {}
+    drop rule b;
+    `
+
+  dumped = `
+    table t (id int);
+    begin;
+    insert t (id = 1);
+    commit;
+    check a on t :  row.id<5 ;
+    check b on t: row.id > 0;
+
+    `
+
+  scenarios.run(main, autostart: false, () => {
+    expect run_command("run db", input: script).exit_code == 1
+    expect run_command("dump db").stdout == dumped
+    expect run_command("run restored", input: dumped).exit_code == 0
+    expect run_command("dump restored").stdout == dumped
+  })
+}
+
+test "none of a script runs if one of its checks has a mistake" with scenarios {
+  (mistake, message) = each(
+    ("check grows on items: row.stock >= old.stock;", "there is no row old here"),
+    ("rule c on delete of items \{} drop check c;", "there is no check c"),
+    ("check c on items: false; drop check c; drop check c;", "there is no check c"),
+    ("ann: begin; check c on items: true;", "checks can't change while a transaction is open"),
+    ("check c on items: true; begin; drop check c;", "can't change while a transaction is open"),
+    ("ann: check c on items: true;", "expected a command"),
+  )
+
+  script = """
+    table items (name text, stock int);
+    insert items (name = "pen", stock = 1);
+    {mistake}
+    """
+
+  scenarios.run(main, autostart: false, () => {
+    refused = run_command("run db", input: script)
+    expect refused.exit_code == 2 and refused.stdout == "" and refused.stderr.contains(message)
+  })
+}
+
+test "check is still a name and a label" with scenarios {
+  script = `
+    table check (check int);
+    rule check on delete of check { for check in check where check = old.check {} }
+    check check on check: exists(check where check = row.check);
+    check: insert check (check = 1);
+    drop check check;
+    `
+
+  expect_first_run(script, 0, "check: committed as #1\n  1. insert check (check = 1)")
+}
+
+test "whatever fails, a check is replaced or dropped, or else left as it was" with scenarios {
+  script = each("check c on releases: row.supported;", "drop check c;")
+  with_marketplace(() => {
+    expect run_command("run db", input: "check c on themes: true;").exit_code == 0
+    check_all_or_nothing("run db", input: script, reads: ["dump db"])
+  })
+}

@@ -11,8 +11,12 @@ pub fn parse_definition(source: Str, known: Catalog) -> Definition {
 fn Parser.definition(edit self) -> Definition? {
   if @eat_keyword("table") { return :add_table(@table_definition()) }
   if @eat_keyword("rule") { return :add_rule(@rule_definition()) }
-  if @eat_keyword("drop") { return :drop_rule(@dropped_rule()) }
-  none
+  if @eat_keyword("check") { return :add_check(@check_definition()) }
+  if not @eat_keyword("drop") { return none }
+
+  if @eat_keyword("rule") { return :drop_rule(@dropped_rule()) }
+  if @eat_keyword("check") { return :drop_check(@dropped_check()) }
+  fail @input.error("expected rule or check")
 }
 
 // NAME (COLUMN TYPE, ...);
@@ -86,15 +90,38 @@ fn Parser.event(edit self) -> Event {
   fail @input.error("expected insert, update or delete")
 }
 
-// rule NAME;
+// NAME;
 fn Parser.dropped_rule(edit self) -> Text {
-  @expect_keyword("rule")
   start = @mark()
   name = @name()
   if not @catalog.rules.any(rule => rule.name == name) {
     fail @input.error_at(start, "there is no rule {name}")
   }
 
+  @input.expect_token(";")
+  name
+}
+
+// NAME on TABLE: CONDITION;
+fn Parser.check_definition(edit self) -> Check {
+  start = @mark()
+  name = @name()
+  @expect_keyword("on")
+  table_id = @table_name()
+  @input.expect_token(":")
+
+  @variables = [Variable { name: "row", table_id }]
+  condition = @expression(:bool)
+  @variables.clear()
+  @input.expect_token(";")
+  Check { name, table_id, condition, source: "check {@input.text_since(start)}" }
+}
+
+// NAME;
+fn Parser.dropped_check(edit self) -> Text {
+  start = @mark()
+  name = @name()
+  if not @catalog.has_check(name) { fail @input.error_at(start, "there is no check {name}") }
   @input.expect_token(";")
   name
 }

@@ -28,7 +28,9 @@ fn Parser.statement(edit self, edit begun: Set<Text>) -> Statement {
   session = @eat_name_before(":") else ""
   if session == "" and @definition() is some(definition) {
     if not begun.is_empty() {
-      fail @input.error_at(start, "tables and rules can't change while a transaction is open")
+      is_check = definition is :add_check(_) | :drop_check(_)
+      kind: Str = if is_check { "checks" } else { "tables and rules" }
+      fail @input.error_at(start, "{kind} can't change while a transaction is open")
     }
 
     return :define(definition)

@@ -6,8 +6,8 @@ import scan
 import ./catalog { Catalog }
 import ./filters { Comparison }
 import ./syntax {
-  Action, Assignment, Clause, Column, Command, Definition, Expression, Query, Rule, Statement,
-  Table, Term, Type,
+  Action, Assignment, Check, Clause, Column, Command, Definition, Expression, Query, Rule,
+  Statement, Table, Term, Type,
 }
 import ./values { Event, TableId }
 

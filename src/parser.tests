@@ -88,6 +88,16 @@ test "a mistake in a rule is reported where it is" {
   expect definition_error("drop rule r;") == "11: there is no rule r"
 }
 
+test "a mistake in a check is reported where it is" {
+  expect definition_error("check c on items: old.sold;") == "19: there is no row old here"
+  expect definition_error("check c on items: new.sold;") == "19: there is no row new here"
+  expect definition_error("check c on items: sold;") == "19: expected a value"
+  expect definition_error("check c on items: row.count;") == "19: expected bool, but this is int"
+  expect definition_error("check c on item: true;") == "12: there is no table item"
+  expect definition_error("drop check c;") == "12: there is no check c"
+  expect definition_error("drop table items;") == "6: expected rule or check"
+}
+
 // Changes one byte of a script, or cuts the script there.
 test "a damaged script is parsed or refused, with no hang or panic" (position: u16, new_byte: u8?) {
   var script = copy marketplace

@@ -1,6 +1,7 @@
 // The text that's printed. Values, rows and filters are spelled as they are in a script.
 import json
 import ./catalog { Catalog }
+import ./checks { Violation }
 import ./database { Database, Outcome, Verdict }
 import ./filters { Filter }
 import ./interpreter { Fault }
@@ -10,9 +11,10 @@ import ./transaction { Conflict }
 import ./values { Change, Row, RowId, Value }
 
 const max_runaway_lines = 20
+const max_failing_rows = 20
 
 pub fn selection(owner: Table, found: [Row]) -> Text {
-  var text = "{found.size.with_noun("row", "rows")} in {owner.name}\n"
+  var text = "{count_text(owner, found.size)}\n"
   for row in found { text += "  {row_text(owner, row)}\n" }
   text
 }
@@ -28,7 +30,11 @@ pub fn commit(names: Catalog, outcome: Outcome) -> Text {
   "{verdict_text(names, outcome.verdict)}\n{chain}"
 }
 
-// A script that makes the same database. The rules come last, so that the rows don't fire them.
+pub fn refusal(names: Catalog, violation: Violation) -> Text {
+  "refused: {violation_text(names, violation)}\n"
+}
+
+// A script that makes the same database. The rules come after the rows, so that they don't fire.
 pub fn dump(state: Database) -> Text {
   var text = ""
   for owner in state.catalog.tables { text += "{owner.source}\n" }
@@ -43,6 +49,7 @@ pub fn dump(state: Database) -> Text {
 
   text += "commit;\n"
   for rule in state.catalog.rules { text += "{rule.source}\n" }
+  for check in state.catalog.checks { text += "{check.source}\n" }
   text
 }
 
@@ -77,6 +84,20 @@ fn conflict_text(names: Catalog, conflict: Conflict) -> Text {
 
   changed = id_text(names, conflict.id)
   "{reader} relied on {filter_text(names, conflict.filter)}, but {changed} has since changed"
+}
+
+fn violation_text(names: Catalog, violation: Violation) -> Text {
+  owner = names.tables[violation.table_id]
+  var text = "check {violation.name} fails for {count_text(owner, violation.failing.size)}"
+  for (_, row) in violation.failing.first_items(max_failing_rows) {
+    text += "\n  {row_text(owner, row)}"
+  }
+
+  text
+}
+
+fn count_text(owner: Table, row_count: Size) -> Text {
+  "{row_count.with_noun("row", "rows")} in {owner.name}"
 }
 
 // Each change takes a line, so there's no need to write out more changes than lines.

@@ -6,7 +6,7 @@ import ./interpreter { Fault }
 import ./parser
 import ./report
 import ./storage { Storage }
-import ./syntax { Action, Command, Query, Statement }
+import ./syntax { Action, Command, Definition, Query, Statement }
 import ./triggers { Limits }
 
 // `discarded` has the sessions whose transaction failed before its commit or rollback.
@@ -18,7 +18,7 @@ unique type Runner {
   has_lost_work: Bool = false,
 }
 
-// Returns false if any transaction was discarded.
+// Returns false if any transaction was discarded, or any check refused.
 pub fn run(folder: Path, script: Str, limits: Limits) -> Bool {
   claim never uses Storage.commit except [Runner.commit]
   claim never uses Database.finish except [Runner.commit]
@@ -42,7 +42,7 @@ pub fn run(folder: Path, script: Str, limits: Limits) -> Bool {
   var runner = Runner { files, state, limits }
   for statement in take statements {
     match statement {
-      :define(definition) => runner.files.define(edit runner.state, definition)
+      :define(definition) => runner.define(definition)
       :command(session, command) => runner.run_command(session, command)
     }
   }
@@ -52,6 +52,18 @@ pub fn run(folder: Path, script: Str, limits: Limits) -> Bool {
   }
 
   not runner.has_lost_work
+}
+
+fn Runner.define(edit self, definition: Definition) {
+  if definition is :add_check(check) and @state.try_check(check) is some(violation) {
+    @has_lost_work = true
+    return say("", report.refusal(@state.catalog, violation))
+  }
+
+  // The check was refused. Its drop mustn't be saved, since that couldn't be read back.
+  if definition is :drop_check(name) and not @state.catalog.has_check(name) { return }
+
+  @files.define(edit @state, definition)
 }
 
 fn Runner.run_command(edit self, session: Str, command: Command) {

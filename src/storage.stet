@@ -96,4 +96,7 @@ fn write_checkpoint(state: Database, put: fn([u8])) {
 
   // This is written even if it's empty, to keep the commit number.
   put(bytes.encode(Record.commit(Commit { number, writes })))
+
+  // These come last, since a check needn't be true of just some of the rows.
+  for check in state.catalog.checks { put(bytes.encode(Record.definition(check.source))) }
 }

@@ -8,6 +8,7 @@ fn expect_saved(state: Database) {
   loaded = load("db")
   expect loaded.catalog.tables == state.catalog.tables
   expect loaded.catalog.rules == state.catalog.rules
+  expect loaded.catalog.checks == state.catalog.checks
   expect loaded.stored.contents() == state.stored.contents()
   expect loaded.last_commit == state.last_commit
 }
@@ -27,6 +28,11 @@ test "definitions and commits are read back, with or without checkpoints" {
     `rule b priority 2 on update of t when new.n = 1 {}`,
     `rule c on delete of t {}`,
     "drop rule c;",
+    "check b on t: row.n > 0 # A comment.\n;",
+    "check a on t: true;",
+    "check a on t: exists(t where id = row.id);",
+    "check c on t: true;",
+    "drop check c;",
   ] {
     storage.define(edit state, parser.parse_definition(source, state.catalog))
     expect_saved(state)

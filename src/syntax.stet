@@ -45,13 +45,23 @@ pub data Rule {
   source: Text,
 }
 
-pub type Definition = add_table(Table) | add_rule(Rule) | drop_rule(name: Text)
+// The condition has to be true of every row of the table, which is its only variable.
+pub data Check { name: Text, table_id: TableId, condition: Expression, source: Text }
+
+pub type Definition =
+  | add_table(Table)
+  | add_rule(Rule)
+  | drop_rule(name: Text)
+  | add_check(Check)
+  | drop_check(name: Text)
 
 pub fn Definition.source(self) -> Text {
   match self {
     :add_table(added) => added.source
     :add_rule(added) => added.source
     :drop_rule(name) => "drop rule {name};"
+    :add_check(added) => added.source
+    :drop_check(name) => "drop check {name};"
   }
 }
 
