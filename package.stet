@@ -11,3 +11,4 @@ limits src/main.stet
   only src/transaction may use src/rows.Rows.get
   only src/report, src/storage may use src/rows.Rows.contents
   only src/database may use src/transaction.Transaction.new
+  only src/database may use src/transaction.Transaction.rebased

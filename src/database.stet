@@ -32,7 +32,12 @@ pub spec fn cancel_out(changes: [Change], id: RowId) -> Bool {
   any row: Row? { leads(changes, id, row, row) }
 }
 
-pub type Verdict = accepted(Commit) | unchanged | failed(RuleFailure) | conflict(Conflict)
+pub type Verdict =
+  | accepted(Commit)
+  | unchanged
+  | failed(RuleFailure)
+  | conflict(Conflict)
+  | violation(Violation)
 
 pub data Outcome { verdict: Verdict, history: Trail }
 
@@ -121,8 +126,8 @@ pub fn Database.roll_back(edit self, session: Str) {
   _ = @open.swap_remove(session)
 }
 
-// Ends the session's transaction, runs the rules on it and validates it. If it's accepted, it has
-// to be applied before any other transaction is finished.
+// Ends the session's transaction, runs the rules on it, validates it and tries the checks. If it's
+// accepted, it has to be applied before any other transaction is finished.
 pub fn Database.finish(edit self, session: Str, limits: Limits) -> Outcome {
   require @open.has(session)
   spec edited = (old @open)[session]
@@ -172,6 +177,14 @@ pub fn Database.finish(edit self, session: Str, limits: Limits) -> Outcome {
   var work = @open.swap_remove(session) else panic("only an open transaction is finished")
   var history = Trail.new(work.net_changes(@stored))
   verdict = @decide(edit work, edit history, limits)
+  if verdict is :accepted(_) {
+    // Checks judge what would be stored, and not the snapshot. So their reads are never stale.
+    var trial = work.rebased()
+    if checks.first_broken(edit trial, @stored, @catalog.checks) is some(violation) {
+      return Outcome { verdict: :violation(violation), history }
+    }
+  }
+
   Outcome { verdict, history }
 }
 

@@ -69,6 +69,7 @@ fn verdict_text(names: Catalog, verdict: Verdict) -> Text {
     :accepted(accepted) => "committed as #{accepted.number}"
     :unchanged => "committed with no net changes"
     :conflict(conflict) => "discarded: {conflict_text(names, conflict)}"
+    :violation(violation) => "discarded: {violation_text(names, violation)}"
     :failed(:unsettled(limit)) =>
       "discarded: the rules didn't settle in {limit.with_noun("round", "rounds")}"
     :failed(:fault(rule, trigger, fault)) =>

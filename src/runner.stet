@@ -160,7 +160,7 @@ fn Runner.commit(edit self, session: Str) {
   match outcome.verdict {
     :accepted(commit) => @files.commit(edit @state, commit)
     :unchanged => {}
-    :failed(_) | :conflict(_) => @has_lost_work = true
+    :failed(_) | :conflict(_) | :violation(_) => @has_lost_work = true
   }
 
   say(session, report.commit(@state.catalog, outcome))

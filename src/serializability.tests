@@ -40,6 +40,7 @@ fn ending_of(verdict: Verdict) -> Ending {
     :failed(:fault(_, _, :too_many_changes(_))) => :too_many_changes
     :failed(:fault(_, _, _)) => :fault
     :conflict(_) => :conflict
+    :violation(_) => panic("the model defines no checks")
   }
 }
 

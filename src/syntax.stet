@@ -26,6 +26,19 @@ pub data Term { is_subtracted: Bool, value: Expression }
 pub data Query { table_id: TableId, clauses: List<Clause> }
 pub data Clause { column: Size, comparison: Comparison, value: Expression }
 
+// Returns all of its queries, including those in another's clauses.
+pub fn Expression.queries(self) -> List<Query> {
+  match self {
+    :literal(_) | :field(_, _) => []
+    :sum(terms) => terms.flat_map(term => term.value.queries())
+    :compare(left, _, right) => left.queries() + right.queries()
+    :negation(negated) => negated.queries()
+    :all_of(parts) | :any_of(parts) => parts.flat_map(each => each.queries())
+    :exists(query) | :count(query) =>
+      query.clauses.flat_map(clause => clause.value.queries()) + [query]
+  }
+}
+
 pub type Action =
   | insert(TableId, values: List<Expression>)  // There is a value for each column, in order.
   | update(Query, List<Assignment>)

@@ -177,6 +177,11 @@ pub fn Transaction.preserve(edit self, stored: Rows, id: RowId) {
   if not @displaced.covered.has(id) { @displaced.set(id, stored.get(id)) }
 }
 
+// Gives up the snapshot, and so shows the stored rows as they would be with the writes.
+pub fn Transaction.rebased(take self) -> Transaction {
+  Transaction { displaced: Layer.new(), written: @written, reads: @reads }
+}
+
 // Returns how the rows now differ from the snapshot, however they got there, by table and key.
 pub fn Transaction.net_changes(self, stored: Rows) -> List<Change> {
   claim every change in result {
