@@ -374,6 +374,16 @@ test "so do long scripts, which reach every ending" with scenarios {
   expect_as_modeled(drawn[each(0..drawn.size)])
 }
 
+test "so do long scripts that define and drop checks" with scenarios {
+  var rng = random.new(1)
+  drawn = List.filled_by(20, _ => Script.random_with_checks(edit rng))
+  for words in ["refused: check", "discarded: check", "relied on"] {
+    expect drawn.any(script => script.headings.any(heading => heading.words.contains(words)))
+  }
+
+  expect_as_modeled(drawn[each(0..drawn.size)])
+}
+
 test "a rule's fault is enough to exit with 1" with scenarios {
   script = `
     rule again on insert of bundles { insert bundles (id = new.id, hidden = true); }

@@ -51,7 +51,36 @@ pub fn Trigger.random(edit rng: random.Rng) -> Trigger {
   }
 }
 
-pub type Ending = stored | unchanged | unsettled | fault | too_many_changes | conflict
+// What a check asks of each row.
+pub type Demand =
+  | small_sum  // Its key and value add up to less than 4.
+  | unique_value
+  | names_a_key   // Its value is a key of the other table.
+  | not_exceeded  // The other table has no greater value.
+  | count_is_key  // The number of the other table's rows that hold its value is a key of its own.
+
+pub data Constraint { side: Side, demand: Demand }
+
+pub fn Constraint.random(edit rng: random.Rng) -> Constraint {
+  Constraint { side: pick(edit rng, Side.all), demand: pick(edit rng, Demand.all) }
+}
+
+pub fn Constraint.failing_keys(self, world: World) -> List<Int> {
+  ours = [0, 1, 2].filter_map(key => copy world.get((@side, key)))
+  theirs = [0, 1, 2].filter_map(key => copy world.get((@side.other(), key)))
+  [0, 1, 2].filter(key => {
+    value = world.get((@side, key)) else return false
+    match @demand {
+      :small_sum => key + value >= 4
+      :unique_value => ours.count(held => held == value) > 1
+      :names_a_key => not world.has((@side.other(), value))
+      :not_exceeded => theirs.any(held => held > value)
+      :count_is_key => not world.has((@side, theirs.count(held => held == value)))
+    }
+  })
+}
+
+pub type Ending = stored | unchanged | unsettled | fault | too_many_changes | conflict | violation
 
 type Read = key(Side, Int) | value(Side, Int)
 
@@ -123,6 +152,7 @@ pub fn Session.commit(
   edit self,
   world: World,
   rules: [Trigger],
+  checks: [Constraint],
   round_limit: Int,
   change_limit: Int,
 ) -> Ending {
@@ -145,7 +175,18 @@ pub fn Session.commit(
 
   if @firings.any(firing => firing.round > round_limit) { return :unsettled }
   if @reads.any(read => answer(@snapshot, read) != answer(world, read)) { return :conflict }
+  if checks.any(check => not check.failing_keys(@stored_in(world)).is_empty()) { return :violation }
   if @view == @snapshot { :unchanged } else { :stored }
+}
+
+// All that's committed by now, with the session's net changes and its rules'.
+pub fn Session.stored_in(self, take world: World) -> World {
+  world.retain((place, _) => @view.has(place) or not @snapshot.has(place))
+  for place, value in @view {
+    if @snapshot.get(place) != value { world[place] = value }
+  }
+
+  world
 }
 
 fn Session.look(self, side: Side, key: Int) -> Sighting {

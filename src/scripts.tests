@@ -1,7 +1,7 @@
 // Writes a script of interleaved sessions, and works out by the model what it should print and
 // store.
 import random
-import ./model { Digit, Edit, Operation, Session, Side, Trigger, World, pick }
+import ./model { Constraint, Digit, Edit, Operation, Session, Side, Trigger, World, pick }
 import ./sources
 
 pub const round_limit = 2
@@ -20,11 +20,14 @@ pub type Step = begin | make(Edit) | select(Side, value: Digit) | commit | rollb
 pub data Heading { caller: Caller, words: Text }
 
 // A transaction is in `open` until it ends, and is none there once it has been discarded.
+// `declared` has the checks that there would be if none had been refused.
 pub type Script {
   pub readonly source: Text,
   pub readonly headings: List<Heading> = [],
   pub readonly exit_code: Int = 0,
   rules: List<Trigger>,
+  checks: Map<Int, Constraint> = Map(),
+  declared: Set<Int> = Set(),
   world: World = Map(),
   open: Map<Caller, Session?> = Map(),
   commit_count: Int = 0,
@@ -43,15 +46,30 @@ pub fn Script.new(rules: [Trigger], steps: [(Caller, Step)]) -> Script {
 
 pub fn Script.random(edit rng: random.Rng) -> Script {
   rules = List.filled_by(3, _ => Trigger.random(edit rng))
-  steps = List.filled_by(300, _ => {
+  Script.new(rules, random_steps(edit rng, 300))
+}
+
+// It stops every so often, with no transaction open, to define or drop a check.
+pub fn Script.random_with_checks(edit rng: random.Rng) -> Script {
+  var script = Script.new([Trigger.random(edit rng)], [])
+  for _ in 0..15 {
+    for (caller, step) in random_steps(edit rng, 20) { script.add(caller, step) }
+    for caller in Caller.all { script.add(caller, :commit) }
+    script.define_check(rng.below(3), Constraint.random(edit rng))
+    script.drop_check(rng.below(3))
+  }
+
+  script
+}
+
+fn random_steps(edit rng: random.Rng, count: Size) -> List<(Caller, Step)> {
+  List.filled_by(count, _ => {
     (operation, side) = (pick(edit rng, Operation.all), pick(edit rng, Side.all))
     change = Edit { operation, side, key: rng.below(3), value: rng.below(3) }
     others: List<Step> = [:begin, :begin, :select(side, change.value), :commit, :commit, :rollback]
     step = if rng.below(2) == 0 { Step.make(change) } else { pick(edit rng, others) }
     (pick(edit rng, Caller.all), step)
   })
-
-  Script.new(rules, steps)
 }
 
 // The inserts that a dump should have afterwards, in order.
@@ -97,6 +115,28 @@ fn Script.add(edit self, caller: Caller, step: Step) {
   }
 }
 
+fn Script.define_check(edit self, number: Int, check: Constraint) {
+  @source += "\n{sources.check(number, check)}"
+  @declared.add(number)
+  if failure_of(number, check, @world) is some(words) {
+    return @lose(:unlabeled, "refused: {words}")
+  }
+
+  @checks[number] = check
+}
+
+fn Script.drop_check(edit self, number: Int) {
+  if not @declared.swap_remove(number) { return }
+  @source += "\ndrop check c{number};"
+  @checks.swap_remove(number)
+}
+
+fn failure_of(number: Int, check: Constraint, world: World) -> Text? {
+  count = check.failing_keys(world).size
+  if count == 0 { return none }
+  "check c{number} fails for {count.with_noun("row", "rows")} in {check.side.name}"
+}
+
 fn source_of(step: Step) -> Text {
   match step {
     :begin => "begin;"
@@ -108,13 +148,9 @@ fn source_of(step: Step) -> Text {
 }
 
 fn Script.commit(edit self, caller: Caller, take session: Session) {
-  match session.commit(@world, @rules, round_limit, change_limit) {
+  match session.commit(@world, @rules, @checks.values(), round_limit, change_limit) {
     :stored => {
-      @world.retain((place, _) => session.view.has(place) or not session.snapshot.has(place))
-      for place, value in session.view {
-        if session.snapshot.get(place) != value { @world[place] = value }
-      }
-
+      @world = session.stored_in(@world)
       @commit_count += 1
       @say(caller, "committed as #{@commit_count}")
     }
@@ -123,6 +159,12 @@ fn Script.commit(edit self, caller: Caller, take session: Session) {
     :fault => @lose(caller, "failed on")
     :too_many_changes => @lose(caller, "made more than {change_limit} changes")
     :conflict => @lose(caller, "relied on")
+    :violation => {
+      would_be = session.stored_in(@world)
+      failures =
+        @checks.keys().sorted().filter_map(number => failure_of(number, @checks[number], would_be))
+      @lose(caller, "discarded: {failures[0]}")
+    }
   }
 }
 

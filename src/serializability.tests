@@ -1,9 +1,10 @@
-// Runs generated rules and interleaved sessions on both the engine and the model.
+// Runs generated rules, checks and interleaved sessions on both the engine and the model.
 import random
 import ./database { Database, Verdict }
 import ./interpreter { ChangeLimit }
 import ./model {
-  Difference, Digit, Edit, Ending, Fired, Operation, Session, Side, Trigger, World, pick,
+  Constraint, Difference, Digit, Edit, Ending, Fired, Operation, Session, Side, Trigger, World,
+  pick,
 }
 import ./parser
 import ./sources
@@ -23,9 +24,10 @@ type Step =
   | select(session: Digit, Side, value: Digit)
   | commit(session: Digit)
 
-fn engine_with(rules: [Trigger]) -> Database {
-  var engine = Database.new()
-  for source in sources.definitions(rules) {
+fn engine_with(rules: [Trigger], checks: [Constraint]) -> Database {
+  var engine = Database.new(), definitions = sources.definitions(rules)
+  for number, check in checks { definitions.push(sources.check(number, check)) }
+  for source in definitions {
     engine.define(parser.parse_definition(source, engine.catalog))
   }
 
@@ -40,7 +42,7 @@ fn ending_of(verdict: Verdict) -> Ending {
     :failed(:fault(_, _, :too_many_changes(_))) => :too_many_changes
     :failed(:fault(_, _, _)) => :fault
     :conflict(_) => :conflict
-    :violation(_) => panic("the model defines no checks")
+    :violation(_) => :violation
   }
 }
 
@@ -92,6 +94,7 @@ fn firings_in(history: Trail, snapshot: World) -> List<Fired> {
 
 type Pair {
   rules: List<Trigger>,
+  checks: List<Constraint>,
   engine: Database,
   change_limit: ChangeLimit,
   world: World = Map(),
@@ -124,7 +127,7 @@ fn Pair.make(edit self, name: Str, change: Edit) {
 
 fn Pair.commit(edit self, name: Str) {
   var session = @sessions.swap_remove(name) else return
-  ending = session.commit(@world, @rules, round_limit, @change_limit)
+  ending = session.commit(@world, @rules, @checks, round_limit, @change_limit)
   outcome = @engine.finish(name, Limits { rounds: round_limit, changes: @change_limit })
   expect ending_of(outcome.verdict) == ending
   expect firings_in(outcome.history, session.snapshot) == session.firings
@@ -135,16 +138,32 @@ fn Pair.commit(edit self, name: Str) {
     // The result has to be that of making the same edits now, with nobody else about.
     var alone = Session.new(@world)
     for change in session.edits { expect alone.make(change) }
-    expect alone.commit(@world, @rules, round_limit, @change_limit) is :stored
+    expect alone.commit(@world, @rules, @checks, round_limit, @change_limit) is :stored
     @world = alone.view
   }
 
+  if outcome.verdict is :violation(violation) {
+    would_be = session.stored_in(@world)
+    number = @checks.find_where(check => not check.failing_keys(would_be).is_empty())
+      else panic("the model found a violation too")
+    check = @checks[number]
+    expect violation.name == "c{number}"
+    expect violation.failing.map(((_, row)) => (number_in(row[0]), number_in(row[1])))
+      == check.failing_keys(would_be).map(key => (key, would_be[(check.side, key)]))
+  }
+
   expect world_of(@engine) == @world
+  expect @checks.all(check => check.failing_keys(@world).is_empty())
   @endings.push(ending)
 }
 
-fn compare(rules: [Trigger], steps: [Step], change_limit: ChangeLimit) -> List<Ending> {
-  var pair = Pair { rules, engine: engine_with(rules), change_limit }
+fn compare(
+  rules: [Trigger],
+  checks: [Constraint],
+  steps: [Step],
+  change_limit: ChangeLimit,
+) -> List<Ending> {
+  var pair = Pair { rules, checks, engine: engine_with(rules, checks), change_limit }
   for step in steps {
     match step {
       :make(session, change) => pair.make("s{session}", change)
@@ -162,13 +181,23 @@ test "the engine agrees with the model" (
   tight_limit: TightLimit,
 ) {
   // With one digit in each rule's name, ties by name are ties by number, as the model has them.
-  for limit in [Int(tight_limit), no_limit] { _ = compare(rules.first_items(10), steps, limit) }
+  for limit in [Int(tight_limit), no_limit] { _ = compare(rules.first_items(10), [], steps, limit) }
+}
+
+test "they agree when there are checks too" (
+  rules: List<Trigger>,
+  checks: List<Constraint>,
+  steps: List<Step>,
+) {
+  _ = compare(rules.first_items(3), checks.first_items(3), steps, no_limit)
 }
 
 test "they agree in long runs, which reach every ending" {
+  check_count = each(0, 2)
   var rng = random.new(1), endings = List<Ending>()
   for _ in 0..300 {
     rules = List.filled_by(4, _ => Trigger.random(edit rng))
+    checks = List.filled_by(check_count, _ => Constraint.random(edit rng))
     steps = List.filled_by(100, _ => {
       if rng.below(3) == 0 { return Step.commit(rng.below(3)) }
       (operation, side) = (pick(edit rng, Operation.all), pick(edit rng, Side.all))
@@ -176,8 +205,11 @@ test "they agree in long runs, which reach every ending" {
       Step.make(rng.below(3), Edit { operation, side, key: rng.below(3), value: rng.below(3) })
     })
 
-    for limit in [1 + rng.below(8), no_limit] { endings += compare(rules, steps, limit) }
+    for limit in [1 + rng.below(8), no_limit] { endings += compare(rules, checks, steps, limit) }
   }
 
-  for ending in Ending.all { expect endings.count(each => each == ending) >= 50 }
+  for ending in Ending.all {
+    if ending is :violation and check_count == 0 { continue }
+    expect endings.count(each => each == ending) >= 50
+  }
 }

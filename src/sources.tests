@@ -1,5 +1,5 @@
 // Writes the model's operations and rules as script.
-import ./model { Edit, Operation, Side, Trigger }
+import ./model { Constraint, Edit, Operation, Side, Trigger }
 
 pub fn definitions(rules: [Trigger]) -> List<Text> {
   var sources = Side.all.map(side => "table {side.name} (id int, n int);")
@@ -9,6 +9,19 @@ pub fn definitions(rules: [Trigger]) -> List<Text> {
   }
 
   sources
+}
+
+pub fn check(number: Int, constraint: Constraint) -> Text {
+  (ours, theirs) = (constraint.side.name, constraint.side.other().name)
+  condition: Text = match constraint.demand {
+    :small_sum => "row.id + row.n < 4"
+    :unique_value => "count({ours} where n = row.n) = 1"
+    :names_a_key => "exists({theirs} where id = row.n)"
+    :not_exceeded => "not exists({theirs} where n > row.n)"
+    :count_is_key => "exists({ours} where id = count({theirs} where n = row.n))"
+  }
+
+  "check c{number} on {ours}: {condition};"
 }
 
 // The edit is a single action, so that it's one transaction if it stands alone.
