@@ -23,6 +23,17 @@ pub fn Comparison.holds(self, left: Value, right: Value) -> Bool {
   }
 }
 
+// Returns the comparison that says the same with its sides swapped.
+pub fn Comparison.swapped(self) -> Comparison {
+  match self {
+    :equal | :unequal => self
+    :at_most => :at_least
+    :at_least => :at_most
+    :less => :greater
+    :greater => :less
+  }
+}
+
 pub data Condition { column: Size, comparison: Comparison, value: Value }
 
 // The key is read from the id, so that a filter by key matches every version of its row.

@@ -65,11 +65,11 @@ pub fn failing_rows(
   edit work: Transaction,
   stored: Rows,
   condition: Expression,
-  candidates: [(RowId, Row)],
+  candidates: Map<RowId, Row>,
 ) -> List<(RowId, Row)> {
   var context = Context { stored, reader: :session, variables: [] }
   var failing = List<(RowId, Row)>()
-  for (id, row) in candidates {
+  for id, row in candidates {
     context.variables = [row]
     passes = context.is_true(edit work, condition) catch _ { false }
     if not passes { failing.push((id, row)) }
