@@ -56,8 +56,8 @@ pub fn select(edit work: Transaction, stored: Rows, query: Query) -> List<Row> {
   claim work.has_only_read_since(old work)
   claim if succeeds { has_asked(work, query) }
 
-  Context { stored, reader: :session, variables: [] }.find(edit work, query)
-    .map(((_, row)) => copy row)
+  var context = Context { stored, reader: :session, variables: [] }
+  context.find(edit work, query).map(((_, row)) => copy row)
 }
 
 // Returns the rows that a check's condition isn't true of, including those for which it overflows.
@@ -67,7 +67,7 @@ pub fn failing_rows(
   condition: Expression,
   candidates: Map<RowId, Row>,
 ) -> List<(RowId, Row)> {
-  var context = Context { stored, reader: :session, variables: [] }
+  var context = Context { stored, reader: :session, variables: [], answers: Map() }
   var failing = List<(RowId, Row)>()
   for id, row in candidates {
     context.variables = [row]
@@ -78,12 +78,18 @@ pub fn failing_rows(
   failing
 }
 
+// Asks how many rows match, or else whether any does.
+data Question { filter: Filter, is_count: Bool }
+
+// Many rows of a check may ask the same question, so it keeps the `answers`. Actions don't, since
+// their writes would make them stale.
 type Context {
   stored: read Rows,
   reader: Reader,
   variables: List<Row>,
   allowance: Allowance? = none,
   effects: List<Change> = [],
+  answers: Map<Question, Value>? = none,
 }
 
 spec fn Context.is_over_limit(self) -> Bool {
@@ -180,7 +186,7 @@ fn Context.write(edit self, edit work: Transaction, id: RowId, row: Row?) {
   }
 }
 
-fn Context.find(self, edit work: Transaction, query: Query) -> List<(RowId, Row)> {
+fn Context.find(edit self, edit work: Transaction, query: Query) -> List<(RowId, Row)> {
   claim work.has_only_read_since(old work)
   claim if succeeds { has_asked(work, query) }
 
@@ -188,7 +194,7 @@ fn Context.find(self, edit work: Transaction, query: Query) -> List<(RowId, Row)
   work.find(@stored, filter, @reader)
 }
 
-fn Context.filter_for(self, edit work: Transaction, query: Query) -> Filter {
+fn Context.filter_for(edit self, edit work: Transaction, query: Query) -> Filter {
   claim work.has_only_read_since(old work)
   claim if succeeds { stands_for(result, query) }
 
@@ -203,7 +209,7 @@ fn Context.filter_for(self, edit work: Transaction, query: Query) -> Filter {
   Filter { table_id: query.table_id, conditions }
 }
 
-fn Context.evaluate(self, edit work: Transaction, expression: Expression) -> Value {
+fn Context.evaluate(edit self, edit work: Transaction, expression: Expression) -> Value {
   claim work.has_only_read_since(old work)
   claim if succeeds and expression is :exists(query) | :count(query) { has_asked(work, query) }
 
@@ -218,22 +224,37 @@ fn Context.evaluate(self, edit work: Transaction, expression: Expression) -> Val
     :negation(negated) => :bool(not @is_true(edit work, negated))
     :all_of(parts) => :bool(parts.all(each => @is_true(edit work, each)))
     :any_of(parts) => :bool(parts.any(each => @is_true(edit work, each)))
-    :exists(query) => {
+    :exists(query) | :count(query) => {
       filter = @filter_for(edit work, query)
-      :bool(work.exists(@stored, filter, @reader))
+      @ask(edit work, Question { filter, is_count: expression is :count(_) })
     }
-    :count(query) => :int(@find(edit work, query).size)
   }
 }
 
-fn Context.is_true(self, edit work: Transaction, condition: Expression) -> Bool {
+fn Context.ask(edit self, edit work: Transaction, take question: Question) -> Value {
+  if @answers is some(known) and known.get(question) is some(answer) {
+    work.note_read(question.filter, @reader)
+    return answer
+  }
+
+  answer: Value = if question.is_count {
+    :int(work.find(@stored, question.filter, @reader).size)
+  } else {
+    :bool(work.exists(@stored, question.filter, @reader))
+  }
+
+  if edit @answers is some(known) { known[question] = answer }
+  answer
+}
+
+fn Context.is_true(edit self, edit work: Transaction, condition: Expression) -> Bool {
   claim work.has_only_read_since(old work)
 
   :bool(truth) = @evaluate(edit work, condition) else panic("the parser checks a condition's type")
   truth
 }
 
-fn Context.add_up(self, edit work: Transaction, terms: [Term]) -> Int {
+fn Context.add_up(edit self, edit work: Transaction, terms: [Term]) -> Int {
   claim work.has_only_read_since(old work)
 
   var total: i128 = 0

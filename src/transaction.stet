@@ -163,7 +163,7 @@ pub fn Transaction.write(edit self, stored: Rows, id: RowId, row: Row?, writer: 
   change
 }
 
-fn Transaction.note_read(edit self, filter: Filter, reader: Reader) {
+pub fn Transaction.note_read(edit self, filter: Filter, reader: Reader) {
   if not @reads.has(filter) { @reads[filter] = reader }
 }
 

@@ -38,3 +38,13 @@ awk 'BEGIN {
   print "check untied on releases: exists(themes where id = row.theme + 0);"
   for (i = 0; i < 1000; i++) printf "insert notes (id = %d);\n", i
 }' | expect_exit 0
+
+# One room has 100,000 seats, which are counted once and not for each seat.
+awk 'BEGIN {
+  print "table seats (id int, room int);"
+  print "check no_gap on seats: row.id <= count(seats where room = row.room); begin;"
+  for (i = 1; i <= 100000; i++) printf "insert seats (id = %d, room = 1);\n", i
+  print "commit; delete seats where id = 1;"
+}' | expect_exit 1
+expect_count '^committed as' 1
+expect_count '^discarded: check no_gap fails for 1 row in seats$' 1
