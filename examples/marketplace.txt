@@ -20,6 +20,14 @@ when exists(themes where id = new.theme and hidden = true) {
   update bundles set hidden = true where id = new.bundle;
 }
 
+check has_theme on releases: exists(themes where id = row.theme);
+check lists_theme on members: exists(themes where id = row.theme);
+
+# The rules above hide such a bundle, and this keeps it hidden.
+check stays_hidden on members:
+  not (exists(themes where id = row.theme and hidden = true)
+    and exists(bundles where id = row.bundle and hidden = false));
+
 begin;
 insert themes (id = "aurora", hidden = false);
 insert releases (id = 1, theme = "aurora", supported = true);

@@ -850,7 +850,11 @@ test "whatever fails, a check is replaced or dropped, or else left as it was" wi
   script = each("check c on releases: row.supported;", "drop check c;")
   with_marketplace(() => {
     expect run_command("run db", input: "check c on themes: true;").exit_code == 0
-    check_all_or_nothing("run db", input: script, reads: ["dump db"])
+
+    // The log moves between its two files, so after a crash and a second run it may be in either.
+    check_all_or_nothing("run db", input: script, reads: ["dump db"], ignored_files: [
+      "db/log.0", "db/log.1",
+    ])
   })
 }
 
@@ -1054,5 +1058,22 @@ test "a sum only fails a row if it's reached" with scenarios {
 
   with_marketplace(() => {
     expect run_command("run db", input: "check c on releases: {condition};").exit_code == exit_code
+  })
+}
+
+test "the marketplace refuses a missing theme, and a bundle that shows a hidden one"
+    with scenarios {
+  (mistake, check) = each(
+    (`insert releases (id = 3, theme = "aurroa", supported = true);`, "has_theme"),
+    ("delete themes;", "lists_theme"),
+    ("update bundles set hidden = false;", "stays_hidden"),
+  )
+
+  with_marketplace(() => {
+    expect run_command("run db", input: "delete releases;").exit_code == 0
+    before = run_command("dump db")
+    refused = run_command("run db", input: mistake)
+    expect refused.exit_code == 1 and refused.stdout.starts_with("discarded: check {check} fails")
+    expect run_command("dump db") == before
   })
 }
