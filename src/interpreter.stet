@@ -1,5 +1,6 @@
 // Runs actions in a transaction, in the same way for a session and for a rule.
 import ./filters { Condition, Filter }
+import ./meaning { count_of, filter_of, joined, signed, total_of, value_of }
 import ./rows { Rows }
 import ./syntax { Action, Assignment, Expression, Query, Term }
 import ./transaction { Reader, Transaction }
@@ -67,9 +68,34 @@ pub fn failing_rows(
   condition: Expression,
   candidates: Map<RowId, Row>,
 ) -> List<(RowId, Row)> {
+  claim work.has_only_read_since(old work)
+  claim result.all_distinct(entry => entry.0)
+  claim every world: Rows, id: RowId, row: Row {
+    if work.shows(stored, world) {
+      result.has((id, row))
+        == (candidates.get(id) == row and value_of(condition, [row], world) != :bool(true))
+    }
+  }
+
   var context = Context { stored, reader: :session, variables: [], answers: Map() }
   var failing = List<(RowId, Row)>()
   for id, row in candidates {
+    invariant work.has_only_read_since(old work) and identical(context.stored, stored)
+    invariant every world: Rows {
+      if work.shows(stored, world) { context.sees(work, world) }
+    }
+
+    invariant failing.all_distinct(entry => entry.0)
+    invariant every entry in failing { not _rest.has(entry.0) }
+    invariant every world: Rows, other: RowId, cells: Row {
+      if work.shows(stored, world) {
+        failing.has((other, cells))
+          == (not _rest.has(other)
+            and candidates.get(other) == cells
+            and value_of(condition, [cells], world) != :bool(true))
+      }
+    }
+
     context.variables = [row]
     passes = context.is_true(edit work, condition) catch _ { false }
     if not passes { failing.push((id, row)) }
@@ -90,6 +116,31 @@ type Context {
   allowance: Allowance? = none,
   effects: List<Change> = [],
   answers: Map<Question, Value>? = none,
+}
+
+spec fn Question.answer_in(self, world: Rows) -> Value {
+  count = count_of(@filter, world)
+  if @is_count { :int(count) } else { :bool(count > 0) }
+}
+
+// The transaction shows `world`, and so does every answer that has been kept.
+spec fn Context.sees(self, work: Transaction, world: Rows) -> Bool {
+  work.shows(@stored, world)
+    and if @answers is some(known) {
+      every question, answer in known { answer == question.answer_in(world) }
+    }
+}
+
+// Only reads and true answers have been added since `earlier` and `earlier_work`.
+spec fn Context.has_only_asked(
+  self,
+  work: Transaction,
+  earlier: Context,
+  earlier_work: Transaction,
+) -> Bool {
+  identical(self, Context { ..earlier, answers: @answers }) and every world: Rows {
+    if earlier.sees(earlier_work, world) { @sees(work, world) }
+  }
 }
 
 spec fn Context.is_over_limit(self) -> Bool {
@@ -187,7 +238,7 @@ fn Context.write(edit self, edit work: Transaction, id: RowId, row: Row?) {
 }
 
 fn Context.find(edit self, edit work: Transaction, query: Query) -> List<(RowId, Row)> {
-  claim work.has_only_read_since(old work)
+  claim work.has_only_read_since(old work) and @has_only_asked(work, old self, old work)
   claim if succeeds { has_asked(work, query) }
 
   filter = @filter_for(edit work, query)
@@ -195,7 +246,14 @@ fn Context.find(edit self, edit work: Transaction, query: Query) -> List<(RowId,
 }
 
 fn Context.filter_for(edit self, edit work: Transaction, query: Query) -> Filter {
-  claim work.has_only_read_since(old work)
+  claim work.has_only_read_since(old work) and @has_only_asked(work, old self, old work)
+  claim every world: Rows {
+    if (old self).sees(old work, world) {
+      meant = filter_of(query, @variables, world)
+      if succeeds { meant == result } else { meant is none }
+    }
+  }
+
   claim if succeeds { stands_for(result, query) }
 
   conditions = query.clauses.map(clause => {
@@ -210,7 +268,14 @@ fn Context.filter_for(edit self, edit work: Transaction, query: Query) -> Filter
 }
 
 fn Context.evaluate(edit self, edit work: Transaction, expression: Expression) -> Value {
-  claim work.has_only_read_since(old work)
+  claim work.has_only_read_since(old work) and @has_only_asked(work, old self, old work)
+  claim every world: Rows {
+    if (old self).sees(old work, world) {
+      meant = value_of(expression, @variables, world)
+      if succeeds { meant == result } else { meant is none }
+    }
+  }
+
   claim if succeeds and expression is :exists(query) | :count(query) { has_asked(work, query) }
 
   match expression {
@@ -222,8 +287,8 @@ fn Context.evaluate(edit self, edit work: Transaction, expression: Expression) -
       :bool(comparison.holds(left_value, @evaluate(edit work, right)))
     }
     :negation(negated) => :bool(not @is_true(edit work, negated))
-    :all_of(parts) => :bool(parts.all(each => @is_true(edit work, each)))
-    :any_of(parts) => :bool(parts.any(each => @is_true(edit work, each)))
+    :all_of(parts) => :bool(@join(edit work, parts, decisive: false))
+    :any_of(parts) => :bool(@join(edit work, parts, decisive: true))
     :exists(query) | :count(query) => {
       filter = @filter_for(edit work, query)
       @ask(edit work, Question { filter, is_count: expression is :count(_) })
@@ -231,14 +296,27 @@ fn Context.evaluate(edit self, edit work: Transaction, expression: Expression) -
   }
 }
 
-fn Context.ask(edit self, edit work: Transaction, take question: Question) -> Value {
+fn Context.ask(edit self, edit work: Transaction, question: Question) -> Value {
+  claim work.has_only_read_since(old work) and @has_only_asked(work, old self, old work)
+  claim work.reads.has(question.filter)
+  claim every world: Rows {
+    if (old self).sees(old work, world) { result == question.answer_in(world) }
+  }
+
   if @answers is some(known) and known.get(question) is some(answer) {
     work.note_read(question.filter, @reader)
     return answer
   }
 
   answer: Value = if question.is_count {
-    :int(work.find(@stored, question.filter, @reader).size)
+    found = work.find(@stored, question.filter, @reader)
+    prove every world: Rows {
+      if work.shows(@stored, world) { found.size == count_of(question.filter, world) }
+    } by {
+      meaning.is_count(found.map(entry => entry.0), question.filter, world)
+    }
+
+    :int(found.size)
   } else {
     :bool(work.exists(@stored, question.filter, @reader))
   }
@@ -248,17 +326,64 @@ fn Context.ask(edit self, edit work: Transaction, take question: Question) -> Va
 }
 
 fn Context.is_true(edit self, edit work: Transaction, condition: Expression) -> Bool {
-  claim work.has_only_read_since(old work)
+  claim work.has_only_read_since(old work) and @has_only_asked(work, old self, old work)
+  claim every world: Rows {
+    if (old self).sees(old work, world) {
+      meant = value_of(condition, @variables, world)
+      if succeeds { meant == :bool(result) } else { meant is none }
+    }
+  }
 
   :bool(truth) = @evaluate(edit work, condition) else panic("the parser checks a condition's type")
   truth
 }
 
+fn Context.join(edit self, edit work: Transaction, parts: [Expression], decisive: Bool) -> Bool {
+  claim work.has_only_read_since(old work) and @has_only_asked(work, old self, old work)
+  claim every world: Rows {
+    if (old self).sees(old work, world) {
+      meant = joined(parts, decisive, @variables, world)
+      if succeeds { meant == result } else { meant is none }
+    }
+  }
+
+  for at, each in parts {
+    invariant every world: Rows {
+      if (old self).sees(old work, world) {
+        every earlier in 0..at {
+          value_of(parts[earlier], (old self).variables, world) == :bool(not decisive)
+        }
+      }
+    }
+
+    if @is_true(edit work, each) == decisive { return decisive }
+  }
+
+  not decisive
+}
+
 fn Context.add_up(edit self, edit work: Transaction, terms: [Term]) -> Int {
-  claim work.has_only_read_since(old work)
+  claim work.has_only_read_since(old work) and @has_only_asked(work, old self, old work)
+  claim every world: Rows {
+    if (old self).sees(old work, world) {
+      meant = total_of(terms, @variables, world)
+      if succeeds { meant == result } else { meant is none }
+    }
+  }
 
   var total: i128 = 0
-  for term in terms {
+  for at, term in terms {
+    invariant every world: Rows {
+      if (old self).sees(old work, world) {
+        total == terms[..at].sum(
+          each => signed(each, value_of(each.value, (old self).variables, world))
+        )
+          and every each in terms[..at] {
+            value_of(each.value, (old self).variables, world) is some(:int(_))
+          }
+      }
+    }
+
     :int(number) = @evaluate(edit work, term.value) else panic("the parser checks a term's type")
     if term.is_subtracted { total -= number } else { total += number }
   }

@@ -49,6 +49,11 @@ pub spec fn Transaction.view(self, stored: Rows, id: RowId) -> Row? {
   if @written.covered.has(id) { @written.rows.get(id) } else { @snapshot(stored, id) }
 }
 
+// Its view has just the rows of `world`.
+pub spec fn Transaction.shows(self, stored: Rows, world: Rows) -> Bool {
+  every id: RowId { @view(stored, id) == world.get(id) }
+}
+
 pub spec fn Transaction.changes_nothing(self, stored: Rows) -> Bool {
   every id: RowId { @view(stored, id) == @snapshot(stored, id) }
 }
