@@ -82,3 +82,89 @@ pub proof fn is_count(ids: [RowId], filter: Filter, world: Rows) {
   pigeonhole(ids, id => id, matching(filter, world))
   pigeonhole(matching(filter, world), id => id, ids)
 }
+
+// `other` passes each of the query's clauses that compare it with a column of `row`.
+pub spec fn may_match(query: Query, row: Row, other: Row?) -> Bool {
+  other is some(cells) and every clause in query.clauses {
+    if clause.value is :field(_, column) {
+      clause.column < cells.size
+        and column < row.size
+        and clause.comparison.holds(cells[clause.column], row[column])
+    }
+  }
+}
+
+// When it's asked for `row`, the query matches no row that differs between the two worlds.
+pub spec fn is_undisturbed(query: Query, row: Row, before: Rows, after: Rows) -> Bool {
+  every id: RowId {
+    if id.table_id == query.table_id and before.get(id) != after.get(id) {
+      not may_match(query, row, before.get(id)) and not may_match(query, row, after.get(id))
+    }
+  }
+}
+
+// This is why a check needn't be tried again on every row.
+pub proof fn keeps_value(expression: Expression, row: Row, before: Rows, after: Rows) {
+  require every query: Query {
+    if expression.has_query(query) { is_undisturbed(query, row, before, after) }
+  }
+
+  claim value_of(expression, [row], before) == value_of(expression, [row], after)
+
+  if expression is :sum(terms) {
+    prove every term in terms {
+      value_of(term.value, [row], before) == value_of(term.value, [row], after)
+    } by {
+      keeps_value(term.value, row, before, after)
+    }
+
+    prove total_of(terms, [row], before) == total_of(terms, [row], after)
+  }
+
+  if expression is :compare(left, _, right) {
+    keeps_value(left, row, before, after)
+    keeps_value(right, row, before, after)
+  }
+
+  if expression is :negation(negated) { keeps_value(negated, row, before, after) }
+  if expression is :all_of(parts) | :any_of(parts) {
+    prove every each in parts {
+      value_of(each, [row], before) == value_of(each, [row], after)
+    } by {
+      keeps_value(each, row, before, after)
+    }
+
+    prove every decisive: Bool {
+      joined(parts, decisive, [row], before) == joined(parts, decisive, [row], after)
+    }
+  }
+
+  if expression is :exists(query) | :count(query) {
+    prove every clause in query.clauses {
+      value_of(clause.value, [row], before) == value_of(clause.value, [row], after)
+    } by {
+      keeps_value(clause.value, row, before, after)
+    }
+
+    prove filter_of(query, [row], before) == filter_of(query, [row], after)
+    prove expression.has_query(query)
+    if filter_of(query, [row], before) is some(filter) {
+      keeps_count(query, filter, row, before, after)
+    }
+  }
+}
+
+proof fn keeps_count(query: Query, filter: Filter, row: Row, before: Rows, after: Rows) {
+  require filter_of(query, [row], before) == filter and is_undisturbed(query, row, before, after)
+  claim count_of(filter, before) == count_of(filter, after)
+
+  prove every id: RowId {
+    if filter.selects(id, before.get(id)) { may_match(query, row, before.get(id)) }
+  }
+
+  prove every id: RowId {
+    if filter.selects(id, after.get(id)) { may_match(query, row, after.get(id)) }
+  }
+
+  is_count(matching(filter, before), filter, after)
+}

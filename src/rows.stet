@@ -9,6 +9,8 @@ type Bucket = whole(TableId) | cell(TableId, Size, Value)
 type Index = Map<Bucket, Set<Value>>
 
 pub type Rows { by_id: Map<RowId, Row> = Map(), index: Index = Map() }
+  claim every id, row in @by_id { row.first() == id.key }
+
   // Every row is in each of its buckets.
   claim every id, row in @by_id {
     every bucket: Bucket {
@@ -34,13 +36,18 @@ pub fn Rows.new() -> Rows {
   Rows {}
 }
 
-pub fn Rows.get(self, id: RowId) -> read Row? { @by_id.get(id) }
+pub fn Rows.get(self, id: RowId) -> read Row? {
+  claim if result is some(row) { row.first() == id.key }
+
+  @by_id.get(id)
+}
 
 // This is a method and not a public field, so that package.stet can limit who reads it.
 pub fn Rows.contents(self) -> read Map<RowId, Row> { @by_id }
 
 // Inserts or replaces the row, or deletes it if it's none.
 pub fn Rows.set(edit self, id: RowId, take row: Row?) {
+  require row is not some(cells) or cells.first() == id.key
   claim @get(id) == old row
   claim every other: RowId { other == id or @get(other) == (old self).get(other) }
 

@@ -26,8 +26,22 @@ pub data Term { is_subtracted: Bool, value: Expression }
 pub data Query { table_id: TableId, clauses: List<Clause> }
 pub data Clause { column: Size, comparison: Comparison, value: Expression }
 
+pub spec fn Expression.has_query(self, wanted: Query) -> Bool {
+  match self {
+    :literal(_) | :field(_, _) => false
+    :sum(terms) => any term in terms { term.value.has_query(wanted) }
+    :compare(left, _, right) => left.has_query(wanted) or right.has_query(wanted)
+    :negation(negated) => negated.has_query(wanted)
+    :all_of(parts) | :any_of(parts) => any each in parts { each.has_query(wanted) }
+    :exists(query) | :count(query) => query == wanted
+      or any clause in query.clauses { clause.value.has_query(wanted) }
+  }
+}
+
 // Returns all of its queries, including those in another's clauses.
 pub fn Expression.queries(self) -> List<Query> {
+  claim every query: Query { result.has(query) == @has_query(query) }
+
   match self {
     :literal(_) | :field(_, _) => []
     :sum(terms) => terms.flat_map(term => term.value.queries())
