@@ -16,6 +16,9 @@ pub unique type Catalog {
         and @rules[earlier].name != @rules[later].name
     }
   }
+  claim every later in 0..@checks.size {
+    every earlier in 0..later { @checks[earlier].name < @checks[later].name }
+  }
 
 pub fn Catalog.new() -> Catalog { Catalog {} }
 
@@ -29,16 +32,25 @@ pub fn Catalog.find_table(self, name: Str) -> TableId? {
 
 pub fn Catalog.has_check(self, name: Str) -> Bool { @checks.any(check => check.name == name) }
 
-// A rule replaces any other of its name, and no other is lost. No table moves, since rows name it
-// by its position.
+// A rule or a check replaces any other of its kind and name, and no other is lost. No table moves,
+// since rows name it by its position.
 pub spec fn Catalog.has_applied(self, definition: Definition, earlier: Catalog) -> Bool {
-  earlier.tables.is_prefix_of(@tables) and every rule: Rule {
-    @rules.has(rule) == match definition {
-      :add_table(_) | :add_check(_) | :drop_check(_) => earlier.rules.has(rule)
-      :add_rule(added) => rule == added or (earlier.rules.has(rule) and rule.name != added.name)
-      :drop_rule(name) => earlier.rules.has(rule) and rule.name != name
+  earlier.tables.is_prefix_of(@tables)
+    and every rule: Rule {
+      @rules.has(rule) == match definition {
+        :add_table(_) | :add_check(_) | :drop_check(_) => earlier.rules.has(rule)
+        :add_rule(added) => rule == added or (earlier.rules.has(rule) and rule.name != added.name)
+        :drop_rule(name) => earlier.rules.has(rule) and rule.name != name
+      }
     }
-  }
+    and every check: Check {
+      @checks.has(check) == match definition {
+        :add_table(_) | :add_rule(_) | :drop_rule(_) => earlier.checks.has(check)
+        :add_check(added) =>
+          check == added or (earlier.checks.has(check) and check.name != added.name)
+        :drop_check(name) => earlier.checks.has(check) and check.name != name
+      }
+    }
 }
 
 pub fn Catalog.apply(edit self, definition: Definition) {

@@ -22,6 +22,17 @@ pub spec fn Commit.touches(self, id: RowId) -> Bool {
   any write in @writes { write.id == id }
 }
 
+// Applying the commit to the stored rows leaves `world`.
+pub spec fn Commit.leaves(self, stored: Rows, world: Rows) -> Bool {
+  every id: RowId {
+    if @touches(id) {
+      any write in @writes { write.id == id and world.get(id) == write.row }
+    } else {
+      world.get(id) == stored.get(id)
+    }
+  }
+}
+
 // Applying the commit to the stored rows does just what the changes do.
 pub spec fn Commit.is_explained_by(self, stored: Rows, changes: [Change]) -> Bool {
   every write in @writes { leads(changes, write.id, stored.get(write.id), write.row) }
@@ -56,6 +67,8 @@ pub type Database {
   // Only a definition changes the tables, the rules and the checks.
   claim every method except [define] { identical(@catalog, old @catalog) }
 
+pub spec fn Database.passes_checks(self) -> Bool { checks.all_hold(@catalog.checks, @stored) }
+
 // No other session's transaction has begun, changed or ended.
 pub spec fn Database.has_left_others(self, session: Str, earlier: Database) -> Bool {
   every other: Text {
@@ -83,6 +96,9 @@ pub fn Database.new() -> Database { Database { catalog: Catalog.new(), stored: R
 
 // A new check has to pass this before it's defined. One that's read back from a file already has.
 pub fn Database.try_check(self, check: Check) -> Violation? {
+  claim (result is none) == checks.holds(check, @stored)
+  claim if result is some(violation) { violation.is_of(check, @stored) }
+
   var trial = Transaction.new()
   checks.try_in_full(edit trial, @stored, check)
 }
@@ -174,10 +190,29 @@ pub fn Database.finish(edit self, session: Str, limits: Limits) -> Outcome {
     every id: RowId { cancel_out(result.history.changes, id) }
   }
 
+  // No commit makes a check untrue, and a check only refuses a transaction that would.
+  claim if @passes_checks() and result.verdict is :accepted(commit) {
+    every world: Rows {
+      if commit.leaves(@stored, world) { checks.all_hold(@catalog.checks, world) }
+    }
+  }
+
+  claim if @passes_checks() and result.verdict is :violation(violation) {
+    every triggers.settle(work: settled) returned _ {
+      every world: Rows {
+        if settled.would_leave(@stored, world) { violation.is_first_of(@catalog.checks, world) }
+      }
+    }
+  }
+
   var work = @open.swap_remove(session) else panic("only an open transaction is finished")
   var history = Trail.new(work.net_changes(@stored))
   verdict = @decide(edit work, edit history, limits)
-  if verdict is :accepted(_) {
+  if verdict is :accepted(commit) {
+    prove every world: Rows {
+      if commit.leaves(@stored, world) { work.would_leave(@stored, world) }
+    }
+
     // Checks judge what would be stored, and not the snapshot. So their reads are never stale.
     var trial = work.rebased()
     if checks.first_broken(edit trial, @stored, @catalog.checks) is some(violation) {
@@ -232,13 +267,7 @@ fn Database.decide(self, edit work: Transaction, edit history: Trail, limits: Li
 }
 
 pub fn Database.apply(edit self, commit: Commit) {
-  claim every id: RowId {
-    if commit.touches(id) {
-      any write in commit.writes { write.id == id and @stored.get(id) == write.row }
-    } else {
-      @stored.get(id) == (old @stored).get(id)
-    }
-  }
+  claim commit.leaves(old @stored, @stored)
 
   // No open transaction notices, or forgets what it has read.
   claim every session: Text { @has_kept(session, old self) }

@@ -1,6 +1,7 @@
 // Runs a script's statements in order, and prints what happens to each session.
 import io
 import ./catalog { Catalog }
+import ./checks
 import ./database { Database }
 import ./interpreter { Fault }
 import ./parser
@@ -21,6 +22,7 @@ unique type Runner {
 // Returns false if any transaction was discarded, or any check refused.
 pub fn run(folder: Path, script: Str, limits: Limits) -> Bool {
   claim never uses Storage.commit except [Runner.commit]
+  claim never uses Database.define except [Runner.define, storage.open]
   claim never uses Database.finish except [Runner.commit]
   claim never uses Database.apply except [Storage.commit, storage.open]
   claim before Database.finish(_, _, given) { given == limits }
@@ -55,6 +57,18 @@ pub fn run(folder: Path, script: Str, limits: Limits) -> Bool {
 }
 
 fn Runner.define(edit self, definition: Definition) {
+  claim if (old @state).passes_checks() { @state.passes_checks() }
+  claim identical(@state.stored, (old @state).stored)
+
+  // A check is kept just if the stored rows pass it. Otherwise nothing is saved or replaced.
+  claim if definition is :add_check(check) {
+    if checks.holds(check, @state.stored) {
+      fails or @state.catalog.checks.has(check)
+    } else {
+      identical(@state, old @state) and @has_lost_work and Storage.define never called
+    }
+  }
+
   if definition is :add_check(check) and @state.try_check(check) is some(violation) {
     @has_lost_work = true
     return say("", report.refusal(@state.catalog, violation))
@@ -67,6 +81,8 @@ fn Runner.define(edit self, definition: Definition) {
 }
 
 fn Runner.run_command(edit self, session: Str, command: Command) {
+  claim if (old @state).passes_checks() { @state.passes_checks() }
+
   // Whatever one session does, every other goes on as it was.
   claim every other: Text {
     if other != session {
@@ -147,6 +163,8 @@ fn Runner.begin_if_needed(edit self, session: Str) -> Bool {
 }
 
 fn Runner.commit(edit self, session: Str) {
+  claim if (old @state).passes_checks() { @state.passes_checks() }
+
   // Only what was accepted is stored, and nobody is told of a commit until it has been.
   claim before Storage.commit(_, _, saved) {
     last Database.finish returned decided and decided.verdict == :accepted(saved)

@@ -54,6 +54,14 @@ pub spec fn Transaction.shows(self, stored: Rows, world: Rows) -> Bool {
   every id: RowId { @view(stored, id) == world.get(id) }
 }
 
+// `world` is all that's stored by now, with the transaction's net changes.
+pub spec fn Transaction.would_leave(self, stored: Rows, world: Rows) -> Bool {
+  every id: RowId {
+    row = @view(stored, id)
+    world.get(id) == if row == @snapshot(stored, id) { stored.get(id) } else { row }
+  }
+}
+
 pub spec fn Transaction.changes_nothing(self, stored: Rows) -> Bool {
   every id: RowId { @view(stored, id) == @snapshot(stored, id) }
 }
@@ -184,6 +192,13 @@ pub fn Transaction.preserve(edit self, stored: Rows, id: RowId) {
 
 // Gives up the snapshot, and so shows the stored rows as they would be with the writes.
 pub fn Transaction.rebased(take self) -> Transaction {
+  claim every stored: Rows, id: RowId { result.snapshot(stored, id) == stored.get(id) }
+  claim every stored: Rows, world: Rows {
+    if (old self).is_up_to_date(stored) and (old self).would_leave(stored, world) {
+      result.shows(stored, world)
+    }
+  }
+
   Transaction { displaced: Layer.new(), written: @written, reads: @reads }
 }
 
