@@ -207,6 +207,9 @@ pub fn Database.finish(edit self, session: Str, limits: Limits) -> Outcome {
 
   var work = @open.swap_remove(session) else panic("only an open transaction is finished")
   var history = Trail.new(work.net_changes(@stored))
+
+  // This step saves a long search.
+  prove history.changes.is_empty() == edited.changes_nothing(@stored)
   verdict = @decide(edit work, edit history, limits)
   if verdict is :accepted(commit) {
     prove every world: Rows {
