@@ -92,7 +92,6 @@ pub fn first_broken(edit work: Transaction, stored: Rows, checks: [Check]) -> Vi
   }
 
   for at, check in checks {
-    invariant work.has_only_read_since(old work)
     invariant every world: Rows {
       if all_hold(checks, stored) and (old work).shows(stored, world) {
         all_hold(checks[..at], world)
@@ -131,7 +130,6 @@ fn find_all(edit work: Transaction, stored: Rows, filters: Set<Filter>) -> Map<R
 
   var found = Map<RowId, Row>()
   for filter in filters {
-    invariant work.has_only_read_since(old work)
     invariant every id, row in found {
       (old work).view(stored, id) == row and covers(filters, id, row)
     }
@@ -172,14 +170,7 @@ fn suspects(check: Check, changes: [Change]) -> Set<Filter> {
     if change.id.table_id == check.table_id { filters.add(Filter.by_key(change.id)) }
   }
 
-  queries = check.condition.queries()
-  for at, query in queries {
-    invariant every filter in filters { filter.table_id == check.table_id }
-    invariant covers_changed(filters, check.table_id, changes)
-    invariant every done in queries[..at] { covers_tied(filters, check.table_id, changes, done) }
-
-    add_tied(edit filters, check.table_id, changes, query)
-  }
+  for query in check.condition.queries() { add_tied(edit filters, check.table_id, changes, query) }
 
   filters
 }
@@ -229,8 +220,6 @@ fn tied_to(changed: Row, query: Query, table_id: TableId, is_narrow: Bool) -> Fi
 
   var conditions = List<Condition>()
   for clause in query.clauses {
-    invariant takes_in(Filter { table_id, conditions }, table_id, query, changed)
-
     if clause.value is :field(_, column) and (is_narrow or clause.comparison is :equal) {
       comparison = clause.comparison.swapped()
       conditions.push(Condition { column, comparison, value: changed[clause.column] })
@@ -288,14 +277,6 @@ proof fn others_still_pass(
   claim every id: RowId {
     if fails_for(check, after, id) { covers(filters, id, after.get(id)) }
   } by {
-    if after.get(id) is some(row) {
-      prove before.get(id) == row
-      prove not fails_for(check, before, id)
-      prove every query: Query {
-        if check.condition.has_query(query) { is_undisturbed(query, row, before, after) }
-      }
-
-      meaning.keeps_value(check.condition, row, before, after)
-    }
+    if after.get(id) is some(row) { meaning.keeps_value(check.condition, row, before, after) }
   }
 }

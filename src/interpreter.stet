@@ -80,12 +80,10 @@ pub fn failing_rows(
   var context = Context { stored, reader: :session, variables: [], answers: Map() }
   var failing = List<(RowId, Row)>()
   for id, row in candidates {
-    invariant work.has_only_read_since(old work) and identical(context.stored, stored)
     invariant every world: Rows {
       if work.shows(stored, world) { context.sees(work, world) }
     }
 
-    invariant failing.all_distinct(entry => entry.0)
     invariant every entry in failing { not _rest.has(entry.0) }
     invariant every world: Rows, other: RowId, cells: Row {
       if work.shows(stored, world) {
@@ -347,15 +345,7 @@ fn Context.join(edit self, edit work: Transaction, parts: [Expression], decisive
     }
   }
 
-  for at, each in parts {
-    invariant every world: Rows {
-      if (old self).sees(old work, world) {
-        every earlier in 0..at {
-          value_of(parts[earlier], (old self).variables, world) == :bool(not decisive)
-        }
-      }
-    }
-
+  for each in parts {
     if @is_true(edit work, each) == decisive { return decisive }
   }
 

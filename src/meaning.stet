@@ -158,10 +158,12 @@ proof fn keeps_count(query: Query, filter: Filter, row: Row, before: Rows, after
   require filter_of(query, [row], before) == filter and is_undisturbed(query, row, before, after)
   claim count_of(filter, before) == count_of(filter, after)
 
+  // So no row that matched has changed.
   prove every id: RowId {
     if filter.selects(id, before.get(id)) { may_match(query, row, before.get(id)) }
   }
 
+  // Nor has any row that matches now.
   prove every id: RowId {
     if filter.selects(id, after.get(id)) { may_match(query, row, after.get(id)) }
   }
