@@ -3,7 +3,8 @@
 A storage engine whose rules run at commit. Scripted sessions edit records on snapshots. When one
 commits, the engine reduces its edits to net changes and fires the matching rules until nothing
 changes. It then checks all that the session and the rules read or wrote against the commits since
-the snapshot, stores everything at once, and prints the chain of causes.
+the snapshot. If every check that you've defined would still be true, it stores everything at once.
+Either way, it prints the chain of causes.
 
 ## Running it
 
@@ -29,8 +30,8 @@ Bob's rule kept the theme visible because of the release that Ann deleted. So he
 
 | Exit code | Meaning |
 |-|-|
-| 0 | The script ran, and no transaction was discarded. |
-| 1 | The script ran, and at least one was discarded. |
+| 0 | The script ran, and no transaction was discarded or check refused. |
+| 1 | The script ran, and at least one was. |
 | 2 | The command line or the script has a mistake, so nothing ran and no database was made. |
 | 3 | The database or the output failed, so the script stopped there. |
 | 102 | Memory ran out, unless the system killed the run first. |
@@ -51,6 +52,11 @@ Bob's rule kept the theme visible because of the release that Ann deleted. So he
       }
     }
     drop rule tidy;
+
+    # Checks stay too. Each has to be true of every row of its table.
+    check in_stock on items: row.stock >= 0;
+    check has_item on orders: exists(items where name = row.item);
+    drop check has_item;
 
     # Outside begin and commit, a command is a transaction by itself.
     insert items (name = "pen", stock = 3);
@@ -80,6 +86,27 @@ Bob's rule kept the theme visible because of the release that Ann deleted. So he
   that `refund` fires on delete, `reject` deletes a new order and `take` fires on insert, in that
   order of priority. The order is refunded, though nothing was taken for it. A row that a rule
   inserts is still seen by the rules after that one in the round, before `reject`'s next turn.
+
+## Checks
+
+A check's condition is any bool expression. It has `row`, but no `old` or `new`. A row for which a
+sum leaves 64 bits fails. After marketplace.txt, `delete themes;` prints:
+
+    discarded: check has_theme fails for 2 rows in releases
+      (id = 1, theme = "aurora", supported = true)
+      (id = 2, theme = "aurora", supported = true)
+      1. delete themes (id = "aurora", hidden = false)
+
+- **At commit,** checks come last, once the rules have settled and no conflict was found. They judge
+  all that's committed by now, with the transaction's net changes and its rules'. So a check may be
+  untrue midway, and may fail for a row that nobody touched. What it reads never causes a conflict.
+- **Only the first check that fails,** by name, is reported. The count is of all its failing rows,
+  and the first 20 by key follow.
+- **Defining a check** tries it on the stored rows. If any fails, it prints `refused:` and the rows
+  as above, any earlier check of that name stays, and the script goes on. Otherwise it replaces that
+  one. A check and a rule may share a name.
+- **Dropping an unknown check** is a mistake, judged as if every definition before it were accepted.
+  If it isn't there because it was refused, the drop does nothing.
 
 ## What's proved
 
@@ -123,6 +150,18 @@ don't rule out a panic or running out of memory.
    that's one too many, and that the script goes on, are only tested.
 9. **No stray database.** A run only opens or creates a database after finding that it isn't
    missing, or that the script parses. Telling whether it's missing is only tested.
+10. **Checks stay true.** If every check is true of every stored row of its table, that's still so
+    after any definition, and after any session's command or commit. A check is kept until it's
+    replaced or dropped. Opening a database doesn't try its checks, so that they're read back, and
+    are true then, even after a crash, is only tested.
+11. **Checks refuse no more than they must.** Trying a check changes no stored row, and adds nothing
+    to a commit. A new check is refused just if a stored row fails it. If the checks were true, one
+    only discards a transaction if it would be untrue of all that's committed with that
+    transaction's net changes. It's the first such check by name, and the rows that are found are
+    just those that fail it. Their order, and printing them, are only tested.
+
+In 10 and 11, a condition means what src/meaning.stet says. That shares its comparisons with the
+code, so those are only tested, as is parsing the condition.
 
 The compiler also keeps a query from going round the conflict check. A transaction can't be copied,
 and by the limits in package.stet, the code that runs actions and rules can neither start another
@@ -130,21 +169,21 @@ nor read the stored rows itself.
 
 ## What's only tested
 
-- Parsing, what actions, expressions and comparisons do, what `old`, `new` and `row` hold, the
+- Parsing, what actions and comparisons do, what a rule's `old`, `new` and `row` hold, the
   printed text and the exit codes.
 - That rows are visited and printed in key order, and that the rest of a failed transaction is
   skipped.
 - That the right query is relied on, wherever it stands in a command or a rule. Each place is tried
   against each way for a row to join, leave or miss the answer.
 - That commits match running one at a time. Verdicts, stored rows, and each firing's causes and
-  effects are compared with a plain model, on generated rules and interleavings. So are the
+  effects are compared with a plain model, on generated rules, checks and interleavings. So are the
   verdicts, exit code and dump of whole scripts.
 - Reading the files back, checkpoints, kills, power cuts, failing disks, two runs at once and a dump
   beside a run.
 
-It's checked at run time that tables and rules don't change under an open transaction, that a
-session's transaction is open when it's used and isn't begun twice, and that conditions and sums get
-values of the right type.
+It's checked at run time that definitions don't change under an open transaction, that a session's
+transaction is open when it's used and isn't begun twice, that a row is kept under its own key, and
+that conditions and sums get values of the right type.
 
 ## Size
 
@@ -157,3 +196,19 @@ A rule that runs away with small rows takes 700 MB and under 2 seconds to reach 
 
 Each open transaction keeps its own copy of every row that others change. So updating 50,000 rows
 takes 80 MB alone, but 2.6 GB while 100 transactions are open.
+
+### What checks cost
+
+The times are for 50,000 themes and 250,000 releases.
+
+- **If each query in a check has a clause `COLUMN = row.COLUMN`,** a commit only tries the rows that
+  it changes, and those tied to them by such clauses, whatever the tables' sizes. A run of 2,000
+  commits that each add a release, or delete a theme with its releases, takes 0.3 seconds without
+  `has_theme` and 0.4 with it.
+- **Any other check** may go through its whole table, which takes 0.2 seconds for the releases. It
+  only does so for a commit that changes a table that it names.
+- **Each row that's tried** runs its queries, at the cost above, but rows that ask the same thing
+  share the answer. So `count(releases where theme = row.theme)` counts a theme's releases once.
+  With `and id != row.id` it counts them for each one, which costs the square of their number.
+- **Defining a check** tries every row, which takes 0.1 seconds for `has_theme`. Opening a database
+  tries none.
