@@ -21,6 +21,12 @@ None.
     after any crash.
 11. A check changes no data, and discards my transaction only if storing it would make that check
     untrue.
+12. A transaction that I retry is stored once at most, and nothing of its first try is stored.
+13. A retry that commits stores just what its actions would have stored in a new transaction at
+    that moment.
+
+In 1 to 11, each try of `commit or retry` is a transaction by itself, with its own snapshot, reads
+and limits.
 
 ## Other rules
 - A rule's priority is 0 by default, and ties go by name. Rows are visited and printed by key.
@@ -53,7 +59,13 @@ None.
 - A check on an empty table passes, whatever its condition.
 - Sessions stay within one process. A second run on a database is refused while the first has it
   open.
-- Nothing is retried. A transaction that's open when the script ends is discarded.
+- Only `commit or retry` retries, and only if a conflict is the reason that `commit` would give. So
+  rules that fail or don't settle aren't retried, even on stale data, and nor is a session with no
+  net changes.
+- A retry runs all of the transaction's actions, including those that changed nothing the first time.
+- A `select` isn't an action, so a retry doesn't run it, and can't fail by its sums. A conflict over
+  what it read is retried like any other, so the rows that it printed may be out of date.
+- A transaction that's open when the script ends is discarded.
 - If a run is killed or runs out of memory, its last commit may be stored without being reported.
 - An insert gives every column, and a key can't be updated. An update works out all of its rows
   and columns before it writes any, and a `for` visits the rows that matched when it began. Its name
