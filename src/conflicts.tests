@@ -55,6 +55,7 @@ fn last_verdict(script: Str) -> Verdict {
       :command(session, :select(query)) => _ = state.select(session, query)
       :command(session, :perform(action)) => state.perform(session, action)
       :command(session, :rollback) => state.roll_back(session)
+      :command(_, :commit_or_retry) => panic("a retry would hide the verdict")
       :command(session, :commit) => {
         verdict = state.finish(session, Limits { rounds: 10, changes: 100 }).verdict
         if verdict is :accepted(commit) { state.apply(commit) }

@@ -299,7 +299,7 @@ test "nothing is kept of a transaction that fails or is left open" with scenario
 }
 
 test "a failed transaction is skipped up to its end, and no further" with scenarios {
-  (label, ending) = (each("", "ann: "), each("commit", "rollback"))
+  (label, ending) = (each("", "ann: "), each("commit", "commit or retry", "rollback"))
   script = """
     {label}begin;
     {label}insert themes (id = "aurora", hidden = true);
@@ -1075,5 +1075,227 @@ test "the marketplace refuses a missing theme, and a bundle that shows a hidden 
     refused = run_command("run db", input: mistake)
     expect refused.exit_code == 1 and refused.stdout.starts_with("discarded: check {check} fails")
     expect run_command("dump db") == before
+  })
+}
+
+test "a retry runs the rules afresh" with scenarios {
+  script = `
+    table themes (id text, hidden bool);
+    table releases (id int, theme text);
+    rule hide_theme on delete of releases when not exists(releases where theme = old.theme) { update themes set hidden = true where id = old.theme; }
+    begin;
+    insert themes (id = "aurora", hidden = false);
+    insert releases (id = 1, theme = "aurora");
+    insert releases (id = 2, theme = "aurora");
+    commit;
+    ann: begin;
+    bob: begin;
+    ann: delete releases where id = 1;
+    bob: delete releases where id = 2;
+    ann: commit or retry;
+    bob: commit or retry;
+    select themes;
+    `
+
+  output = `
+    committed as #1
+      1. insert themes (id = "aurora", hidden = false)
+      2. insert releases (id = 1, theme = "aurora")
+      3. insert releases (id = 2, theme = "aurora")
+    ann: committed as #2
+      1. delete releases (id = 1, theme = "aurora")
+    bob: retrying: rule hide_theme relied on releases where theme = "aurora", but releases 1 has since changed
+    bob: committed as #3
+      1. delete releases (id = 2, theme = "aurora")
+      round 1: hide_theme, because of 1
+        2. update themes "aurora": hidden false -> true
+    1 row in themes
+      (id = "aurora", hidden = true)
+    `
+
+  expect_first_run(script, 0, output)
+}
+
+test "a retry works out its values afresh, and a select prints only once" with scenarios {
+  script = `
+    table items (name text, stock int);
+    table orders (id int, item text);
+    insert items (name = "pen", stock = 5);
+    insert items (name = "ink", stock = 9);
+    ann: begin;
+    bob: begin;
+    bob: select items where name = "ink";
+    bob: update items set stock = stock - 2 where name = "pen";
+    bob: insert orders (id = count(orders) + 1, item = "pen");
+    ann: update items set stock = stock - 1 where name = "pen";
+    ann: insert orders (id = count(orders) + 1, item = "pen");
+    ann: commit;
+    bob: commit or retry;
+    `
+
+  output = `
+    committed as #1
+      1. insert items (name = "pen", stock = 5)
+    committed as #2
+      1. insert items (name = "ink", stock = 9)
+    bob: 1 row in items
+      (name = "ink", stock = 9)
+    ann: committed as #3
+      1. update items "pen": stock 5 -> 4
+      2. insert orders (id = 1, item = "pen")
+    bob: retrying: the session relied on items where name = "pen", but items "pen" has since changed
+    bob: committed as #4
+      1. update items "pen": stock 4 -> 2
+      2. insert orders (id = 2, item = "pen")
+    `
+
+  expect_first_run(script, 0, output)
+}
+
+test "a retry may be discarded by a check or by an action, and is then over" with scenarios {
+  script = `
+    table items (name text, stock int);
+    check in_stock on items: row.stock >= 0;
+    insert items (name = "pen", stock = 1);
+    bob: begin;
+    cy: begin;
+    bob: update items set stock = stock - 1 where name = "pen";
+    cy: insert items (name = "cap", stock = 1);
+    cy: insert items (name = "ink", stock = 7);
+    update items set stock = 0;
+    insert items (name = "ink", stock = 2);
+    bob: commit or retry;
+    cy: commit or retry;
+    cy: select items;
+    `
+
+  output = `
+    committed as #1
+      1. insert items (name = "pen", stock = 1)
+    committed as #2
+      1. update items "pen": stock 1 -> 0
+    committed as #3
+      1. insert items (name = "ink", stock = 2)
+    bob: retrying: the session relied on items where name = "pen", but items "pen" has since changed
+    bob: discarded: check in_stock fails for 1 row in items
+      (name = "pen", stock = -1)
+      1. update items "pen": stock 0 -> -1
+    cy: retrying: the session relied on items where name = "ink", but items "ink" has since changed
+    cy: discarded: items "ink" already exists
+    cy: 2 rows in items
+      (name = "ink", stock = 2)
+      (name = "pen", stock = 0)
+    `
+
+  expect_first_run(script, 1, output)
+}
+
+test "a retry works out its conditions and loops afresh" with scenarios {
+  script = `
+    table t (id int, n int);
+    table u (id int);
+    insert t (id = 1, n = 0);
+    ann: begin;
+    ann: if not exists(t where id = 2) { insert t (id = 2, n = 7); }
+    begin;
+    for each in t { insert u (id = each.id); }
+    bob: insert t (id = 2, n = 5);
+    ann: commit or retry;
+    commit or retry;
+    `
+
+  output = `
+    committed as #1
+      1. insert t (id = 1, n = 0)
+    bob: committed as #2
+      1. insert t (id = 2, n = 5)
+    ann: retrying: the session relied on t where id = 2, but t 2 has since changed
+    ann: committed with no net changes
+    retrying: the session relied on all of t, but t 2 has since changed
+    committed as #3
+      1. insert u (id = 1)
+      2. insert u (id = 2)
+    `
+
+  expect_first_run(script, 0, output)
+}
+
+test "only a conflict is retried, and only on request" with scenarios {
+  script = `
+    table t (id int, n int);
+    check small on t: row.n < 10;
+    insert t (id = 1, n = 0);
+    ann: begin;
+    ann: insert t (id = 2, n = 10);
+    ann: commit or retry;
+    ann: begin;
+    ann: insert t (id = 1, n = 1);
+    ann: commit or retry;
+    ann: begin;
+    ann: update t set n = n + 1 where id = 1;
+    update t set n = 3;
+    ann: commit;
+    ann: select t;
+    `
+
+  output = `
+    committed as #1
+      1. insert t (id = 1, n = 0)
+    ann: discarded: check small fails for 1 row in t
+      (id = 2, n = 10)
+      1. insert t (id = 2, n = 10)
+    ann: discarded: t 1 already exists
+    ann: skipped, as the transaction was discarded
+    committed as #2
+      1. update t 1: n 0 -> 3
+    ann: discarded: the session relied on t where id = 1, but t 1 has since changed
+      1. update t 1: n 0 -> 1
+    ann: 1 row in t
+      (id = 1, n = 3)
+    `
+
+  expect_first_run(script, 1, output)
+}
+
+test "each try has its own limits, and retry is still a name and a label" with scenarios {
+  script = `
+    table retry (id int);
+    table total (id int, n int);
+    insert total (id = 0, n = 0);
+    rule retry on insert of retry { update total set n = n + 1 where id = 0; }
+    retry: begin;
+    retry: insert retry (id = 9);
+    retry: rollback;
+    retry: begin;
+    retry: insert retry (id = 1);
+    insert retry (id = 2);
+    retry: commit or retry;
+    `
+
+  output = `
+    committed as #1
+      1. insert total (id = 0, n = 0)
+    retry: rolled back
+    committed as #2
+      1. insert retry (id = 2)
+      round 1: retry, because of 1
+        2. update total 0: n 0 -> 1
+    retry: retrying: rule retry relied on total where id = 0, but total 0 has since changed
+    retry: committed as #3
+      1. insert retry (id = 1)
+      round 1: retry, because of 1
+        2. update total 0: n 1 -> 2
+    `
+
+  expect_first_run(script, 0, output, command: "run db --rounds 1 --changes 1")
+}
+
+test "a retry with no transaction open, or misspelled, is a mistake" with scenarios {
+  with_marketplace(() => {
+    not_open = "this session has no transaction open"
+    expect_refused("ann: commit or retry;", "line 2, column 1: {not_open}")
+    expect_refused("begin; commit or retry; commit;", "line 2, column 25: {not_open}")
+    expect_refused("begin; commit or;", "line 2, column 17: expected retry")
+    expect_refused("begin; commit or retrying;", "line 2, column 18: expected retry")
   })
 }

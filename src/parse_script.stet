@@ -41,7 +41,7 @@ fn Parser.statement(edit self, edit begun: Set<Text>) -> Statement {
     fail @input.error_at(start, "this session already has a transaction open")
   }
 
-  if command is :commit | :rollback and not begun.swap_remove(session) {
+  if command.ends_transaction() and not begun.swap_remove(session) {
     fail @input.error_at(start, "this session has no transaction open")
   }
 
@@ -54,7 +54,7 @@ fn Parser.command(edit self) -> Command {
   command: Command = if @eat_keyword("begin") {
     :begin
   } else if @eat_keyword("commit") {
-    :commit
+    @commit_command()
   } else if @eat_keyword("rollback") {
     :rollback
   } else if @eat_keyword("select") {
@@ -65,4 +65,11 @@ fn Parser.command(edit self) -> Command {
 
   @input.expect_token(";")
   command
+}
+
+// [or retry]
+fn Parser.commit_command(edit self) -> Command {
+  if not @eat_keyword("or") { return :commit }
+  @expect_keyword("retry")
+  :commit_or_retry
 }

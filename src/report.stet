@@ -30,6 +30,10 @@ pub fn commit(names: Catalog, outcome: Outcome) -> Text {
   "{verdict_text(names, outcome.verdict)}\n{chain}"
 }
 
+pub fn retry(names: Catalog, conflict: Conflict) -> Text {
+  "retrying: {conflict_text(names, conflict)}\n"
+}
+
 pub fn refusal(names: Catalog, violation: Violation) -> Text {
   "refused: {violation_text(names, violation)}\n"
 }

@@ -10,12 +10,14 @@ import ./storage { Storage }
 import ./syntax { Action, Command, Definition, Query, Statement }
 import ./triggers { Limits }
 
-// `discarded` has the sessions whose transaction failed before its commit or rollback.
+// `discarded` has the sessions whose transaction failed before its commit or rollback. `performed`
+// has the actions so far of each transaction that a `begin` has opened, in case it's retried.
 unique type Runner {
   files: Storage,
   state: Database,
   limits: Limits,
   discarded: Set<Text> = Set(),
+  performed: Map<Text, List<Action>> = Map(),
   has_lost_work: Bool = false,
 }
 
@@ -43,7 +45,7 @@ pub fn run(folder: Path, script: Str, limits: Limits) -> Bool {
 
   var runner = Runner { files, state, limits }
   for statement in take statements {
-    match statement {
+    match take statement {
       :define(definition) => runner.define(definition)
       :command(session, command) => runner.run_command(session, command)
     }
@@ -80,7 +82,7 @@ fn Runner.define(edit self, definition: Definition) {
   @files.define(edit @state, definition)
 }
 
-fn Runner.run_command(edit self, session: Str, command: Command) {
+fn Runner.run_command(edit self, session: Str, take command: Command) {
   claim if (old @state).passes_checks() { @state.passes_checks() }
 
   // Whatever one session does, every other goes on as it was.
@@ -94,7 +96,7 @@ fn Runner.run_command(edit self, session: Str, command: Command) {
   claim if not (old @discarded).has(session) {
     match command {
       :begin => @state.has_just_begun(session)
-      :commit | :rollback => not @state.open.has(session)
+      :commit | :commit_or_retry | :rollback => not @state.open.has(session)
       else => (old @state).open.has(session) or not @state.open.has(session)
     }
   }
@@ -118,25 +120,29 @@ fn Runner.run_command(edit self, session: Str, command: Command) {
 
   if @discarded.has(session) {
     // The rest of a failed transaction mustn't run as if each edit stood by itself.
-    if command is :commit | :rollback { @discarded.swap_remove(session) }
+    if command.ends_transaction() { @discarded.swap_remove(session) }
     return say(session, "skipped, as the transaction was discarded\n")
   }
 
-  was_open = @state.open.has(session)
+  has_more_to_come = @state.open.has(session) and not command.ends_transaction()
   @dispatch(session, command) catch Fault(fault) {
-    if was_open { @discarded.add(session) }
+    if has_more_to_come { @discarded.add(session) }
     @discard(session, report.fault_text(@state.catalog, fault))
   }
 }
 
-fn Runner.dispatch(edit self, session: Str, command: Command) {
-  match command {
-    :begin => @state.begin(session)
+fn Runner.dispatch(edit self, session: Str, take command: Command) {
+  match take command {
+    :begin => {
+      @state.begin(session)
+      @performed[session] = []
+    }
     :select(query) => @select(session, query)
     :perform(action) => @perform(session, action)
-    :commit => @commit(session)
+    :commit => _ = @commit(session)
+    :commit_or_retry => @commit_or_retry(session)
     :rollback => {
-      @state.roll_back(session)
+      @roll_back(session)
       say(session, "rolled back\n")
     }
   }
@@ -149,10 +155,10 @@ fn Runner.select(edit self, session: Str, query: Query) {
   say(session, report.selection(@state.catalog.tables[query.table_id], found))
 }
 
-fn Runner.perform(edit self, session: Str, action: Action) {
+fn Runner.perform(edit self, session: Str, take action: Action) {
   stands_alone = @begin_if_needed(session)
   @state.perform(session, action)
-  if stands_alone { @commit(session) }
+  if stands_alone { _ = @commit(session) } else { @performed[session].push(action) }
 }
 
 // A command outside a transaction gets one of its own. Returns true if that's so.
@@ -162,7 +168,19 @@ fn Runner.begin_if_needed(edit self, session: Str) -> Bool {
   true
 }
 
-fn Runner.commit(edit self, session: Str) {
+// After a fault, the retry is left open, and has to be discarded.
+fn Runner.commit_or_retry(edit self, session: Str) {
+  actions = @performed.swap_remove(session) else panic("the parser checks that it has begun")
+  if @commit(session, may_retry: true) is :over { return }
+
+  @state.begin(session)
+  for action in take actions { @state.perform(session, action) }
+  _ = @commit(session)
+}
+
+type Ending = over | to_retry
+
+fn Runner.commit(edit self, session: Str, may_retry: Bool = false) -> Ending {
   claim if (old @state).passes_checks() { @state.passes_checks() }
 
   // Only what was accepted is stored, and nobody is told of a commit until it has been.
@@ -174,18 +192,29 @@ fn Runner.commit(edit self, session: Str) {
     reported.verdict is not :accepted(_) or Storage.commit returned _
   }
 
+  @performed.swap_remove(session)
   outcome = @state.finish(session, @limits)
   match outcome.verdict {
     :accepted(commit) => @files.commit(edit @state, commit)
     :unchanged => {}
+    :conflict(conflict) if may_retry => {
+      say(session, report.retry(@state.catalog, conflict))
+      return :to_retry
+    }
     :failed(_) | :conflict(_) | :violation(_) => @has_lost_work = true
   }
 
   say(session, report.commit(@state.catalog, outcome))
+  :over
+}
+
+fn Runner.roll_back(edit self, session: Str) {
+  @state.roll_back(session)
+  @performed.swap_remove(session)
 }
 
 fn Runner.discard(edit self, session: Str, reason: Str) {
-  @state.roll_back(session)
+  @roll_back(session)
   @has_lost_work = true
   say(session, "discarded: {reason}\n")
 }

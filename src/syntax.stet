@@ -92,7 +92,9 @@ pub fn Definition.source(self) -> Text {
   }
 }
 
-pub type Command = begin | commit | rollback | select(Query) | perform(Action)
+pub type Command = begin | commit | commit_or_retry | rollback | select(Query) | perform(Action)
+
+pub fn Command.ends_transaction(self) -> Bool { self is :commit | :commit_or_retry | :rollback }
 
 // The session of a command with no label is "".
 pub type Statement = define(Definition) | command(session: Text, Command)
