@@ -532,6 +532,21 @@ test "a rule that's nested to the limit is read back and fired" with scenarios {
   })
 }
 
+test "so do long scripts whose retries reach every ending but a conflict" with scenarios {
+  var rng = random.new(1)
+  drawn = List.filled_by(100, _ => Script.random_with_retries(edit rng))
+  endings = drawn.flat_map(script => script.retry_endings())
+  for words in [
+    "committed as", "no net changes", "already exists", "didn't settle", "failed on", "more than",
+    "discarded: check",
+  ] {
+    expect endings.any(ending => ending.contains(words))
+  }
+
+  expect not endings.any(ending => ending.contains("relied on"))
+  expect_as_modeled(drawn[each(0..drawn.size)])
+}
+
 fn expect_refused(script: [u8], message: Str) {
   expect run_command("run db", input: concat(["delete members;\n", script]))
     == CommandResult { exit_code: 2, stderr: "settle: {message}\n" }
@@ -1298,4 +1313,54 @@ test "a retry with no transaction open, or misspelled, is a mistake" with scenar
     expect_refused("begin; commit or;", "line 2, column 17: expected retry")
     expect_refused("begin; commit or retrying;", "line 2, column 18: expected retry")
   })
+}
+
+test "a select's conflict is retried, and the select isn't run again" with scenarios {
+  script = `
+    table t (id int);
+    ann: begin;
+    ann: select t where id < 9223372036854775807 + count(t);
+    ann: insert t (id = 2);
+    insert t (id = 1);
+    ann: commit or retry;
+    `
+
+  output = `
+    ann: 0 rows in t
+    committed as #1
+      1. insert t (id = 1)
+    ann: retrying: the session relied on all of t, but t 1 has since changed
+    ann: committed as #2
+      1. insert t (id = 2)
+    `
+
+  expect_first_run(script, 0, output)
+}
+
+test "stale data isn't retried if a rule fails on it, or if nothing was changed" with scenarios {
+  script = `
+    table t (id int);
+    table log (id int);
+    rule note on insert of t { insert log (id = new.id); }
+    insert log (id = 1);
+    ann: begin;
+    bob: begin;
+    ann: insert t (id = 1);
+    bob: if not exists(log) { insert t (id = 2); }
+    delete log;
+    ann: commit or retry;
+    bob: commit or retry;
+    `
+
+  output = `
+    committed as #1
+      1. insert log (id = 1)
+    committed as #2
+      1. delete log (id = 1)
+    ann: discarded: rule note failed on t 1: log 1 already exists
+      1. insert t (id = 1)
+    bob: committed with no net changes
+    `
+
+  expect_first_run(script, 1, output)
 }

@@ -14,7 +14,13 @@ pub table Caller | label: Str {
 }
 
 // A step that would be a mistake, such as a second begin, is left out of the script.
-pub type Step = begin | make(Edit) | select(Side, value: Digit) | commit | rollback
+pub type Step =
+  | begin
+  | make(Edit)
+  | select(Side, value: Digit)
+  | commit
+  | commit_or_retry
+  | rollback
 
 // A line that isn't indented has to be for this caller, and to contain these words.
 pub data Heading { caller: Caller, words: Text }
@@ -49,6 +55,19 @@ pub fn Script.random(edit rng: random.Rng) -> Script {
   Script.new(rules, random_steps(edit rng, 300))
 }
 
+// Sessions keep racing, and then commit or retry.
+pub fn Script.random_with_retries(edit rng: random.Rng) -> Script {
+  var script = Script.new(List.filled_by(1 + rng.below(4), _ => Trigger.random(edit rng)), [])
+  script.define_check(0, Constraint.random(edit rng))
+  for _ in 0..30 {
+    for caller in Caller.all { script.add(caller, :begin) }
+    for (caller, step) in random_steps(edit rng, 12) { script.add(caller, step) }
+    for caller in Caller.all { script.add(caller, :commit_or_retry) }
+  }
+
+  script
+}
+
 // It stops every so often, with no transaction open, to define or drop a check.
 pub fn Script.random_with_checks(edit rng: random.Rng) -> Script {
   var script = Script.new([Trigger.random(edit rng)], [])
@@ -72,6 +91,16 @@ fn random_steps(edit rng: random.Rng, count: Size) -> List<(Caller, Step)> {
   })
 }
 
+// The words of the line that follows each retry's first.
+pub fn Script.retry_endings(self) -> List<Text> {
+  var endings = List<Text>()
+  for at, heading in @headings {
+    if heading.words == "retrying: " { endings.push(@headings[at + 1].words) }
+  }
+
+  endings
+}
+
 // The inserts that a dump should have afterwards, in order.
 pub fn Script.inserts(self) -> List<Text> {
   var lines = List<Text>()
@@ -88,11 +117,12 @@ pub fn Script.inserts(self) -> List<Text> {
 
 fn Script.add(edit self, caller: Caller, step: Step) {
   was_open = @open.has(caller)
-  if (step is :begin and was_open) or (step is :commit | :rollback and not was_open) { return }
+  is_end = step is :commit | :commit_or_retry | :rollback
+  if (step is :begin and was_open) or (is_end and not was_open) { return }
   @source += "\n{caller.label}{source_of(step)}"
 
   var session = (@open.swap_remove(caller) else some(Session.new(@world))) else {
-    if step is not :commit | :rollback { @open[caller] = none }
+    if not is_end { @open[caller] = none }
     return @say(caller, "skipped")
   }
 
@@ -105,6 +135,7 @@ fn Script.add(edit self, caller: Caller, step: Step) {
     :select(side, value) =>
       @say(caller, "{session.select(side, value).size.with_noun("row", "rows")} in {side.name}")
     :commit => return @commit(caller, session)
+    :commit_or_retry => return @commit_or_retry(caller, session)
     :rollback => return @say(caller, "rolled back")
   }
 
@@ -143,8 +174,25 @@ fn source_of(step: Step) -> Text {
     :make(change) => sources.action(change)
     :select(side, value) => "select {side.name} where n = {value};"
     :commit => "commit;"
+    :commit_or_retry => "commit or retry;"
     :rollback => "rollback;"
   }
+}
+
+// After a conflict, it's as if the caller sent the same edits again in a new transaction.
+fn Script.commit_or_retry(edit self, caller: Caller, session: Session) {
+  var trial = copy session
+  if trial.commit(@world, @rules, @checks.values(), round_limit, change_limit) is not :conflict {
+    return @commit(caller, session)
+  }
+
+  @say(caller, "retrying: ")
+  var again = Session.new(@world)
+  for change in session.edits {
+    if not again.make(change) { return @lose(caller, "already exists") }
+  }
+
+  @commit(caller, again)
 }
 
 fn Script.commit(edit self, caller: Caller, take session: Session) {
