@@ -15,12 +15,12 @@ Either way, it prints the chain of causes.
     tmp/main dump data                           # prints it as a script
 
 In race.txt, Ann and Bob each retire one of a theme's two releases. They write different rows, but
-Bob's rule kept the theme visible because of the release that Ann deleted. So he has to try again:
+Bob's rule kept the theme visible because of the release that Ann deleted. A plain `commit` would
+be discarded, but he ends with `commit or retry`:
 
     ann: committed as #2
       1. delete releases (id = 1, theme = "aurora", supported = true)
-    bob: discarded: rule hide_theme relied on releases where theme = "aurora" and supported = true, but releases 1 has since changed
-      1. update releases 2: supported true -> false
+    bob: retrying: rule hide_theme relied on releases where theme = "aurora" and supported = true, but releases 1 has since changed
     bob: committed as #3
       1. update releases 2: supported true -> false
       round 1: hide_theme, because of 1
@@ -30,7 +30,7 @@ Bob's rule kept the theme visible because of the release that Ann deleted. So he
 
 | Exit code | Meaning |
 |-|-|
-| 0 | The script ran, and no transaction was discarded or check refused. |
+| 0 | The script ran, and no transaction was discarded or check refused. A retry isn't a discard. |
 | 1 | The script ran, and at least one was. |
 | 2 | The command line or the script has a mistake, so nothing ran and no database was made. |
 | 3 | The database or the output failed, so the script stopped there. |
@@ -86,6 +86,21 @@ Bob's rule kept the theme visible because of the release that Ann deleted. So he
   that `refund` fires on delete, `reject` deletes a new order and `take` fires on insert, in that
   order of priority. The order is refunded, though nothing was taken for it. A row that a rule
   inserts is still seen by the rules after that one in the round, before `reject`'s next turn.
+
+## Retrying
+
+`commit or retry;` is the same as `commit;` unless the transaction meets a conflict, its own or a
+rule's. Then it prints `retrying:` and the conflict, begins again on what's stored now, runs its
+actions again in order, and commits at once. Nothing comes between, so there's one retry at most.
+
+- **All is worked out afresh:** values, conditions, loops, rules and checks. The limits on rounds
+  and changes apply to each try by itself.
+- **A `select` isn't run again,** so what it printed may be out of date. To make an edit depend on
+  the data, put the query in an `if`.
+- **The retry ends as any commit does,** and may be discarded by a rule, a limit or a check. If one
+  of its actions fails, it prints just that `discarded:` line. Either way the transaction is over.
+- **Nothing else is retried.** If the rules fail or don't settle, the transaction is discarded, even
+  if it has a conflict too.
 
 ## Checks
 

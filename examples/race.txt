@@ -4,7 +4,6 @@ bob: begin;
 ann: delete releases where id = 1;
 bob: update releases set supported = false where id = 2;
 ann: commit;
-bob: commit;
 
-# In bob's snapshot, hide_theme still saw release 1. So he has to try again.
-bob: update releases set supported = false where id = 2;
+# In bob's snapshot, hide_theme still sees release 1. So a plain commit would be discarded.
+bob: commit or retry;
