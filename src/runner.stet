@@ -108,12 +108,36 @@ fn Runner.run_command(edit self, session: Str, take command: Command) {
 
   claim before Database.finish(_, finished, _) {
     finished == session
-      and (command is :commit or (command is :perform(_) and not (old @state).open.has(session)))
+      and (command is :commit | :commit_or_retry
+        or (command is :perform(_) and not (old @state).open.has(session)))
   }
+
+  // Nothing is stored twice, and only `commit or retry` gets a second try.
+  claim Storage.commit.calls.size <= 1
+  claim Database.finish.calls.size <= if command is :commit_or_retry { 2 } else { 1 }
+
+  // A transaction's actions are all kept for its retry, in order, and no others are.
+  claim every other: Text {
+    other == session or identical(@performed.get(other), (old @performed).get(other))
+  }
+
+  claim if succeeds and @state.open.has(session) and not (old @discarded).has(session) {
+    if command is :begin {
+      @performed.get(session) is some(kept) and kept.is_empty()
+    } else if (old @performed).get(session) is some(earlier) {
+      @performed.get(session) is some(kept)
+        and kept == if command is :perform(action) { earlier + [action] } else { earlier }
+    }
+  }
+
+  // Whatever becomes of a retry, the session's next command isn't skipped.
+  claim if command.ends_transaction() { not @discarded.has(session) }
 
   // Neither a half-done action nor the rest of its transaction can be committed.
   claim if Database.perform failed _ {
-    not @state.open.has(session) and Database.finish never called
+    not @state.open.has(session)
+      and Storage.commit never called
+      and (command is :commit_or_retry or Database.finish never called)
   }
 
   claim if (old @discarded).has(session) { Runner.dispatch never called }
@@ -132,6 +156,13 @@ fn Runner.run_command(edit self, session: Str, take command: Command) {
 }
 
 fn Runner.dispatch(edit self, session: Str, take command: Command) {
+  claim every other: Text { other == session or @state.has_kept(other, old @state) }
+  claim if command is :begin { @state.has_just_begun(session) }
+  claim if command.ends_transaction() { fails Fault or not @state.open.has(session) }
+  claim if command is :select(_) | :perform(_) and not (old @state).open.has(session) {
+    fails Fault or not @state.open.has(session)
+  }
+
   match take command {
     :begin => {
       @state.begin(session)
@@ -168,20 +199,67 @@ fn Runner.begin_if_needed(edit self, session: Str) -> Bool {
   true
 }
 
-// After a fault, the retry is left open, and has to be discarded.
 fn Runner.commit_or_retry(edit self, session: Str) {
+  // It retries just after a conflict, with the session's actions, and with nothing stored or lost.
+  claim before Runner.retry(runner, retried, actions) {
+    last Database.finish returned first
+      and first.verdict is :conflict(_)
+      and retried == session
+      and (old @performed).get(session) is some(kept)
+      and kept == actions
+      and Storage.commit never called
+      and identical(runner.state.stored, (old @state).stored)
+      and runner.has_lost_work == old @has_lost_work
+  }
+
+  claim if succeeds {
+    Runner.retry called
+      or every Database.finish returned first { first.verdict is not :conflict(_) }
+  }
+
   actions = @performed.swap_remove(session) else panic("the parser checks that it has begun")
-  if @commit(session, may_retry: true) is :over { return }
+  if @commit(session, may_retry: true) is :to_retry { @retry(session, actions) }
+}
+
+// After a fault, the transaction is left open, and has to be discarded.
+fn Runner.retry(edit self, session: Str, take actions: List<Action>) {
+  claim fails Fault or not @state.open.has(session)
+  claim every other: Text { other == session or @state.has_kept(other, old @state) }
+
+  // It's a new transaction on what's stored now, which does just the actions, in order.
+  claim Database.begin.calls.size <= 1
+  claim before Database.perform(state, performer, next) {
+    performer == session
+      and (old actions).get(Database.perform.calls.size) == next
+      and (Database.perform called or state.has_just_begun(session))
+  }
+
+  // It's committed with nothing in between, so it can't meet another conflict.
+  claim before Database.finish(state, finished, _) {
+    finished == session
+      and Database.perform.calls.size == (old actions).size
+      and Database.perform never failed _
+      and identical(state.stored, (old @state).stored)
+  }
+
+  claim every Database.finish returned outcome { outcome.verdict is not :conflict(_) }
 
   @state.begin(session)
-  for action in take actions { @state.perform(session, action) }
+  for action in take actions {
+    invariant @state.has_left_others(session, old @state)
+
+    @state.perform(session, action)
+  }
+
   _ = @commit(session)
 }
 
 type Ending = over | to_retry
 
 fn Runner.commit(edit self, session: Str, may_retry: Bool = false) -> Ending {
+  claim not @state.open.has(session)
   claim if (old @state).passes_checks() { @state.passes_checks() }
+  claim every other: Text { other == session or @state.has_kept(other, old @state) }
 
   // Only what was accepted is stored, and nobody is told of a commit until it has been.
   claim before Storage.commit(_, _, saved) {
