@@ -21,6 +21,13 @@ unique type Runner {
   has_lost_work: Bool = false,
 }
 
+// Every other session has the actions that it had in `earlier`.
+spec fn Runner.has_kept_other_actions(self, session: Str, earlier: Runner) -> Bool {
+  every other: Text {
+    other == session or identical(@performed.get(other), earlier.performed.get(other))
+  }
+}
+
 // Returns false if any transaction was discarded, or any check refused.
 pub fn run(folder: Path, script: Str, limits: Limits) -> Bool {
   claim never uses Storage.commit except [Runner.commit]
@@ -117,9 +124,7 @@ fn Runner.run_command(edit self, session: Str, take command: Command) {
   claim Database.finish.calls.size <= if command is :commit_or_retry { 2 } else { 1 }
 
   // A transaction's actions are all kept for its retry, in order, and no others are.
-  claim every other: Text {
-    other == session or identical(@performed.get(other), (old @performed).get(other))
-  }
+  claim @has_kept_other_actions(session, old self)
 
   claim if succeeds and @state.open.has(session) and not (old @discarded).has(session) {
     if command is :begin {
@@ -156,7 +161,9 @@ fn Runner.run_command(edit self, session: Str, take command: Command) {
 }
 
 fn Runner.dispatch(edit self, session: Str, take command: Command) {
+  claim if (old @state).passes_checks() { @state.passes_checks() }
   claim every other: Text { other == session or @state.has_kept(other, old @state) }
+  claim @has_kept_other_actions(session, old self)
   claim if command is :begin { @state.has_just_begun(session) }
   claim if command.ends_transaction() { fails Fault or not @state.open.has(session) }
   claim if command is :select(_) | :perform(_) and not (old @state).open.has(session) {
@@ -223,7 +230,9 @@ fn Runner.commit_or_retry(edit self, session: Str) {
 
 // After a fault, the transaction is left open, and has to be discarded.
 fn Runner.retry(edit self, session: Str, take actions: List<Action>) {
+  claim if (old @state).passes_checks() { @state.passes_checks() }
   claim fails Fault or not @state.open.has(session)
+  claim @has_kept_other_actions(session, old self)
   claim every other: Text { other == session or @state.has_kept(other, old @state) }
 
   // It's a new transaction on what's stored now, which does just the actions, in order.
