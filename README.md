@@ -174,6 +174,14 @@ don't rule out a panic or running out of memory.
     only discards a transaction if it would be untrue of all that's committed with that
     transaction's net changes. It's the first such check by name, and the rows that are found are
     just those that fail it. Their order, and printing them, are only tested.
+12. **A retry is stored once.** `commit or retry` retries just when its first try ends in a conflict,
+    and nothing of that try has been stored by then. No command makes more than two tries, or stores
+    more than one commit. If a retry's action fails, nothing is stored. However it ends, the
+    session's next command isn't skipped.
+13. **A retry is a new transaction.** It begins on what's stored now, and runs just the actions that
+    the session ran since its `begin`, once each and in order. It's then committed by the same code
+    as any other, so 1 to 11 cover it, and it can't meet a conflict. That it stores the same rows as
+    sending those actions again is only tested, against the model.
 
 In 10 and 11, a condition means what src/meaning.stet says. That shares its comparisons with the
 code, so those are only tested, as is parsing the condition.
@@ -192,7 +200,7 @@ nor read the stored rows itself.
   against each way for a row to join, leave or miss the answer.
 - That commits match running one at a time. Verdicts, stored rows, and each firing's causes and
   effects are compared with a plain model, on generated rules, checks and interleavings. So are the
-  verdicts, exit code and dump of whole scripts.
+  verdicts, exit code and dump of whole scripts, including those that retry.
 - Reading the files back, checkpoints, kills, power cuts, failing disks, two runs at once and a dump
   beside a run.
 
@@ -211,6 +219,9 @@ A rule that runs away with small rows takes 700 MB and under 2 seconds to reach 
 
 Each open transaction keeps its own copy of every row that others change. So updating 50,000 rows
 takes 80 MB alone, but 2.6 GB while 100 transactions are open.
+
+A transaction keeps its actions until it ends, in case it's retried. One of 500,000 inserts takes
+610 MB and about 2 seconds, or 640 MB and 3 seconds with a retry.
 
 ### What checks cost
 
