@@ -126,7 +126,9 @@ sum leaves 64 bits fails. After marketplace.txt, `delete themes;` prints:
 ## What's proved
 
 The numbers are those of the rules in NOTES.md. The proofs are about calls that return, so they
-don't rule out a panic or running out of memory.
+don't rule out a panic or running out of memory. They also start from the engine being asked to do
+something. That each command in a script asks for the right thing is only tested: for example, that
+`commit` tries to commit, and that `commit or retry` asks for a retry.
 
 1. **Whole commits.** An accepted commit holds all that the session and its rules changed, and
    overwrites no change that they didn't see. Only a commit changes the stored rows, and only an
@@ -174,17 +176,17 @@ don't rule out a panic or running out of memory.
     only discards a transaction if it would be untrue of all that's committed with that
     transaction's net changes. It's the first such check by name, and the rows that are found are
     just those that fail it. Their order, and printing them, are only tested.
-12. **A retry is stored once.** `commit or retry` retries just when its first try ends in a conflict,
+12. **A retry is stored once at most.** A retry begins just when the first try ends in a conflict,
     and nothing of that try has been stored by then. No command makes more than two tries, or stores
     more than one commit. If a retry's action fails, nothing is stored. However it ends, the
     session's next command isn't skipped.
-13. **A retry is a new transaction.** It begins on what's stored now, and runs just the actions that
-    the session ran since its `begin`, once each and in order. It's then committed by the same code
-    as any other, so 1 to 11 cover it, and it can't meet a conflict. That it stores the same rows as
-    sending those actions again is only tested, against the model.
+13. **A retry is a new transaction.** A retry that reaches its commit began on what's stored now, and
+    has run just the session's actions since its `begin`, once each and in order. That commit can't
+    meet a conflict, and 1 to 11 cover it. That a retry does reach its commit unless an action fails,
+    and stores the same rows as sending the actions again, is only tested.
 
-In 10 and 11, a condition means what src/meaning.stet says. That shares its comparisons with the
-code, so those are only tested, as is parsing the condition.
+In 10 and 11, "true" is by the definition in src/meaning.stet. It uses the engine's own `=`, `<` and
+other comparisons, so those are only tested, as is parsing the condition.
 
 The compiler also keeps a query from going round the conflict check. A transaction can't be copied,
 and by the limits in package.stet, the code that runs actions and rules can neither start another
