@@ -1393,3 +1393,95 @@ test "stale data isn't retried if a rule fails on it, or if nothing was changed"
 
   expect_first_run(script, 1, output)
 }
+
+test "a retry is discarded if a select is out of date" with scenarios {
+  script = `
+    table items (name text, stock int);
+    insert items (name = "pen", stock = 3);
+    bob: begin;
+    bob: select items where name = "pen";
+    ann: update items set stock = (stock - 3) where name = "pen";
+    bob: update items set stock = 2 where name = "pen";
+    bob: commit or retry;
+    bob: select items;
+    `
+
+  output = `
+    committed as #1
+      1. insert items (name = "pen", stock = 3)
+    bob: 1 row in items
+      (name = "pen", stock = 3)
+    ann: committed as #2
+      1. update items "pen": stock 3 -> 0
+    bob: retrying: the session relied on items where name = "pen", but items "pen" has since changed
+    bob: discarded: a select of items no longer shows the same rows
+    bob: 1 row in items
+      (name = "pen", stock = 0)
+    `
+
+  expect_first_run(script, 1, output)
+}
+
+test "a retry repeats a select that found nothing, or showed its own edits" with scenarios {
+  script = `
+    table items (name text, stock int);
+    table recalls (item text);
+    insert items (name = "pen", stock = 9);
+    bob: begin;
+    bob: update items set stock = (stock - 1) where name = "pen";
+    bob: select recalls where item = "pen";
+    cy: begin;
+    cy: update items set stock = 20 where name = "pen";
+    cy: select items where name = "pen";
+    cy: update items set stock = (stock - 1) where name = "pen";
+    ann: update items set stock = (stock - 2) where name = "pen";
+    ann: insert recalls (item = "pen");
+    bob: commit or retry;
+    cy: commit or retry;
+    `
+
+  output = `
+    committed as #1
+      1. insert items (name = "pen", stock = 9)
+    bob: 0 rows in recalls
+    cy: 1 row in items
+      (name = "pen", stock = 20)
+    ann: committed as #2
+      1. update items "pen": stock 9 -> 7
+    ann: committed as #3
+      1. insert recalls (item = "pen")
+    bob: retrying: the session relied on items where name = "pen", but items "pen" has since changed
+    bob: discarded: a select of recalls no longer shows the same rows
+    cy: retrying: the session relied on items where name = "pen", but items "pen" has since changed
+    cy: committed as #4
+      1. update items "pen": stock 7 -> 19
+    `
+
+  expect_first_run(script, 1, output)
+}
+
+test "a retry doesn't edit another's row by a key that a select showed" with scenarios {
+  script = `
+    table orders (id int, buyer text, item text);
+    bob: begin;
+    bob: insert orders (id = (count(orders) + 1), buyer = "bob", item = "pen");
+    bob: select orders where buyer = "bob";
+    bob: update orders set item = "ink" where id = 1;
+    ann: insert orders (id = (count(orders) + 1), buyer = "ann", item = "pen");
+    bob: commit or retry;
+    select orders;
+    `
+
+  output = `
+    bob: 1 row in orders
+      (id = 1, buyer = "bob", item = "pen")
+    ann: committed as #1
+      1. insert orders (id = 1, buyer = "ann", item = "pen")
+    bob: retrying: the session relied on all of orders, but orders 1 has since changed
+    bob: discarded: a select of orders no longer shows the same rows
+    1 row in orders
+      (id = 1, buyer = "ann", item = "pen")
+    `
+
+  expect_first_run(script, 1, output)
+}
