@@ -567,7 +567,7 @@ test "so do long scripts whose retries reach every ending but a conflict" with s
   endings = drawn.flat_map(script => script.retry_endings())
   for words in [
     "committed as", "no net changes", "already exists", "didn't settle", "failed on", "more than",
-    "discarded: check",
+    "discarded: check", "no longer shows",
   ] {
     expect endings.any(ending => ending.contains(words))
   }

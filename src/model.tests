@@ -82,7 +82,7 @@ pub fn Constraint.failing_keys(self, world: World) -> List<Int> {
 
 pub type Ending = stored | unchanged | unsettled | fault | too_many_changes | conflict | violation
 
-type Read = key(Side, Int) | value(Side, Int)
+type Read = key(Side, Int) | value(Side, Int) | whole(Side)
 
 // A row, and its value before and after.
 pub data Difference { place: (Side, Int), was: Int?, now: Int? }
@@ -93,13 +93,19 @@ pub data Fired { round: Int, rule: Int, cause: Difference, because_of: List<Int>
 // How a rule last saw a row, and how many changes had been made by then.
 data Sighting { value: Int?, change_count: Int }
 
+// What a session asked for. A select has the rows that it showed.
+pub type Request =
+  | make(Edit)
+  | select(Side, value: Int, shown: World)
+  | select_all(Side, shown: World)
+
 // `changed` has the row of each change so far. A commit starts it again from the net changes.
 pub type Session {
   pub readonly snapshot: World,
   pub readonly view: World,
   reads: List<Read> = [],
   changed: List<(Side, Int)> = [],
-  pub readonly edits: List<Edit> = [],
+  pub readonly requests: List<Request> = [],
   pub readonly firings: List<Fired> = [],
 }
 
@@ -107,12 +113,24 @@ pub fn Session.new(world: World) -> Session { Session { snapshot: world, view: w
 
 // Returns false if it inserts a key that's taken.
 pub fn Session.make(edit self, change: Edit) -> Bool {
-  @edits.push(change)
+  @requests.push(:make(change))
   @operate(change.operation, change.side, change.key, change.value)
 }
 
 // Returns the keys of the rows that hold the value.
 pub fn Session.select(edit self, side: Side, value: Int) -> List<Int> {
+  @requests.push(:select(side, value, answer(@view, :value(side, value))))
+  @holders(side, value)
+}
+
+pub fn Session.select_all(edit self, side: Side) -> World {
+  @reads.push(:whole(side))
+  shown = answer(@view, :whole(side))
+  @requests.push(:select_all(side, shown))
+  shown
+}
+
+fn Session.holders(edit self, side: Side, value: Int) -> List<Int> {
   @reads.push(:value(side, value))
   [0, 1, 2].filter(key => @view.get((side, key)) == value)
 }
@@ -125,17 +143,17 @@ fn Session.operate(edit self, operation: Operation, side: Side, key: Int, value:
       if @view.get((side, key)) is some(held) { @put(side, key, held + 1) }
       if @view.get((side, key)) == 3 { @put(side, key, 0) }
     }
-    :delete_by_value => for holder in @select(side, value) { @put(side, holder, none) }
-    :insert_if_new_value => if @select(side, value).is_empty() {
+    :delete_by_value => for holder in @holders(side, value) { @put(side, holder, none) }
+    :insert_if_new_value => if @holders(side, value).is_empty() {
       if @view.has((side, key)) { return false }
       @put(side, key, value)
     }
     :put_count => {
-      holders = @select(side, value)
+      holders = @holders(side, value)
       @put(side, key, holders.count(holder => holder != key))
     }
-    :replace_value => for holder in @select(side, value) { @put(side, holder, key) }
-    :copy_by_value => for holder in @select(side, value) { @put(side.other(), holder, value) }
+    :replace_value => for holder in @holders(side, value) { @put(side, holder, key) }
+    :copy_by_value => for holder in @holders(side, value) { @put(side.other(), holder, value) }
   }
 
   true
@@ -231,5 +249,7 @@ fn Session.take_turn(
 }
 
 fn answer(world: World, read: Read) -> World {
-  world.filter(((side, key), value) => read == :key(side, key) or read == :value(side, value))
+  world.filter(
+    ((side, key), value) => [Read.key(side, key), :value(side, value), :whole(side)].has(read)
+  )
 }

@@ -9,22 +9,35 @@ import ./report
 import ./storage { Storage }
 import ./syntax { Action, Command, Definition, Query, Statement }
 import ./triggers { Limits }
+import ./values { Row }
 
-// `discarded` has the sessions whose transaction failed before its commit or rollback. `performed`
-// has the actions so far of each transaction that a `begin` has opened, in case it's retried.
+// Something that a session did in its transaction.
+type Step = perform(Action) | select(Query, shown: List<Row>)
+
+// `discarded` has the sessions whose transaction failed before its commit or rollback. `steps` has
+// those so far of each transaction that a `begin` has opened, in case it's retried.
 unique type Runner {
   files: Storage,
   state: Database,
   limits: Limits,
   discarded: Set<Text> = Set(),
-  performed: Map<Text, List<Action>> = Map(),
+  steps: Map<Text, List<Step>> = Map(),
   has_lost_work: Bool = false,
 }
 
-// Every other session has the actions that it had in `earlier`.
-spec fn Runner.has_kept_other_actions(self, session: Str, earlier: Runner) -> Bool {
+// Every other session has the steps that it had in `earlier`.
+spec fn Runner.has_kept_other_steps(self, session: Str, earlier: Runner) -> Bool {
   every other: Text {
-    other == session or identical(@performed.get(other), earlier.performed.get(other))
+    other == session or identical(@steps.get(other), earlier.steps.get(other))
+  }
+}
+
+// Each select among the steps has been worked out again, and has shown the same rows.
+spec fn has_confirmed(steps: [Step]) -> Bool {
+  every step in steps {
+    if step is :select(query, shown) {
+      any Database.select(query: asked) returned found { asked == query and found == shown }
+    }
   }
 }
 
@@ -123,15 +136,31 @@ fn Runner.run_command(edit self, session: Str, take command: Command) {
   claim Storage.commit.calls.size <= 1
   claim Database.finish.calls.size <= if command is :commit_or_retry { 2 } else { 1 }
 
-  // A transaction's actions are all kept for its retry, in order, and no others are.
-  claim @has_kept_other_actions(session, old self)
+  // Nothing is stored if the session relied on data that has since changed. A retry works out its
+  // actions afresh, but can't take back what a select has shown.
+  claim before Storage.commit(_, _, _) {
+    if (old @state).open.get(session) is some(work) {
+      work.is_up_to_date((old @state).stored)
+        or (command is :commit_or_retry
+          and (old @steps).get(session) is some(kept)
+          and has_confirmed(kept))
+    }
+  }
+
+  // A transaction's steps are all kept for its retry, in order, and no others are.
+  claim @has_kept_other_steps(session, old self)
 
   claim if succeeds and @state.open.has(session) and not (old @discarded).has(session) {
     if command is :begin {
-      @performed.get(session) is some(kept) and kept.is_empty()
-    } else if (old @performed).get(session) is some(earlier) {
-      @performed.get(session) is some(kept)
-        and kept == if command is :perform(action) { earlier + [action] } else { earlier }
+      @steps.get(session) is some(kept) and kept.is_empty()
+    } else if (old @steps).get(session) is some(earlier) {
+      @steps.get(session) is some(kept) and match command {
+        :perform(action) => kept == earlier + [Step.perform(action)]
+        :select(query) => any report.selection(found: shown) returned _ {
+          kept == earlier + [Step.select(query, shown)]
+        }
+        else => kept == earlier
+      }
     }
   }
 
@@ -163,7 +192,7 @@ fn Runner.run_command(edit self, session: Str, take command: Command) {
 fn Runner.dispatch(edit self, session: Str, take command: Command) {
   claim if (old @state).passes_checks() { @state.passes_checks() }
   claim every other: Text { other == session or @state.has_kept(other, old @state) }
-  claim @has_kept_other_actions(session, old self)
+  claim @has_kept_other_steps(session, old self)
   claim if command is :begin { @state.has_just_begun(session) }
   claim if command.ends_transaction() { fails Fault or not @state.open.has(session) }
   claim if command is :select(_) | :perform(_) and not (old @state).open.has(session) {
@@ -173,7 +202,7 @@ fn Runner.dispatch(edit self, session: Str, take command: Command) {
   match take command {
     :begin => {
       @state.begin(session)
-      @performed[session] = []
+      @steps[session] = []
     }
     :select(query) => @select(session, query)
     :perform(action) => @perform(session, action)
@@ -191,12 +220,13 @@ fn Runner.select(edit self, session: Str, query: Query) {
   found = @state.select(session, query)
   if stands_alone { @state.roll_back(session) }
   say(session, report.selection(@state.catalog.tables[query.table_id], found))
+  if not stands_alone { @steps[session].push(:select(query, found)) }
 }
 
 fn Runner.perform(edit self, session: Str, take action: Action) {
   stands_alone = @begin_if_needed(session)
   @state.perform(session, action)
-  if stands_alone { _ = @commit(session) } else { @performed[session].push(action) }
+  if stands_alone { _ = @commit(session) } else { @steps[session].push(:perform(action)) }
 }
 
 // A command outside a transaction gets one of its own. Returns true if that's so.
@@ -207,13 +237,13 @@ fn Runner.begin_if_needed(edit self, session: Str) -> Bool {
 }
 
 fn Runner.commit_or_retry(edit self, session: Str) {
-  // It retries just after a conflict, with the session's actions, and with nothing stored or lost.
-  claim before Runner.retry(runner, retried, actions) {
+  // It retries just after a conflict, with the session's steps, and with nothing stored or lost.
+  claim before Runner.retry(runner, retried, steps) {
     last Database.finish returned first
       and first.verdict is :conflict(_)
       and retried == session
-      and (old @performed).get(session) is some(kept)
-      and kept == actions
+      and (old @steps).get(session) is some(kept)
+      and kept == steps
       and Storage.commit never called
       and identical(runner.state.stored, (old @state).stored)
       and runner.has_lost_work == old @has_lost_work
@@ -224,29 +254,50 @@ fn Runner.commit_or_retry(edit self, session: Str) {
       or every Database.finish returned first { first.verdict is not :conflict(_) }
   }
 
-  actions = @performed.swap_remove(session) else panic("the parser checks that it has begun")
-  if @commit(session, may_retry: true) is :to_retry { @retry(session, actions) }
+  steps = @steps.swap_remove(session) else panic("the parser checks that it has begun")
+  if @commit(session, may_retry: true) is :to_retry { @retry(session, steps) }
+}
+
+spec fn steps_taken() -> Int { Database.perform.calls.size + Database.select.calls.size }
+
+// The retry has just begun, or its latest step was an action, or a select that showed the same
+// rows.
+spec fn may_go_on(state: Database, session: Str, steps: [Step]) -> Bool {
+  match steps.get(steps_taken() - 1) {
+    none => state.has_just_begun(session)
+    some(:perform(_)) => true
+    some(:select(_, shown)) => last Database.select returned found and found == shown
+  }
 }
 
 // After a fault, the transaction is left open, and has to be discarded.
-fn Runner.retry(edit self, session: Str, take actions: List<Action>) {
+fn Runner.retry(edit self, session: Str, take steps: List<Step>) {
   claim if (old @state).passes_checks() { @state.passes_checks() }
   claim fails Fault or not @state.open.has(session)
-  claim @has_kept_other_actions(session, old self)
+  claim @has_kept_other_steps(session, old self)
   claim every other: Text { other == session or @state.has_kept(other, old @state) }
 
-  // It's a new transaction on what's stored now, which does just the actions, in order.
+  // It's a new transaction on what's stored now, which takes just the same steps, in order.
   claim Database.begin.calls.size <= 1
   claim before Database.perform(state, performer, next) {
     performer == session
-      and (old actions).get(Database.perform.calls.size) == next
-      and (Database.perform called or state.has_just_begun(session))
+      and (old steps).get(steps_taken()) == Step.perform(next)
+      and may_go_on(state, session, old steps)
+  }
+
+  claim before Database.select(state, selector, next) {
+    selector == session
+      and (old steps).get(steps_taken()) is some(:select(query, _))
+      and query == next
+      and may_go_on(state, session, old steps)
   }
 
   // It's committed with nothing in between, so it can't meet another conflict.
   claim before Database.finish(state, finished, _) {
     finished == session
-      and Database.perform.calls.size == (old actions).size
+      and steps_taken() == (old steps).size
+      and may_go_on(state, session, old steps)
+      and has_confirmed(old steps)
       and Database.perform never failed _
       and identical(state.stored, (old @state).stored)
   }
@@ -254,10 +305,10 @@ fn Runner.retry(edit self, session: Str, take actions: List<Action>) {
   claim every Database.finish returned outcome { outcome.verdict is not :conflict(_) }
 
   @state.begin(session)
-  for action in take actions {
+  for step in take steps {
     invariant @state.has_left_others(session, old @state)
 
-    @state.perform(session, action)
+    if step is :perform(action) { @state.perform(session, action) }
   }
 
   _ = @commit(session)
@@ -279,7 +330,7 @@ fn Runner.commit(edit self, session: Str, may_retry: Bool = false) -> Ending {
     reported.verdict is not :accepted(_) or Storage.commit returned _
   }
 
-  @performed.swap_remove(session)
+  @steps.swap_remove(session)
   outcome = @state.finish(session, @limits)
   match outcome.verdict {
     :accepted(commit) => @files.commit(edit @state, commit)
@@ -297,7 +348,7 @@ fn Runner.commit(edit self, session: Str, may_retry: Bool = false) -> Ending {
 
 fn Runner.roll_back(edit self, session: Str) {
   @state.roll_back(session)
-  @performed.swap_remove(session)
+  @steps.swap_remove(session)
 }
 
 fn Runner.discard(edit self, session: Str, reason: Str) {

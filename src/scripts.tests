@@ -18,6 +18,7 @@ pub type Step =
   | begin
   | make(Edit)
   | select(Side, value: Digit)
+  | select_all(Side)
   | commit
   | commit_or_retry
   | rollback
@@ -61,7 +62,11 @@ pub fn Script.random_with_retries(edit rng: random.Rng) -> Script {
   script.define_check(0, Constraint.random(edit rng))
   for _ in 0..30 {
     for caller in Caller.all { script.add(caller, :begin) }
-    for (caller, step) in random_steps(edit rng, 12) { script.add(caller, step) }
+    for (caller, step) in random_steps(edit rng, 12) {
+      script.add(caller, step)
+      if rng.below(8) == 0 { script.add(caller, :select_all(pick(edit rng, Side.all))) }
+    }
+
     for caller in Caller.all { script.add(caller, :commit_or_retry) }
   }
 
@@ -134,6 +139,8 @@ fn Script.add(edit self, caller: Caller, step: Step) {
     }
     :select(side, value) =>
       @say(caller, "{session.select(side, value).size.with_noun("row", "rows")} in {side.name}")
+    :select_all(side) =>
+      @say(caller, "{session.select_all(side).size.with_noun("row", "rows")} in {side.name}")
     :commit => return @commit(caller, session)
     :commit_or_retry => return @commit_or_retry(caller, session)
     :rollback => return @say(caller, "rolled back")
@@ -173,13 +180,15 @@ fn source_of(step: Step) -> Text {
     :begin => "begin;"
     :make(change) => sources.action(change)
     :select(side, value) => "select {side.name} where n = {value};"
+    :select_all(side) => "select {side.name};"
     :commit => "commit;"
     :commit_or_retry => "commit or retry;"
     :rollback => "rollback;"
   }
 }
 
-// After a conflict, it's as if the caller sent the same edits again in a new transaction.
+// After a conflict, it's as if the caller sent the same requests again in a new transaction, and
+// gave up as soon as a select showed anything else.
 fn Script.commit_or_retry(edit self, caller: Caller, session: Session) {
   var trial = copy session
   if trial.commit(@world, @rules, @checks.values(), round_limit, change_limit) is not :conflict {
@@ -188,8 +197,16 @@ fn Script.commit_or_retry(edit self, caller: Caller, session: Session) {
 
   @say(caller, "retrying: ")
   var again = Session.new(@world)
-  for change in session.edits {
-    if not again.make(change) { return @lose(caller, "already exists") }
+  for request in session.requests {
+    match request {
+      :make(change) => if not again.make(change) { return @lose(caller, "already exists") }
+      :select(side, value, _) => _ = again.select(side, value)
+      :select_all(side, _) => _ = again.select_all(side)
+    }
+
+    if request is :select(side, _, _) | :select_all(side, _) and again.requests.last() != request {
+      return @lose(caller, "discarded: a select of {side.name} no longer shows the same rows")
+    }
   }
 
   @commit(caller, again)

@@ -137,7 +137,10 @@ fn Pair.commit(edit self, name: Str) {
 
     // The result has to be that of making the same edits now, with nobody else about.
     var alone = Session.new(@world)
-    for change in session.edits { expect alone.make(change) }
+    for request in session.requests {
+      if request is :make(change) { expect alone.make(change) }
+    }
+
     expect alone.commit(@world, @rules, @checks, round_limit, @change_limit) is :stored
     @world = alone.view
   }
