@@ -11,7 +11,7 @@ None.
 4. Each rule sees each net change once, and each firing starts from its row as it is at that moment.
    Rules take their turns in priority order.
 5. Nothing is committed if I or my rules relied on data that has since changed. That includes rows
-   that we looked for and didn't find.
+   that we looked for and didn't find, and what a `select` showed me before a retry.
 6. Nothing is committed until the rules have settled, and they get no more rounds than the limit.
 7. Every change that a rule made is traced back to an edit of mine.
 8. The rules never make more changes in a commit than the limit. If they try, nothing of that
@@ -24,9 +24,6 @@ None.
 12. A transaction that I retry is stored once at most, and nothing of its first try is stored.
 13. A retry that commits stores just what its actions would have stored in a new transaction at
     that moment.
-
-In 1 to 11, each try of `commit or retry` is a transaction by itself, with its own snapshot, reads
-and limits.
 
 ## Other rules
 - A rule's priority is 0 by default, and ties go by name. Rows are visited and printed by key.
@@ -63,8 +60,8 @@ and limits.
   rules that fail or don't settle aren't retried, even on stale data, and nor is a session with no
   net changes.
 - A retry runs all of the transaction's actions, including those that changed nothing the first time.
-- A `select` isn't an action, so a retry doesn't run it, and can't fail by its sums. A conflict over
-  what it read is retried like any other, so the rows that it printed may be out of date.
+- A retry only compares the rows that a `select` shows, so a `count` in its clauses may have changed.
+  A `select` outside the transaction isn't repeated.
 - A transaction that's open when the script ends is discarded.
 - If a run is killed or runs out of memory, its last commit may be stored without being reported.
 - An insert gives every column, and a key can't be updated. An update works out all of its rows

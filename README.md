@@ -95,10 +95,12 @@ actions again in order, and commits at once. Nothing comes between, so there's o
 
 - **All is worked out afresh:** values, conditions, loops, rules and checks. The limits on rounds
   and changes apply to each try by itself.
-- **A `select` isn't run again,** so what it printed may be out of date. To make an edit depend on
-  the data, put the query in an `if`.
+- **Each `select` is worked out again** at its place among the actions, without printing. Unless it
+  would show just the same rows and values, the retry ends there, with `discarded: a select of items
+  no longer shows the same rows`.
 - **The retry ends as any commit does,** and may be discarded by a rule, a limit or a check. If one
-  of its actions fails, it prints just that `discarded:` line. Either way the transaction is over.
+  of its actions or selects fails, it prints just that `discarded:` line. Either way the transaction
+  is over.
 - **Nothing else is retried.** If the rules fail or don't settle, the transaction is discarded, even
   if it has a conflict too.
 

@@ -4,14 +4,18 @@ import ./meaning { count_of, filter_of, joined, signed, total_of, value_of }
 import ./rows { Rows }
 import ./syntax { Action, Assignment, Expression, Query, Term }
 import ./transaction { Reader, Transaction }
-import ./values { Change, Row, RowId, Value, leads }
+import ./values { Change, Row, RowId, TableId, Value, leads }
 
 pub type ChangeLimit = Int where it >= 1
 
 // The rules may make `limit` changes in a commit, and have made `used` before these actions.
 pub data Allowance { limit: ChangeLimit, used: Size }
 
-pub type Fault = duplicate_key(RowId) | overflow | too_many_changes(ChangeLimit)
+pub type Fault =
+  | duplicate_key(RowId)
+  | overflow
+  | too_many_changes(ChangeLimit)
+  | stale_select(TableId)  // In a retry, it would show other rows than it did.
 
 // The query is among the transaction's reads, with some value for each of its clauses.
 pub spec fn has_asked(work: Transaction, query: Query) -> Bool {

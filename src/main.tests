@@ -1344,7 +1344,7 @@ test "a retry with no transaction open, or misspelled, is a mistake" with scenar
   })
 }
 
-test "a select's conflict is retried, and the select isn't run again" with scenarios {
+test "a select whose sum overflows in a retry fails as an action does" with scenarios {
   script = `
     table t (id int);
     ann: begin;
@@ -1352,6 +1352,7 @@ test "a select's conflict is retried, and the select isn't run again" with scena
     ann: insert t (id = 2);
     insert t (id = 1);
     ann: commit or retry;
+    ann: select t;
     `
 
   output = `
@@ -1359,11 +1360,12 @@ test "a select's conflict is retried, and the select isn't run again" with scena
     committed as #1
       1. insert t (id = 1)
     ann: retrying: the session relied on all of t, but t 1 has since changed
-    ann: committed as #2
-      1. insert t (id = 2)
+    ann: discarded: a sum doesn't fit in 64 bits
+    ann: 1 row in t
+      (id = 1)
     `
 
-  expect_first_run(script, 0, output)
+  expect_first_run(script, 1, output)
 }
 
 test "stale data isn't retried if a rule fails on it, or if nothing was changed" with scenarios {

@@ -303,12 +303,24 @@ fn Runner.retry(edit self, session: Str, take steps: List<Step>) {
   }
 
   claim every Database.finish returned outcome { outcome.verdict is not :conflict(_) }
+  claim Database.finish.calls.size <= 1 and Storage.commit.calls.size <= 1
+
+  // A step that fails ends it, with nothing stored.
+  claim if Database.perform failed _ { fails Fault }
+  claim if fails Fault { Storage.commit never called }
 
   @state.begin(session)
-  for step in take steps {
+  for at, step in take steps {
     invariant @state.has_left_others(session, old @state)
+    invariant steps_taken() == at and may_go_on(@state, session, old steps)
+    invariant has_confirmed((old steps)[..at])
 
-    if step is :perform(action) { @state.perform(session, action) }
+    match step {
+      :perform(action) => @state.perform(session, action)
+      :select(query, shown) => if @state.select(session, query) != shown {
+        fail Fault.stale_select(query.table_id)
+      }
+    }
   }
 
   _ = @commit(session)
