@@ -1487,3 +1487,86 @@ test "a retry doesn't edit another's row by a key that a select showed" with sce
 
   expect_first_run(script, 1, output)
 }
+
+test "a rule's fault is retried on request, if anything is stale" with scenarios {
+  script = `
+    table orders (id int);
+    table holds (id int);
+    insert holds (id = 1);
+    insert holds (id = 2);
+    rule hold on insert of orders { insert holds (id = new.id); }
+    ann: begin;
+    ann: insert orders (id = 1);
+    bob: begin;
+    bob: insert orders (id = 1);
+    cy: begin;
+    cy: insert orders (id = 2);
+    delete holds where id = 1;
+    ann: commit;
+    bob: commit or retry;
+    cy: commit or retry;
+    `
+
+  output = `
+    committed as #1
+      1. insert holds (id = 1)
+    committed as #2
+      1. insert holds (id = 2)
+    committed as #3
+      1. delete holds (id = 1)
+    ann: discarded: rule hold failed on orders 1: holds 1 already exists
+      1. insert orders (id = 1)
+    bob: retrying: rule hold relied on holds where id = 1, but holds 1 has since changed
+    bob: committed as #4
+      1. insert orders (id = 1)
+      round 1: hold, because of 1
+        2. insert holds (id = 1)
+    cy: discarded: rule hold failed on orders 2: holds 2 already exists
+      1. insert orders (id = 2)
+    `
+
+  expect_first_run(script, 1, output)
+}
+
+test "rules that don't settle on stale data are retried once" with scenarios {
+  script = `
+    table goals (id int, n int);
+    table t (id int, n int);
+    insert goals (id = 1, n = 9);
+    insert goals (id = 2, n = 9);
+    rule climb on insert, update of t when exists(goals where id = new.id and n > new.n) { update t set n = (n + 1) where id = new.id; }
+    ann: begin;
+    ann: insert t (id = 1, n = 0);
+    bob: begin;
+    bob: insert t (id = 2, n = 0);
+    update goals set n = 1 where id = 1;
+    update goals set n = 8 where id = 2;
+    ann: commit or retry;
+    bob: commit or retry;
+    `
+
+  output = `
+    committed as #1
+      1. insert goals (id = 1, n = 9)
+    committed as #2
+      1. insert goals (id = 2, n = 9)
+    committed as #3
+      1. update goals 1: n 9 -> 1
+    committed as #4
+      1. update goals 2: n 9 -> 8
+    ann: retrying: rule climb relied on goals where id = 1 and n > 0, but goals 1 has since changed
+    ann: committed as #5
+      1. insert t (id = 1, n = 0)
+      round 1: climb, because of 1
+        2. update t 1: n 0 -> 1
+    bob: retrying: rule climb relied on goals where id = 2 and n > 0, but goals 2 has since changed
+    bob: discarded: the rules didn't settle in 1 round
+      1. insert t (id = 2, n = 0)
+      round 1: climb, because of 1
+        2. update t 2: n 0 -> 1
+      round 2: climb, because of 2
+        3. update t 2: n 1 -> 2
+    `
+
+  expect_first_run(script, 1, output, "run db --rounds 1")
+}
