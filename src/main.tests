@@ -4,7 +4,7 @@ import random
 import server/scenarios {
   CommandResult, check_all_or_nothing, check_concurrent, read_file_bytes, run_command, write_file,
 }
-import ./model { Trigger }
+import ./model { Ending, Trigger }
 import ./scripts { Caller, Script, Step }
 
 const marketplace: Str = embed "../examples/marketplace.txt"
@@ -570,6 +570,10 @@ test "so do long scripts whose retries reach every ending but a conflict" with s
     "discarded: check", "no longer shows",
   ] {
     expect endings.any(ending => ending.contains(words))
+  }
+
+  for first in [Ending.conflict, :fault, :too_many_changes, :unsettled] {
+    expect drawn.any(script => script.retried.has(first))
   }
 
   expect not endings.any(ending => ending.contains("relied on"))

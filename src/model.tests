@@ -99,12 +99,14 @@ pub type Request =
   | select(Side, value: Int, shown: World)
   | select_all(Side, shown: World)
 
-// `changed` has the row of each change so far. A commit starts it again from the net changes.
+// `changed` has the row of each change so far. A commit starts it again from the net changes, and
+// its rules stop as soon as there are more than `max_changed`.
 pub type Session {
   pub readonly snapshot: World,
   pub readonly view: World,
   reads: List<Read> = [],
   changed: List<(Side, Int)> = [],
+  max_changed: Int? = none,
   pub readonly requests: List<Request> = [],
   pub readonly firings: List<Fired> = [],
 }
@@ -124,14 +126,24 @@ pub fn Session.select(edit self, side: Side, value: Int) -> List<Int> {
 }
 
 pub fn Session.select_all(edit self, side: Side) -> World {
-  @reads.push(:whole(side))
+  @rely_on(:whole(side))
   shown = answer(@view, :whole(side))
   @requests.push(:select_all(side, shown))
   shown
 }
 
+fn Session.is_over_limit(self) -> Bool { @max_changed is some(most) and @changed.size > most }
+
+fn Session.rely_on(edit self, read: Read) {
+  if not @is_over_limit() { @reads.push(read) }
+}
+
+pub fn Session.is_stale(self, world: World) -> Bool {
+  @reads.any(read => answer(@snapshot, read) != answer(world, read))
+}
+
 fn Session.holders(edit self, side: Side, value: Int) -> List<Int> {
-  @reads.push(:value(side, value))
+  @rely_on(:value(side, value))
   [0, 1, 2].filter(key => @view.get((side, key)) == value)
 }
 
@@ -139,12 +151,13 @@ fn Session.operate(edit self, operation: Operation, side: Side, key: Int, value:
   match operation {
     :put => @put(side, key, value)
     :bump => {
-      @reads.push(:key(side, key))
+      @rely_on(:key(side, key))
       if @view.get((side, key)) is some(held) { @put(side, key, held + 1) }
       if @view.get((side, key)) == 3 { @put(side, key, 0) }
     }
     :delete_by_value => for holder in @holders(side, value) { @put(side, holder, none) }
     :insert_if_new_value => if @holders(side, value).is_empty() {
+      @rely_on(:key(side, key))
       if @view.has((side, key)) { return false }
       @put(side, key, value)
     }
@@ -160,7 +173,7 @@ fn Session.operate(edit self, operation: Operation, side: Side, key: Int, value:
 }
 
 fn Session.put(edit self, side: Side, key: Int, value: Int?) {
-  @reads.push(:key(side, key))
+  @rely_on(:key(side, key))
   if @view.get((side, key)) == value { return }
   @changed.push((side, key))
   if value is some(held) { @view[(side, key)] = held } else { @view.swap_remove((side, key)) }
@@ -178,7 +191,7 @@ pub fn Session.commit(
 
   places = Side.all.flat_map(side => [0, 1, 2].map(key => (side, key)))
   @changed = places.filter(place => @view.get(place) != @snapshot.get(place))
-  max_changed = @changed.size + change_limit
+  @max_changed = @changed.size + change_limit
   var last_seen = rules.map(rule => {
     [0, 1, 2].map(key => Sighting { value: @snapshot.get((rule.watched, key)), change_count: 0 })
   })
@@ -186,13 +199,13 @@ pub fn Session.commit(
   order = List.filled_by(rules.size, number => number).sorted_by(number => -rules[number].priority)
   for round in 1..=round_limit + 1 {
     for number in order {
-      failure = @take_turn(rules[number], round, number, edit last_seen[number], max_changed)
+      failure = @take_turn(rules[number], round, number, edit last_seen[number])
       if failure is some(ending) { return ending }
     }
   }
 
   if @firings.any(firing => firing.round > round_limit) { return :unsettled }
-  if @reads.any(read => answer(@snapshot, read) != answer(world, read)) { return :conflict }
+  if @is_stale(world) { return :conflict }
   if checks.any(check => not check.failing_keys(@stored_in(world)).is_empty()) { return :violation }
   if @view == @snapshot { :unchanged } else { :stored }
 }
@@ -218,7 +231,6 @@ fn Session.take_turn(
   round: Int,
   number: Int,
   edit last_seen: List<Sighting>,
-  max_changed: Int,
 ) -> Ending? {
   differing = [0, 1, 2].filter(key => @view.get((rule.watched, key)) != last_seen[key].value)
   for key in 0..3 {
@@ -238,7 +250,7 @@ fn Session.take_turn(
       .filter(at => at >= earlier.change_count and @changed[at] == place)
     value = now else was else panic("the row differs")
     if not @operate(rule.operation, rule.target, key, value) { return :fault }
-    if @changed.size > max_changed { return :too_many_changes }
+    if @is_over_limit() { return :too_many_changes }
     if @changed.size > change_count {
       cause = Difference { place, was, now }
       @firings.push(Fired { round, rule: number, cause, because_of, after: @view })

@@ -1,7 +1,7 @@
 // Writes a script of interleaved sessions, and works out by the model what it should print and
 // store.
 import random
-import ./model { Constraint, Digit, Edit, Operation, Session, Side, Trigger, World, pick }
+import ./model { Constraint, Digit, Edit, Ending, Operation, Session, Side, Trigger, World, pick }
 import ./sources
 
 pub const round_limit = 2
@@ -31,6 +31,7 @@ pub data Heading { caller: Caller, words: Text }
 pub type Script {
   pub readonly source: Text,
   pub readonly headings: List<Heading> = [],
+  pub readonly retried: List<Ending> = [],  // How the try before each retry ended.
   pub readonly exit_code: Int = 0,
   rules: List<Trigger>,
   checks: Map<Int, Constraint> = Map(),
@@ -187,14 +188,17 @@ fn source_of(step: Step) -> Text {
   }
 }
 
-// After a conflict, it's as if the caller sent the same requests again in a new transaction, and
-// gave up as soon as a select showed anything else.
+// If the first try had net changes and relied on stale data, however it ended, it's as if the
+// caller sent the same requests in a new transaction, and gave up as soon as a select showed
+// anything else.
 fn Script.commit_or_retry(edit self, caller: Caller, session: Session) {
   var trial = copy session
-  if trial.commit(@world, @rules, @checks.values(), round_limit, change_limit) is not :conflict {
+  ending = trial.commit(@world, @rules, @checks.values(), round_limit, change_limit)
+  if session.view == session.snapshot or not trial.is_stale(@world) {
     return @commit(caller, session)
   }
 
+  @retried.push(ending)
   @say(caller, "retrying: ")
   var again = Session.new(@world)
   for request in session.requests {
