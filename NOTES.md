@@ -49,16 +49,15 @@ None.
 - Each change of a rule that the chain would number counts against `--changes`, even if it's later
   undone. The session's own don't. The one that's too many fails its rule at once, even in the
   middle of a firing, and then only the first 20 lines of the chain are printed.
-- If the rules fail or don't settle, that's the reason given, even if there's a conflict too.
-  A conflict is given before a check that fails.
+- If the rules fail or don't settle, that's the reason that `commit` gives, even if there's a
+  conflict too. A conflict is given before a check that fails.
 - A check's `and` and `or` stop at the first part that decides them, as a rule's do. So a sum that
   isn't reached can't fail a row. One that's reached fails it even under a `not`.
 - A check on an empty table passes, whatever its condition.
 - Sessions stay within one process. A second run on a database is refused while the first has it
   open.
-- Only `commit or retry` retries, and only if a conflict is the reason that `commit` would give. So
-  rules that fail or don't settle aren't retried, even on stale data, and nor is a session with no
-  net changes.
+- A session with no net changes isn't retried, even on stale data, and nor is one that its own action
+  or `select` has already discarded.
 - A retry runs all of the transaction's actions, including those that changed nothing the first time.
 - A retry only compares the rows that a `select` shows, so a `count` in its clauses may have changed.
   A `select` outside the transaction isn't repeated.

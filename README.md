@@ -101,8 +101,9 @@ actions again in order, and commits at once. Nothing comes between, so there's o
 - **The retry ends as any commit does,** and may be discarded by a rule, a limit or a check. If one
   of its actions or selects fails, it prints just that `discarded:` line. Either way the transaction
   is over.
-- **Nothing else is retried.** If the rules fail or don't settle, the transaction is discarded, even
-  if it has a conflict too.
+- **Rules that fail, pass a limit or don't settle are retried too,** if anything that they or the
+  session had relied on by then has since changed. That conflict is printed, and not the failure. If
+  nothing is stale, there's no retry.
 
 ## Checks
 

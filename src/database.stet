@@ -46,9 +46,17 @@ pub spec fn cancel_out(changes: [Change], id: RowId) -> Bool {
 pub type Verdict =
   | accepted(Commit)
   | unchanged
-  | failed(RuleFailure)
+  | failed(RuleFailure, Conflict?)  // The rules may have failed because a read was stale.
   | conflict(Conflict)
   | violation(Violation)
+
+pub fn Verdict.stale_read(self) -> Conflict? {
+  match self {
+    :conflict(conflict) => conflict
+    :failed(_, conflict) => conflict
+    :accepted(_) | :unchanged | :violation(_) => none
+  }
+}
 
 pub data Outcome { verdict: Verdict, history: Trail }
 
@@ -165,7 +173,7 @@ pub fn Database.finish(edit self, session: Str, limits: Limits) -> Outcome {
     identical(rules, (old self).catalog.rules[..]) and given == limits
   }
 
-  claim if result.verdict is :failed(failure) {
+  claim if result.verdict is :failed(failure, _) {
     any triggers.settle failed cause { cause == failure }
   } else {
     triggers.settle never failed _
@@ -179,6 +187,13 @@ pub fn Database.finish(edit self, session: Str, limits: Limits) -> Outcome {
     settled.continues(edited)
       and settled.is_explained_by(@stored, result.history.changes)
       and (result.verdict is :conflict(_)) == not settled.is_up_to_date(@stored)
+  }
+
+  // If the rules fail, it has a conflict too just when something that was read by then is stale.
+  claim every triggers.settle(work: stopped) failed _ {
+    stopped.continues(edited)
+      and result.verdict is :failed(_, conflict)
+      and (conflict is none) == stopped.is_up_to_date(@stored)
   }
 
   // A commit is whole, has nothing that lacks a cause, and overwrites no change that it didn't see.
@@ -229,7 +244,7 @@ pub fn Database.finish(edit self, session: Str, limits: Limits) -> Outcome {
 fn Database.decide(self, edit work: Transaction, edit history: Trail, limits: Limits) -> Verdict {
   proved require work.is_explained_by(@stored, history.changes) and history.is_unread()
   claim work.continues(old work) and history.extends(old history)
-  claim if result is not :failed(_) { work.is_explained_by(@stored, history.changes) }
+  claim if result is not :failed(_, _) { work.is_explained_by(@stored, history.changes) }
   claim if result is :accepted(_) {
     work.is_up_to_date(@stored) and triggers.is_settled(history, @catalog.rules)
   }
@@ -255,7 +270,7 @@ fn Database.decide(self, edit work: Transaction, edit history: Trail, limits: Li
   if history.changes.is_empty() { return :unchanged }
 
   triggers.settle(edit work, edit history, @stored, @catalog.rules, limits) catch failure {
-    return :failed(failure)
+    return :failed(failure, work.find_conflict(@stored))
   }
 
   // This comes after the rules, so that it covers what they read and wrote.

@@ -1372,7 +1372,7 @@ test "a select whose sum overflows in a retry fails as an action does" with scen
   expect_first_run(script, 1, output)
 }
 
-test "stale data isn't retried if a rule fails on it, or if nothing was changed" with scenarios {
+test "stale data is retried if a rule fails on it, but not if nothing was changed" with scenarios {
   script = `
     table t (id int);
     table log (id int);
@@ -1392,12 +1392,15 @@ test "stale data isn't retried if a rule fails on it, or if nothing was changed"
       1. insert log (id = 1)
     committed as #2
       1. delete log (id = 1)
-    ann: discarded: rule note failed on t 1: log 1 already exists
+    ann: retrying: rule note relied on log where id = 1, but log 1 has since changed
+    ann: committed as #3
       1. insert t (id = 1)
+      round 1: note, because of 1
+        2. insert log (id = 1)
     bob: committed with no net changes
     `
 
-  expect_first_run(script, 1, output)
+  expect_first_run(script, 0, output)
 }
 
 test "a retry is discarded if a select is out of date" with scenarios {

@@ -21,7 +21,7 @@ pub fn selection(owner: Table, found: [Row]) -> Text {
 
 // The verdict, and then the chain of causes, which for a discarded transaction is what was tried.
 pub fn commit(names: Catalog, outcome: Outcome) -> Text {
-  chain = if outcome.verdict is :failed(:fault(_, _, :too_many_changes(_))) {
+  chain = if outcome.verdict is :failed(:fault(_, _, :too_many_changes(_)), _) {
     start_of_chain(names, outcome.history)
   } else {
     chain_of_causes(names, outcome.history, outcome.history.changes.size)
@@ -76,9 +76,9 @@ fn verdict_text(names: Catalog, verdict: Verdict) -> Text {
     :unchanged => "committed with no net changes"
     :conflict(conflict) => "discarded: {conflict_text(names, conflict)}"
     :violation(violation) => "discarded: {violation_text(names, violation)}"
-    :failed(:unsettled(limit)) =>
+    :failed(:unsettled(limit), _) =>
       "discarded: the rules didn't settle in {limit.with_noun("round", "rounds")}"
-    :failed(:fault(rule, trigger, fault)) =>
+    :failed(:fault(rule, trigger, fault), _) =>
       "discarded: rule {rule} failed on {id_text(names, trigger)}: {fault_text(names, fault)}"
   }
 }

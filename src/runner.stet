@@ -240,7 +240,7 @@ fn Runner.commit_or_retry(edit self, session: Str) {
   // It retries just after a conflict, with the session's steps, and with nothing stored or lost.
   claim before Runner.retry(runner, retried, steps) {
     last Database.finish returned first
-      and first.verdict is :conflict(_)
+      and first.verdict is :conflict(_) | :failed(_, some(_))
       and retried == session
       and (old @steps).get(session) is some(kept)
       and kept == steps
@@ -251,7 +251,9 @@ fn Runner.commit_or_retry(edit self, session: Str) {
 
   claim if succeeds {
     Runner.retry called
-      or every Database.finish returned first { first.verdict is not :conflict(_) }
+      or every Database.finish returned first {
+        first.verdict is not :conflict(_) | :failed(_, some(_))
+      }
   }
 
   steps = @steps.swap_remove(session) else panic("the parser checks that it has begun")
@@ -344,14 +346,15 @@ fn Runner.commit(edit self, session: Str, may_retry: Bool = false) -> Ending {
 
   @steps.swap_remove(session)
   outcome = @state.finish(session, @limits)
+  if may_retry and outcome.verdict.stale_read() is some(conflict) {
+    say(session, report.retry(@state.catalog, conflict))
+    return :to_retry
+  }
+
   match outcome.verdict {
     :accepted(commit) => @files.commit(edit @state, commit)
     :unchanged => {}
-    :conflict(conflict) if may_retry => {
-      say(session, report.retry(@state.catalog, conflict))
-      return :to_retry
-    }
-    :failed(_) | :conflict(_) | :violation(_) => @has_lost_work = true
+    :failed(_, _) | :conflict(_) | :violation(_) => @has_lost_work = true
   }
 
   say(session, report.commit(@state.catalog, outcome))

@@ -38,9 +38,9 @@ fn ending_of(verdict: Verdict) -> Ending {
   match verdict {
     :accepted(_) => :stored
     :unchanged => :unchanged
-    :failed(:unsettled(_)) => :unsettled
-    :failed(:fault(_, _, :too_many_changes(_))) => :too_many_changes
-    :failed(:fault(_, _, _)) => :fault
+    :failed(:unsettled(_), _) => :unsettled
+    :failed(:fault(_, _, :too_many_changes(_)), _) => :too_many_changes
+    :failed(:fault(_, _, _), _) => :fault
     :conflict(_) => :conflict
     :violation(_) => :violation
   }
