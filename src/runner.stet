@@ -32,12 +32,36 @@ spec fn Runner.has_kept_other_steps(self, session: Str, earlier: Runner) -> Bool
   }
 }
 
+// The session's steps are those that it had in `before`, and the command's.
+spec fn Runner.has_noted(self, session: Str, command: Command, before: Runner) -> Bool {
+  if command is :begin {
+    @steps.get(session) is some(kept) and kept.is_empty()
+  } else if before.steps.get(session) is some(earlier) {
+    @steps.get(session) is some(kept) and match command {
+      :perform(action) => kept == earlier + [Step.perform(action)]
+      :select(query) => kept.last() is some(step)
+        and step is :select(asked, _)
+        and asked == query
+        and kept == earlier + [step]
+      else => kept == earlier
+    }
+  }
+}
+
 // Each select among the steps has been worked out again, and has shown the same rows.
 spec fn has_confirmed(steps: [Step]) -> Bool {
   every step in steps {
     if step is :select(query, shown) {
       any Database.select(query: asked) returned found { asked == query and found == shown }
     }
+  }
+}
+
+// None of the session's reads is stale, or else its retry has confirmed all that it was shown.
+spec fn Runner.may_store(self, session: Str, command: Command) -> Bool {
+  if @state.open.get(session) is some(work) {
+    work.is_up_to_date(@state.stored)
+      or (command is :commit_or_retry and @steps.get(session) is some(kept) and has_confirmed(kept))
   }
 }
 
@@ -126,54 +150,30 @@ fn Runner.run_command(edit self, session: Str, take command: Command) {
     @discarded.has(session) or (@state.open.get(session) is some(work) and work.continues(earlier))
   }
 
-  claim before Database.finish(_, finished, _) {
-    finished == session
-      and (command is :commit | :commit_or_retry
-        or (command is :perform(_) and not (old @state).open.has(session)))
-  }
-
-  // Nothing is stored twice, and only `commit or retry` gets a second try.
-  claim Storage.commit.calls.size <= 1
-  claim Database.finish.calls.size <= if command is :commit_or_retry { 2 } else { 1 }
-
-  // Nothing is stored if the session relied on data that has since changed. A retry works out its
-  // actions afresh, but can't take back what a select has shown.
-  claim before Storage.commit(_, _, _) {
-    if (old @state).open.get(session) is some(work) {
-      work.is_up_to_date((old @state).stored)
-        or (command is :commit_or_retry
-          and (old @steps).get(session) is some(kept)
-          and has_confirmed(kept))
-    }
+  // A command is dispatched once at most, and nothing else acts or commits. So the claims of
+  // `dispatch` about those calls cover the whole command.
+  claim never uses Database.perform except [Runner.dispatch]
+  claim never uses Database.finish except [Runner.dispatch]
+  claim never uses Storage.commit except [Runner.dispatch]
+  claim before Runner.dispatch(runner, name, given) {
+    Runner.dispatch never called
+      and identical(runner, old self)
+      and name == session
+      and given == command
   }
 
   // A transaction's steps are all kept for its retry, in order, and no others are.
   claim @has_kept_other_steps(session, old self)
 
   claim if succeeds and @state.open.has(session) and not (old @discarded).has(session) {
-    if command is :begin {
-      @steps.get(session) is some(kept) and kept.is_empty()
-    } else if (old @steps).get(session) is some(earlier) {
-      @steps.get(session) is some(kept) and match command {
-        :perform(action) => kept == earlier + [Step.perform(action)]
-        :select(query) => any report.selection(found: shown) returned _ {
-          kept == earlier + [Step.select(query, shown)]
-        }
-        else => kept == earlier
-      }
-    }
+    @has_noted(session, command, old self)
   }
 
   // Whatever becomes of a retry, the session's next command isn't skipped.
   claim if command.ends_transaction() { not @discarded.has(session) }
 
-  // Neither a half-done action nor the rest of its transaction can be committed.
-  claim if Database.perform failed _ {
-    not @state.open.has(session)
-      and Storage.commit never called
-      and (command is :commit_or_retry or Database.finish never called)
-  }
-
+  // A fault ends the transaction, and none of the rest of it is run.
+  claim if Runner.dispatch failed Fault(_) { not @state.open.has(session) }
   claim if (old @discarded).has(session) { Runner.dispatch never called }
 
   if @discarded.has(session) {
@@ -199,6 +199,33 @@ fn Runner.dispatch(edit self, session: Str, take command: Command) {
     fails Fault or not @state.open.has(session)
   }
 
+  claim if command is :select(_) | :perform(_) and (old @state).open.get(session) is some(earlier) {
+    @state.open.get(session) is some(work) and work.continues(earlier)
+  }
+
+  claim if succeeds and @state.open.has(session) { @has_noted(session, command, old self) }
+
+  claim before Database.finish(_, finished, _) {
+    finished == session
+      and (command is :commit | :commit_or_retry
+        or (command is :perform(_) and not (old @state).open.has(session)))
+  }
+
+  // Nothing is stored twice, and only `commit or retry` gets a second try.
+  claim Storage.commit.calls.size <= 1
+  claim Database.finish.calls.size <= if command is :commit_or_retry { 2 } else { 1 }
+
+  // Nothing is stored if the session relied on data that has since changed. A retry works out its
+  // actions afresh, but can't take back what a select has shown.
+  claim before Storage.commit(_, _, _) { (old self).may_store(session, command) }
+
+  // A half-done action is never committed.
+  claim if Database.perform failed _ {
+    fails Fault
+      and Storage.commit never called
+      and (command is :commit_or_retry or Database.finish never called)
+  }
+
   match take command {
     :begin => {
       @state.begin(session)
@@ -216,6 +243,13 @@ fn Runner.dispatch(edit self, session: Str, take command: Command) {
 }
 
 fn Runner.select(edit self, session: Str, query: Query) {
+  // The rows that are kept for a retry are those that were printed.
+  claim if succeeds and (old @state).open.has(session) {
+    last report.selection(found: printed) returned _
+      and @steps.get(session)?.last() is some(:select(_, shown))
+      and shown == printed
+  }
+
   stands_alone = @begin_if_needed(session)
   found = @state.select(session, query)
   if stands_alone { @state.roll_back(session) }
@@ -237,6 +271,15 @@ fn Runner.begin_if_needed(edit self, session: Str) -> Bool {
 }
 
 fn Runner.commit_or_retry(edit self, session: Str) {
+  claim if (old @state).passes_checks() { @state.passes_checks() }
+  claim fails Fault or not @state.open.has(session)
+  claim @has_kept_other_steps(session, old self)
+  claim every other: Text { other == session or @state.has_kept(other, old @state) }
+  claim before Database.finish(_, finished, _) { finished == session }
+  claim Database.finish.calls.size <= 2 and Storage.commit.calls.size <= 1
+  claim if Database.perform failed _ { fails Fault and Storage.commit never called }
+  claim before Storage.commit(_, _, _) { (old self).may_store(session, :commit_or_retry) }
+
   // It retries just after a conflict, with the session's steps, and with nothing stored or lost.
   claim before Runner.retry(runner, retried, steps) {
     last Database.finish returned first
@@ -260,18 +303,6 @@ fn Runner.commit_or_retry(edit self, session: Str) {
   if @commit(session, may_retry: true) is :to_retry { @retry(session, steps) }
 }
 
-spec fn steps_taken() -> Int { Database.perform.calls.size + Database.select.calls.size }
-
-// The retry has just begun, or its latest step was an action, or a select that showed the same
-// rows.
-spec fn may_go_on(state: Database, session: Str, steps: [Step]) -> Bool {
-  match steps.get(steps_taken() - 1) {
-    none => state.has_just_begun(session)
-    some(:perform(_)) => true
-    some(:select(_, shown)) => last Database.select returned found and found == shown
-  }
-}
-
 // After a fault, the transaction is left open, and has to be discarded.
 fn Runner.retry(edit self, session: Str, take steps: List<Step>) {
   claim if (old @state).passes_checks() { @state.passes_checks() }
@@ -281,24 +312,18 @@ fn Runner.retry(edit self, session: Str, take steps: List<Step>) {
 
   // It's a new transaction on what's stored now, which takes just the same steps, in order.
   claim Database.begin.calls.size <= 1
-  claim before Database.perform(state, performer, next) {
-    performer == session
-      and (old steps).get(steps_taken()) == Step.perform(next)
-      and may_go_on(state, session, old steps)
-  }
-
-  claim before Database.select(state, selector, next) {
-    selector == session
-      and (old steps).get(steps_taken()) is some(:select(query, _))
-      and query == next
-      and may_go_on(state, session, old steps)
+  claim never uses Database.perform except [repeat]
+  claim before repeat(state, repeater, given) {
+    repeat never called
+      and repeater == session
+      and given == old steps
+      and state.has_just_begun(session)
   }
 
   // It's committed with nothing in between, so it can't meet another conflict.
   claim before Database.finish(state, finished, _) {
     finished == session
-      and steps_taken() == (old steps).size
-      and may_go_on(state, session, old steps)
+      and repeat returned _
       and has_confirmed(old steps)
       and Database.perform never failed _
       and identical(state.stored, (old @state).stored)
@@ -308,24 +333,63 @@ fn Runner.retry(edit self, session: Str, take steps: List<Step>) {
   claim Database.finish.calls.size <= 1 and Storage.commit.calls.size <= 1
 
   // A step that fails ends it, with nothing stored.
-  claim if Database.perform failed _ { fails Fault }
+  claim if Database.perform failed _ { fails Fault and Storage.commit never called }
   claim if fails Fault { Storage.commit never called }
 
   @state.begin(session)
+  repeat(edit @state, session, steps)
+  _ = @commit(session)
+}
+
+spec fn steps_taken() -> Int { Database.perform.calls.size + Database.select.calls.size }
+
+// If the latest step was a select, it showed the same rows.
+spec fn may_go_on(steps: [Step]) -> Bool {
+  if steps.get(steps_taken() - 1) is some(:select(_, shown)) {
+    last Database.select returned found and found == shown
+  }
+}
+
+fn repeat(edit state: Database, session: Str, take steps: List<Step>) {
+  claim state.has_left_others(session, old state)
+  claim identical(state.stored, (old state).stored)
+    and identical(state.catalog, (old state).catalog)
+  claim if (old state).open.get(session) is some(earlier) {
+    state.open.get(session) is some(work) and work.continues(earlier)
+  }
+
+  // It takes just the steps, once each and in order.
+  claim before Database.perform(_, performer, next) {
+    performer == session
+      and (old steps).get(steps_taken()) == Step.perform(next)
+      and may_go_on(old steps)
+  }
+
+  claim before Database.select(_, selector, next) {
+    selector == session
+      and (old steps).get(steps_taken()) is some(:select(query, _))
+      and query == next
+      and may_go_on(old steps)
+  }
+
+  claim if succeeds {
+    steps_taken() == (old steps).size and may_go_on(old steps) and has_confirmed(old steps)
+  }
+
+  claim if succeeds { Database.perform never failed _ }
+
   for at, step in take steps {
-    invariant @state.has_left_others(session, old @state)
-    invariant steps_taken() == at and may_go_on(@state, session, old steps)
+    invariant state.has_left_others(session, old state)
+    invariant steps_taken() == at and may_go_on(old steps)
     invariant has_confirmed((old steps)[..at])
 
     match step {
-      :perform(action) => @state.perform(session, action)
-      :select(query, shown) => if @state.select(session, query) != shown {
+      :perform(action) => state.perform(session, action)
+      :select(query, shown) => if state.select(session, query) != shown {
         fail Fault.stale_select(query.table_id)
       }
     }
   }
-
-  _ = @commit(session)
 }
 
 type Ending = over | to_retry
@@ -334,6 +398,9 @@ fn Runner.commit(edit self, session: Str, may_retry: Bool = false) -> Ending {
   claim not @state.open.has(session)
   claim if (old @state).passes_checks() { @state.passes_checks() }
   claim every other: Text { other == session or @state.has_kept(other, old @state) }
+
+  claim Database.finish.calls.size == 1 and Storage.commit.calls.size <= 1
+  claim before Storage.commit(_, _, _) { (old self).may_store(session, :commit) }
 
   // Only what was accepted is stored, and nobody is told of a commit until it has been.
   claim before Storage.commit(_, _, saved) {
@@ -367,6 +434,11 @@ fn Runner.roll_back(edit self, session: Str) {
 }
 
 fn Runner.discard(edit self, session: Str, reason: Str) {
+  claim @state.has_left_others(session, old @state) and not @state.open.has(session)
+  claim identical(@state.stored, (old @state).stored)
+  claim identical(@state.catalog, (old @state).catalog)
+  claim @has_kept_other_steps(session, old self)
+
   @roll_back(session)
   @has_lost_work = true
   say(session, "discarded: {reason}\n")
