@@ -1577,3 +1577,28 @@ test "rules that don't settle on stale data are retried once" with scenarios {
 
   expect_first_run(script, 1, output, "run db --rounds 1")
 }
+
+test "a bare CR ends a comment" with scenarios {
+  script = "table t (id int, s text);\r\ntable u (id int);\r# a comment\r"
+    + "rule copy on insert of t \{ # another\r  insert u (id = new.id);\r}\r"
+    + "insert t (id = 1, s = \"a\\rb\");\rselect u;\r"
+
+  output = `
+    committed as #1
+      1. insert t (id = 1, s = "a\rb")
+      round 1: copy, because of 1
+        2. insert u (id = 1)
+    1 row in u
+      (id = 1)
+    `
+
+  expect_first_run(script, 0, output)
+}
+
+test "a mistake has the same line and column after any line end" with scenarios {
+  end = each("\n", "\r\n", "\r")
+  with_marketplace(() => {
+    expect_refused("# note{end}{end}ann: comit;", "line 4, column 6: expected a command")
+    expect_refused("if \"a{end}\" = \"\" \{}", "line 2, column 4: this text has no closing quote")
+  })
+}
