@@ -1602,3 +1602,42 @@ test "a mistake has the same line and column after any line end" with scenarios 
     expect_refused("if \"a{end}\" = \"\" \{}", "line 2, column 4: this text has no closing quote")
   })
 }
+
+table LineEnd | characters: Str {
+  lf          | "\n"
+  cr_lf       | "\r\n"
+  cr          | "\r"
+}
+
+// Runs the script on a new database, dumps it, and then tries its rules and checks in later runs.
+fn all_effects(folder: Str, script: Str) -> List<CommandResult> {
+  expect run_command("run {folder}").exit_code == 0
+  [
+    run_command("run {folder}", input: script),
+    run_command("dump {folder}"),
+    run_command("run {folder}", input: "delete releases;"),
+    run_command("run {folder}", input: "delete themes;"),
+  ]
+}
+
+// The extra line break may be anywhere, so it often makes a mistake.
+test "a script does the same whichever line ends it has" (
+  ends: [LineEnd; 5],
+  extra_break: u16?,
+  has_comments: Bool,
+) with scenarios {
+  var source: Text = marketplace
+  if extra_break is some(at) { source.insert(Int(at) % source.size, "\n") }
+
+  // No line is empty, or its LF would join a CR before it.
+  comment: Str = if has_comments { " # A comment." } else { " " }
+  var plain = "", mixed = ""
+  for at, line in source.lines() {
+    plain += "{line}{comment}\n"
+    mixed += "{line}{comment}{ends[at % ends.size].characters}"
+  }
+
+  scenarios.run(main, autostart: false, () => {
+    expect all_effects("mixed", mixed) == all_effects("plain", plain)
+  })
+}

@@ -1,5 +1,7 @@
 import error
 import system { FakeDisk }
+import ./catalog { Catalog }
+import ./report
 import ./samples { id_of, row_of }
 
 with Fs, Disk, FileInfo, FileControl = FakeDisk.new()
@@ -96,4 +98,27 @@ test "a whole record that can't be understood is refused, and not skipped" {
   save_record(each(unreadable, bytes.encode(Record.definition("view v;"))))
   expect load("db") fails error.Error { cause: :damaged, .. }
   expect open("db") fails error.Error { cause: :damaged, .. }
+}
+
+// Earlier versions stored a definition with any bare CR in it, and that didn't end a comment.
+test "a stored definition with a bare CR keeps its meaning, even through a dump" {
+  end = each("\n", "\r\n", "\r\r\n")
+  for source in [
+    "table t (id text # a\r, hidden int{end});",
+    "rule r on insert of t\r\{ # a\r delete t; # b\r delete t;{end}}",
+    "check c on t: row.id != \"#\\r\"\r# a\r and false{end};",
+  ] {
+    save_record(bytes.encode(Record.definition(source)))
+  }
+
+  loaded = load("db")
+  var restored = Catalog.new()
+  for statement in parser.parse_script(report.dump(loaded), Catalog.new()) {
+    if statement is :define(definition) { restored.apply(definition) }
+  }
+
+  for known in [loaded.catalog.duplicate(), restored] {
+    expect known.tables[0].columns.size == 1 and known.rules[0].body.is_empty()
+    expect known.checks[0].condition == :compare(:field(0, 0), :unequal, :literal(:text("#\r")))
+  }
 }
