@@ -67,6 +67,8 @@ None.
   and columns before it writes any, and a `for` visits the rows that matched when it began. Its name
   for the row hides an outer one.
 - Each definition is stored by itself, and none is allowed while a transaction is open.
+- A definition is stored and dumped with LF, whichever line ends its script had. In one that an earlier
+  version stored, a bare CR doesn't end a comment, so `dump` prints it there as a space.
 - Defining a rule again replaces it, and a new rule doesn't fire on rows that are already there. A
   table can be defined again only with the same columns, and can't be dropped.
 - Actions, and expressions, can nest 200 deep, counting the innermost action or value.

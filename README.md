@@ -67,6 +67,7 @@ be discarded, but he ends with `commit or retry`:
     ann: select items where stock > 0 and name != "ink";
     ann: commit;
 
+- **A line** ends at LF, CR LF or a bare CR, and so does a comment.
 - **Actions** are `insert`, `update`, `delete`, `for` and `if … else`, in a rule or a session.
 - **A query** is `TABLE where COLUMN OP VALUE and …`, with `=`, `!=`, `<`, `<=`, `>` or `>=`. VALUE
   can't use the row that's being tested.

@@ -5,6 +5,7 @@ import ./checks { Violation }
 import ./database { Database, Outcome, Verdict }
 import ./filters { Filter }
 import ./interpreter { Fault }
+import ./parser
 import ./syntax { Table }
 import ./trail { Trail }
 import ./transaction { Conflict }
@@ -41,7 +42,7 @@ pub fn refusal(names: Catalog, violation: Violation) -> Text {
 // A script that makes the same database. The rules come after the rows, so that they don't fire.
 pub fn dump(state: Database) -> Text {
   var text = ""
-  for owner in state.catalog.tables { text += "{owner.source}\n" }
+  for owner in state.catalog.tables { text += "{parser.as_script(owner.source)}\n" }
 
   text += "begin;\n"
   var ids = state.stored.contents().keys()
@@ -52,8 +53,8 @@ pub fn dump(state: Database) -> Text {
   }
 
   text += "commit;\n"
-  for rule in state.catalog.rules { text += "{rule.source}\n" }
-  for check in state.catalog.checks { text += "{check.source}\n" }
+  for rule in state.catalog.rules { text += "{parser.as_script(rule.source)}\n" }
+  for check in state.catalog.checks { text += "{parser.as_script(check.source)}\n" }
   text
 }
 
