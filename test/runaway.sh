@@ -12,6 +12,9 @@ insert nodes (id = 1);
 select nodes;
 END
 
+# This one makes the same keys by counting.
+sed 's/id = new.id.*/id = count(nodes) + 1);/' script > counting
+
 cat > expected <<'END'
 discarded: rule split failed on nodes 500001: the rules made more than 1000000 changes
   1. insert nodes (id = 1)
@@ -38,9 +41,9 @@ discarded: rule split failed on nodes 500001: the rules made more than 1000000 c
 END
 
 # The first run has so few rounds that it can't fill the memory, even if the limit is broken.
-for rounds in '--rounds 18' ''; do
+for arguments in 'script --rounds 18' script counting; do
   code=0
-  "$PROGRAM" run db script $rounds > out || code=$?
+  timeout 60 "$PROGRAM" run db $arguments > out || code=$?
   cmp -s expected out || { echo "the run printed $(wc -l < out) lines: $(head -3 out)"; exit 1; }
   [ "$code" = 1 ]
 done
