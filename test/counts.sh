@@ -23,3 +23,38 @@ expect_lines 'insert log (id = \([0-9]*\), job = \1)' 100000 <<'END'
 rule audit on update of jobs { insert log (id = count(log) + 1, job = new.id); }
 update jobs set state = "done";
 END
+
+# The rows that are counted may be stored, the session's own, or changed by another since it began.
+for query in 'jobs' 'jobs where state = "new"'; do
+  for other in '' 'bob: update jobs set n = 2;'; do
+    while read -r total edit; do
+      case="count($query) after $edit $other"
+      expect_lines 'insert log' 100000 <<END
+rule audit on insert, update, delete of jobs when count($query) = $total {
+  insert log (id = row.id, job = row.id);
+}
+begin; $edit $other commit or retry;
+END
+    done <<'END'
+100000 update jobs set n = 1;
+0 delete jobs;
+200000 for job in jobs { insert jobs (id = job.id + 100000, state = "new", n = 0); }
+END
+  done
+done
+
+case='many small transactions'
+awk 'BEGIN {
+  for (i = 0; i < 50000; i++) {
+    print "select jobs where id = count(jobs) - count(jobs where state = \"new\") + 1;"
+  }
+}' | expect_lines '(id = 1,' 50000
+
+case='a large transaction that counts between the commits of others'
+awk 'BEGIN {
+  print "begin; update jobs set n = 1;"
+  for (i = 1; i <= 3000; i++) {
+    printf "bob: delete jobs where id = %d; select jobs where id = count(jobs where n = 1);\n", i
+  }
+  print "rollback;"
+}' | expect_lines '(id = 100000,' 3000
