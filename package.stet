@@ -9,6 +9,7 @@ limits src/main.stet
   only src/transaction may use src/rows.Rows.find
   only src/transaction may use src/rows.Rows.find_one
   only src/transaction may use src/rows.Rows.get
+  only src/transaction may use src/rows.Rows.size_of
   only src/report, src/storage may use src/rows.Rows.contents
   only src/database may use src/transaction.Transaction.new
   only src/database may use src/transaction.Transaction.rebased

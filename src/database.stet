@@ -291,7 +291,7 @@ pub fn Database.apply(edit self, commit: Commit) {
   claim every session: Text { @has_kept(session, old self) }
 
   for write in commit.writes {
-    for _, edit work in @open { work.preserve(@stored, write.id) }
+    for _, edit work in @open { work.preserve(@stored, write.id, write.row) }
     @stored.set(write.id, write.row)
   }
 

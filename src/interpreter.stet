@@ -311,14 +311,7 @@ fn Context.ask(edit self, edit work: Transaction, question: Question) -> Value {
   }
 
   answer: Value = if question.is_count {
-    found = work.find(@stored, question.filter, @reader)
-    prove every world: Rows {
-      if work.shows(@stored, world) { found.size == count_of(question.filter, world) }
-    } by {
-      meaning.is_count(found.map(entry => entry.0), question.filter, world)
-    }
-
-    :int(found.size)
+    :int(work.count(@stored, question.filter, @reader))
   } else {
     :bool(work.exists(@stored, question.filter, @reader))
   }

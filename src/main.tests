@@ -1641,3 +1641,55 @@ test "a script does the same whichever line ends it has" (
     expect all_effects("mixed", mixed) == all_effects("plain", plain)
   })
 }
+
+test "count and exists see the snapshot and the session's own edits" with scenarios {
+  script = `
+    table jobs (id int, state text);
+    table tally (id int, total int, waiting int, busy bool);
+    begin;
+    insert jobs (id = 1, state = "new");
+    insert jobs (id = 2, state = "new");
+    insert jobs (id = 3, state = "new");
+    commit;
+    bob: begin;
+    ann: begin;
+    ann: delete jobs where id = 1;
+    ann: update jobs set state = "done" where id = 2;
+    ann: insert jobs (id = 4, state = "new");
+    ann: insert jobs (id = 5, state = "new");
+    ann: commit;
+    bob: insert tally (id = 1, total = count(jobs), waiting = count(jobs where state = "new"), busy = exists(jobs where state = "new"));
+    bob: delete jobs where id = 1;
+    bob: insert jobs (id = 4, state = "done");
+    bob: insert jobs (id = 6, state = "new");
+    bob: delete jobs where id = 6;
+    bob: update jobs set state = "done" where id = 3;
+    bob: insert tally (id = 2, total = count(jobs), waiting = count(jobs where state = "new"), busy = exists(jobs where state = "new"));
+    bob: delete jobs where id = 2;
+    bob: insert tally (id = 3, total = count(jobs), waiting = count(jobs where state = "new"), busy = exists(jobs where state = "new"));
+    bob: select tally;
+    bob: rollback;
+    insert tally (id = 4, total = count(jobs), waiting = count(jobs where state = "new"), busy = exists(jobs where state = "new"));
+    `
+
+  output = `
+    committed as #1
+      1. insert jobs (id = 1, state = "new")
+      2. insert jobs (id = 2, state = "new")
+      3. insert jobs (id = 3, state = "new")
+    ann: committed as #2
+      1. delete jobs (id = 1, state = "new")
+      2. update jobs 2: state "new" -> "done"
+      3. insert jobs (id = 4, state = "new")
+      4. insert jobs (id = 5, state = "new")
+    bob: 3 rows in tally
+      (id = 1, total = 3, waiting = 3, busy = true)
+      (id = 2, total = 3, waiting = 1, busy = true)
+      (id = 3, total = 2, waiting = 0, busy = false)
+    bob: rolled back
+    committed as #3
+      1. insert tally (id = 4, total = 4, waiting = 3, busy = true)
+    `
+
+  expect_first_run(script, 0, output)
+}

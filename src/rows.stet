@@ -3,7 +3,16 @@ import ./filters { Filter }
 import ./values { Row, RowId, TableId, Value }
 
 // The rows of a table, or those of them that have one value in one column.
-type Bucket = whole(TableId) | cell(TableId, Size, Value)
+pub type Bucket = whole(TableId) | cell(TableId, Size, Value)
+
+// Returns the bucket that holds just the rows that match, if there is one.
+pub fn exact_bucket(filter: Filter) -> Bucket? {
+  match filter.conditions {
+    [] => :whole(filter.table_id)
+    [only] if only.comparison is :equal => :cell(filter.table_id, only.column, only.value)
+    else => none
+  }
+}
 
 // The keys of the rows in each bucket.
 type Index = Map<Bucket, Set<Value>>
@@ -142,4 +151,4 @@ fn Rows.smallest_bucket(self, filter: Filter) -> Bucket {
   smallest
 }
 
-fn Rows.size_of(self, bucket: Bucket) -> Size { @index.get(bucket)?.size else 0 }
+pub fn Rows.size_of(self, bucket: Bucket) -> Size { @index.get(bucket)?.size else 0 }

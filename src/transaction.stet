@@ -4,7 +4,8 @@
 // versions of rows that others have changed since it began, and above those its own writes.
 import ./filters { Filter }
 import ./rows { Rows }
-import ./values { Change, Row, RowId, leads }
+import ./tally { Grouping, Tally, grouping_of }
+import ./values { Change, Row, RowId, TableId, leads }
 
 // Rows that stand in for those below them. An id that's covered but has no row reads as missing.
 type Layer { rows: Rows, covered: Set<RowId> }
@@ -23,11 +24,13 @@ pub type Reader = session | rule(name: Text)
 pub data Conflict { reader: Reader, filter: Filter, id: RowId }
 
 // `reads` has each question that was asked, and who asked it first. The type is unique, so that
-// nobody can ask a copy, or put an earlier one back, and so lose a read.
+// nobody can ask a copy, or put an earlier one back, and so lose a read. `tallies` has the
+// groupings that it has counted by.
 pub unique type Transaction {
   displaced: Layer,
   written: Layer,
   pub readonly reads: Map<Filter, Reader>,
+  tallies: Map<Grouping, Tally> = Map(),
 }
   // Nothing that a transaction does changes its snapshot. `preserve` claims that for itself.
   claim every method except [preserve] {
@@ -157,6 +160,31 @@ pub fn Transaction.exists(edit self, stored: Rows, filter: Filter, reader: Reade
     or stored.find_one(filter, id => not @covers(id)) is not none
 }
 
+// It only goes through the rows that match if they aren't a whole bucket.
+pub fn Transaction.count(edit self, stored: Rows, filter: Filter, reader: Reader) -> Int {
+  claim @reads.has(filter)
+
+  bucket = rows.exact_bucket(filter) else return @find(stored, filter, reader).size
+  @note_read(filter, reader)
+  grouping = grouping_of(bucket)
+  if not @tallies.has(grouping) { @tallies[grouping] = @tally_by(stored, grouping) }
+  stored.size_of(bucket) + @tallies[grouping].surplus(bucket)
+}
+
+fn Transaction.tally_by(self, stored: Rows, grouping: Grouping) -> Tally {
+  var counted = Tally.new(grouping)
+  for id in @covered_in(grouping.table_id) {
+    counted.shift(id, stored.get(id), @current(stored, id))
+  }
+
+  counted
+}
+
+fn Transaction.covered_in(self, table_id: TableId) -> List<RowId> {
+  own = @written.covered.filter(id => id.table_id == table_id)
+  own.union(@displaced.covered.filter(id => id.table_id == table_id)).into_list()
+}
+
 fn Transaction.covers(self, id: RowId) -> Bool {
   @written.covered.has(id) or @displaced.covered.has(id)
 }
@@ -173,6 +201,7 @@ pub fn Transaction.write(edit self, stored: Rows, id: RowId, row: Row?, writer: 
   @note_read(Filter.by_key(id), writer)
   change = Change { id, before: @current(stored, id), after: row }
   @written.set(id, row)
+  for _, edit counted in @tallies { counted.shift(id, change.before, row) }
   change
 }
 
@@ -180,14 +209,15 @@ pub fn Transaction.note_read(edit self, filter: Filter, reader: Reader) {
   if not @reads.has(filter) { @reads[filter] = reader }
 }
 
-// Keeps the snapshot as it is. Call this before another commit changes a stored row.
-pub fn Transaction.preserve(edit self, stored: Rows, id: RowId) {
+// Keeps the snapshot as it is. Call this before another commit changes a stored row to `row`.
+pub fn Transaction.preserve(edit self, stored: Rows, id: RowId, row: Row?) {
   claim @has_preserved(id)
   claim every other: RowId {
     @snapshot(stored, other) == (old self).snapshot(stored, other)
   }
 
   if not @displaced.covered.has(id) { @displaced.set(id, stored.get(id)) }
+  for _, edit counted in @tallies { counted.shift(id, row, stored.get(id)) }
 }
 
 // Gives up the snapshot, and so shows the stored rows as they would be with the writes.

@@ -1,4 +1,6 @@
-import ./samples { Search, Write, id_of, row_of, with_value }
+import random
+import ./filters { Comparison }
+import ./samples { Bit, Search, Write, id_of, row_of, with_value }
 
 type Step = mine(Write) | theirs(Write)
 
@@ -12,7 +14,7 @@ fn Transaction.put(edit self, stored: Rows, id: RowId, row: Row?) {
 
 // Stores a row as another transaction's commit would.
 fn Transaction.miss(edit self, edit stored: Rows, id: RowId, row: Row?) {
-  @preserve(stored, id)
+  @preserve(stored, id, row)
   stored.set(id, row)
 }
 
@@ -42,6 +44,7 @@ test "a transaction acts like a full copy of the data" (
     expect transaction.find(stored, filter, :session).map(found => found.0)
       == matching.sorted_by(id => "{id.key}")
     expect transaction.exists(stored, filter, :session) == not matching.is_empty()
+    expect transaction.count(stored, filter, :session) == matching.size
   }
 
   for change in transaction.net_changes(stored) {
@@ -54,6 +57,36 @@ test "a transaction acts like a full copy of the data" (
   }
 
   expect snapshot == plain
+}
+
+test "a count is right whenever it's first asked, and whatever else is counted" {
+  var rng = random.new(each(0..20)), stored = Rows.new(), plain = Map<RowId, Row>()
+  var transaction = Transaction.new()
+  for _ in 0..500 {
+    write = Write {
+      table_id: rng.below(2),
+      key: rng.below(3),
+      value: if rng.below(4) == 0 { none } else { rng.below(3) },
+    }
+
+    match rng.below(20) {
+      0 => {
+        transaction = Transaction.new()
+        plain = copy stored.contents()
+      }
+      1..=6 => {
+        transaction.put(stored, write.id(), write.row())
+        put(edit plain, write)
+      }
+      7..=12 => transaction.miss(edit stored, write.id(), write.row())
+      else => {
+        conditions = List.filled(rng.below(2), (Bit(rng.below(2)), Comparison.equal, write.key))
+        filter = Search { table_id: write.table_id, conditions }.filter()
+        expect transaction.count(stored, filter, :session)
+          == plain.count((id, row) => filter.matches(id, row))
+      }
+    }
+  }
 }
 
 test "edits reduce to net changes" {

@@ -25,15 +25,16 @@ update jobs set state = "done";
 END
 
 # The rows that are counted may be stored, the session's own, or changed by another since it began.
+# Log 0 keeps the rule out of Bob's commit.
 for query in 'jobs' 'jobs where state = "new"'; do
   for other in '' 'bob: update jobs set n = 2;'; do
     while read -r total edit; do
       case="count($query) after $edit $other"
-      expect_lines 'insert log' 100000 <<END
-rule audit on insert, update, delete of jobs when count($query) = $total {
+      expect_lines 'audit, because' 100000 <<END
+rule audit on insert, update, delete of jobs when exists(log where id = 0) and count($query) = $total {
   insert log (id = row.id, job = row.id);
 }
-begin; $edit $other commit or retry;
+begin; insert log (id = 0, job = 0); $edit $other commit or retry;
 END
     done <<'END'
 100000 update jobs set n = 1;
