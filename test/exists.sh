@@ -1,0 +1,40 @@
+#!/bin/sh
+# Makes bulk edits whose rule asks whether any rows are left. Each run takes a second or two, but
+# would take minutes if each firing looked at the same rows again.
+set -eu
+
+# Runs the script on standard input on a copy of the database $1. A rule must fire $2 times.
+expect_firings() {
+  rm -rf db
+  cp -R "$1" db
+  timeout 30 "$PROGRAM" run db > out || { echo "$case: failed or too slow"; exit 1; }
+  found=$(grep -c 'because of' out || true)
+  [ "$found" = "$2" ] || { echo "$case: expected $2 firings, but got $found"; exit 1; }
+}
+
+awk 'BEGIN {
+  print "table jobs (id int, state text); table log (id int); begin;"
+  for (i = 1; i <= 100000; i++) printf "insert jobs (id = %d, state = \"new\");\n", i
+  print "commit;"
+}' | "$PROGRAM" run jobs > out
+
+case='finishing every job'
+expect_firings jobs 100000 <<'END'
+rule idle on update of jobs when not exists(jobs where state = "new") { insert log (id = new.id); }
+update jobs set state = "done";
+END
+
+awk 'BEGIN {
+  print "table releases (id int, theme int, supported bool, n int); table log (id int); begin;"
+  for (i = 1; i <= 100000; i++) {
+    printf "insert releases (id = %d, theme = 1, supported = true, n = 0);\n", i
+  }
+  print "commit;"
+}' | "$PROGRAM" run releases > out
+
+is_gone='not exists(releases where theme = old.theme and supported = true)'
+case='deleting every release'
+expect_firings releases 100000 <<END
+rule hide on delete of releases when $is_gone { insert log (id = old.id); }
+delete releases where theme = 1;
+END
