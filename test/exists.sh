@@ -38,3 +38,30 @@ expect_firings releases 100000 <<END
 rule hide on delete of releases when $is_gone { insert log (id = old.id); }
 delete releases where theme = 1;
 END
+
+# Theme 1 gains 50,000 unsupported releases, and theme 2 as many supported ones. So each clause goes
+# on matching many rows, even when none matches both.
+"$PROGRAM" run releases > out <<END
+for each in releases where id <= 50000 {
+  insert releases (id = each.id + 100000, theme = 1, supported = false, n = 0);
+  insert releases (id = each.id + 150000, theme = 2, supported = true, n = 0);
+}
+rule hide on update, delete of releases when exists(log where id = 0) and $is_gone {
+  insert log (id = old.id);
+}
+END
+
+# The rows in the way may be stored, the session's own, or changed by another since it began.
+# Log 0 keeps the rule out of Bob's commit.
+for other in '' 'bob: update releases set n = 1 where id <= 100000;'; do
+  while read -r firings edit; do
+    case="$edit $other"
+    echo "begin; insert log (id = 0); $edit $other commit or retry;" |
+      expect_firings releases "$firings"
+  done <<'END'
+100000 delete releases where theme = 1 and supported = true;
+0 delete releases where id < 100000;
+100000 update releases set supported = false where id <= 100000;
+150000 update releases set supported = theme = 2, n = 2;
+END
+done
