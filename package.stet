@@ -10,6 +10,9 @@ limits src/main.stet
   only src/transaction may use src/rows.Rows.find_one
   only src/transaction may use src/rows.Rows.get
   only src/transaction may use src/rows.Rows.size_of
+  only src/transaction may use src/bookmarks.Bookmarks.has_match
+  only src/bookmarks may use src/rows.Rows.start_of
+  only src/bookmarks may use src/rows.Rows.find_from
   only src/report, src/storage may use src/rows.Rows.contents
   only src/database may use src/transaction.Transaction.new
   only src/database may use src/transaction.Transaction.rebased

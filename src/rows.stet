@@ -120,16 +120,36 @@ pub fn Rows.find(self, filter: Filter) -> List<RowId> {
   found
 }
 
-// Returns the id of any one row that matches and is wanted, without looking for the others.
-pub fn Rows.find_one(self, filter: Filter, is_wanted: fn(RowId) -> Bool) -> RowId? {
-  claim if result is some(id) { filter.selects(id, @get(id)) and is_wanted(id) }
+// Returns the id of any one row that matches, without looking for the others.
+pub fn Rows.find_one(self, filter: Filter) -> RowId? {
+  claim if result is some(id) { filter.selects(id, @get(id)) }
   claim if result is none {
-    every id: RowId { not (filter.selects(id, @get(id)) and is_wanted(id)) }
+    every id: RowId { not filter.selects(id, @get(id)) }
   }
 
-  for key in try @index.get(@smallest_bucket(filter)) {
-    id = RowId { table_id: filter.table_id, key }
+  var bookmark = @start_of(filter)
+  @find_from(edit bookmark, filter, _ => true)
+}
+
+// A search goes through one bucket, and has passed `position` of its rows.
+pub data Bookmark { bucket: Bucket, position: Size }
+
+pub fn Rows.start_of(self, filter: Filter) -> Bookmark {
+  Bookmark { bucket: @smallest_bucket(filter), position: 0 }
+}
+
+// Moves the bookmark on until it's at a row that matches and is wanted, and returns that row's id.
+pub fn Rows.find_from(
+  self,
+  edit bookmark: Bookmark,
+  filter: Filter,
+  is_wanted: fn(RowId) -> Bool,
+) -> RowId? {
+  keys = try @index.get(bookmark.bucket)
+  while bookmark.position < keys.size {
+    id = RowId { table_id: filter.table_id, key: keys.key_at(bookmark.position) }
     if is_wanted(id) and filter.matches(id, @by_id[id]) { return id }
+    bookmark.position += 1
   }
 
   none

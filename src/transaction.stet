@@ -2,6 +2,7 @@
 //
 // Taking a snapshot copies nothing. A transaction reads the stored rows through two layers: the old
 // versions of rows that others have changed since it began, and above those its own writes.
+import ./bookmarks { Bookmarks }
 import ./filters { Filter }
 import ./rows { Rows }
 import ./tally { Grouping, Tally, grouping_of }
@@ -18,6 +19,14 @@ fn Layer.set(edit self, id: RowId, take row: Row?) {
   @rows.set(id, row)
 }
 
+// How far `exists` has got in each layer, and in the stored rows. A row that's covered stays so,
+// and needn't be looked at again.
+data Searches {
+  written: Bookmarks = Bookmarks.new(),
+  displaced: Bookmarks = Bookmarks.new(),
+  stored: Bookmarks = Bookmarks.new(),
+}
+
 pub type Reader = session | rule(name: Text)
 
 // Another commit has changed the row `id`, which matched `filter` before that or does now.
@@ -31,6 +40,7 @@ pub unique type Transaction {
   written: Layer,
   pub readonly reads: Map<Filter, Reader>,
   tallies: Map<Grouping, Tally> = Map(),
+  searches: Searches = Searches {},
 }
   // Nothing that a transaction does changes its snapshot. `preserve` claims that for itself.
   claim every method except [preserve] {
@@ -155,9 +165,13 @@ pub fn Transaction.exists(edit self, stored: Rows, filter: Filter, reader: Reade
   claim result == any id: RowId { filter.selects(id, @view(stored, id)) }
 
   @note_read(filter, reader)
-  @written.rows.find_one(filter, _ => true) is not none
-    or @displaced.rows.find_one(filter, id => not @written.covered.has(id)) is not none
-    or stored.find_one(filter, id => not @covers(id)) is not none
+  @searches.written.has_match(@written.rows, filter, _ => true)
+    or @searches.displaced.has_match(@displaced.rows, filter, id => not @written.covered.has(id))
+    or @searches.stored.has_match(
+      stored,
+      filter,
+      id => not (@written.covered.has(id) or @displaced.covered.has(id)),
+    )
 }
 
 // It only goes through the rows that match if they aren't a whole bucket.
@@ -201,6 +215,7 @@ pub fn Transaction.write(edit self, stored: Rows, id: RowId, row: Row?, writer: 
   @note_read(Filter.by_key(id), writer)
   change = Change { id, before: @current(stored, id), after: row }
   @written.set(id, row)
+  @searches.written.forget(id.table_id)
   for _, edit counted in @tallies { counted.shift(id, change.before, row) }
   change
 }
@@ -216,7 +231,12 @@ pub fn Transaction.preserve(edit self, stored: Rows, id: RowId, row: Row?) {
     @snapshot(stored, other) == (old self).snapshot(stored, other)
   }
 
-  if not @displaced.covered.has(id) { @displaced.set(id, stored.get(id)) }
+  if not @displaced.covered.has(id) {
+    @displaced.set(id, stored.get(id))
+    @searches.displaced.forget(id.table_id)
+  }
+
+  @searches.stored.forget(id.table_id)
   for _, edit counted in @tallies { counted.shift(id, row, stored.get(id)) }
 }
 
@@ -280,7 +300,7 @@ pub fn Transaction.find_conflict(self, stored: Rows) -> Conflict? {
 
   (were, are) = @changed_rows(stored)
   for filter, reader in @reads {
-    changed = were.find_one(filter, _ => true) else are.find_one(filter, _ => true)
+    changed = were.find_one(filter) else are.find_one(filter)
     if changed is some(id) { return Conflict { reader, filter, id } }
   }
 

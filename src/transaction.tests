@@ -1,5 +1,5 @@
 import random
-import ./filters { Comparison }
+import ./filters { Comparison, Condition }
 import ./samples { Bit, Search, Write, id_of, row_of, with_value }
 
 type Step = mine(Write) | theirs(Write)
@@ -86,6 +86,36 @@ test "a count is right whenever it's first asked, and whatever else is counted" 
           == plain.count((id, row) => filter.matches(id, row))
       }
     }
+  }
+}
+
+// A row of three columns, or none. Few rows have a 1 in both of the last two.
+fn random_row(edit rng: random.Rng, key: Int) -> Row? {
+  if rng.below(8) == 0 { return none }
+  first = rng.below(2)
+  Frozen.of([:int(key), :int(first), :int(if rng.below(30) == 0 { 1 } else { 1 - first })])
+}
+
+// Each layer gets enough rows that its searches are remembered.
+test "exists is right however the rows have changed since it was last asked" {
+  var rng = random.new(each(0..20)), stored = Rows.new()
+  for key in 0..80 { stored.set(id_of(key), random_row(edit rng, key)) }
+
+  var transaction = Transaction.new(), plain = copy stored.contents()
+  conditions = [1, 2].map(column => Condition { column, comparison: :equal, value: :int(1) })
+  filter = Filter { table_id: 0, conditions }
+  for _ in 0..300 {
+    key = rng.below(80)
+    (id, row) = (id_of(key), random_row(edit rng, key))
+    if rng.below(2) == 0 {
+      transaction.miss(edit stored, id, row)
+    } else {
+      transaction.put(stored, id, row)
+      if row is some(cells) { plain[id] = cells } else { plain.swap_remove(id) }
+    }
+
+    expect transaction.exists(stored, filter, :session)
+      == plain.any((other, cells) => filter.matches(other, cells))
   }
 }
 
