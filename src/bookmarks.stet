@@ -8,6 +8,13 @@ const min_rows_passed = 8
 
 pub type Bookmarks { by_table: Map<TableId, Map<Filter, Bookmark>> = Map() }
 
+// The row matches, but a search for the filter would start past it.
+pub spec fn Bookmarks.skips(self, searched: Rows, filter: Filter, id: RowId) -> Bool {
+  filter.selects(id, searched.get(id))
+    and @by_table.get(filter.table_id)?.get(filter) is some(bookmark)
+    and not searched.lies_ahead(bookmark, id)
+}
+
 pub fn Bookmarks.new() -> Bookmarks { Bookmarks {} }
 
 // Returns whether any row matches and is wanted. A row that wasn't wanted must never be wanted
@@ -18,6 +25,20 @@ pub fn Bookmarks.has_match(
   filter: Filter,
   is_wanted: fn(RowId) -> Bool,
 ) -> Bool {
+  claim if result {
+    any id: RowId { filter.selects(id, searched.get(id)) and is_wanted(id) }
+  }
+
+  claim every id: RowId {
+    if filter.selects(id, searched.get(id)) and is_wanted(id) {
+      result or (old self).skips(searched, filter, id)
+    }
+  }
+
+  claim every other: Filter, id: RowId {
+    if @skips(searched, other, id) and is_wanted(id) { (old self).skips(searched, other, id) }
+  }
+
   var bookmark = copy @by_table.get(filter.table_id)?.get(filter) else searched.start_of(filter)
   found = searched.find_from(edit bookmark, filter, is_wanted)
   if bookmark.position >= min_rows_passed {
@@ -29,6 +50,11 @@ pub fn Bookmarks.has_match(
 
 // Call this whenever one of the table's rows changes, since that can move the others.
 pub fn Bookmarks.forget(edit self, table_id: TableId) {
+  claim every searched: Rows, filter: Filter, id: RowId {
+    @skips(searched, filter, id)
+      == (id.table_id != table_id and (old self).skips(searched, filter, id))
+  }
+
   // Every commit calls this for every open transaction, and few of those have any bookmarks.
   if not @by_table.is_empty() { @by_table.swap_remove(table_id) }
 }

@@ -41,6 +41,8 @@ pub fn perform(
   take variables: List<Row> = [],
   allowance: Allowance? = none,
 ) -> List<Change> {
+  proved require work.tracks(stored)
+  claim work.tracks(stored)
   claim work.continues(old work)
   claim if succeeds {
     every id: RowId {
@@ -58,6 +60,8 @@ pub fn perform(
 }
 
 pub fn select(edit work: Transaction, stored: Rows, query: Query) -> List<Row> {
+  proved require work.tracks(stored)
+  claim work.tracks(stored)
   claim work.has_only_read_since(old work)
   claim if succeeds { has_asked(work, query) }
 
@@ -72,6 +76,8 @@ pub fn failing_rows(
   condition: Expression,
   candidates: Map<RowId, Row>,
 ) -> List<(RowId, Row)> {
+  proved require work.tracks(stored)
+  claim work.tracks(stored)
   claim work.has_only_read_since(old work)
   claim result.all_distinct(entry => entry.0)
   claim every world: Rows, id: RowId, row: Row {
@@ -140,9 +146,11 @@ spec fn Context.has_only_asked(
   earlier: Context,
   earlier_work: Transaction,
 ) -> Bool {
-  identical(self, Context { ..earlier, answers: @answers }) and every world: Rows {
-    if earlier.sees(earlier_work, world) { @sees(work, world) }
-  }
+  identical(self, Context { ..earlier, answers: @answers })
+    and work.tracks(@stored)
+    and every world: Rows {
+      if earlier.sees(earlier_work, world) { @sees(work, world) }
+    }
 }
 
 spec fn Context.is_over_limit(self) -> Bool {
@@ -163,6 +171,7 @@ spec fn Context.has_recorded(
 ) -> Bool {
   identical(@stored, earlier.stored)
     and work.continues(earlier_work)
+    and work.tracks(@stored)
     and every id: RowId, start: Row? {
       if leads(earlier.effects, id, start, earlier_work.view(@stored, id)) {
         leads(@effects, id, start, work.view(@stored, id))
@@ -171,6 +180,7 @@ spec fn Context.has_recorded(
 }
 
 fn Context.perform_all(edit self, edit work: Transaction, actions: [Action]) {
+  proved require work.tracks(@stored)
   claim @has_recorded(work, old self, old work)
   claim if succeeds { @has_kept_to_limit(old self) }
 
@@ -178,6 +188,7 @@ fn Context.perform_all(edit self, edit work: Transaction, actions: [Action]) {
 }
 
 fn Context.perform(edit self, edit work: Transaction, action: Action) {
+  proved require work.tracks(@stored)
   claim @has_recorded(work, old self, old work)
   claim if succeeds { @has_kept_to_limit(old self) }
   claim if succeeds and action is :update(query, _) | :delete(query) | :for_each(query, _) {
@@ -207,6 +218,7 @@ fn Context.perform(edit self, edit work: Transaction, action: Action) {
 
 // Every new row is worked out before any is written, so the order of the keys doesn't matter.
 fn Context.update(edit self, edit work: Transaction, query: Query, assignments: [Assignment]) {
+  proved require work.tracks(@stored)
   claim @has_recorded(work, old self, old work)
   claim if succeeds { @has_kept_to_limit(old self) }
   claim if succeeds { has_asked(work, query) }
@@ -227,6 +239,7 @@ fn Context.update(edit self, edit work: Transaction, query: Query, assignments: 
 }
 
 fn Context.write(edit self, edit work: Transaction, id: RowId, row: Row?) {
+  proved require work.tracks(@stored)
   claim @has_recorded(work, old self, old work)
   claim if succeeds { @has_kept_to_limit(old self) }
   claim fails == (row != (old work).view(@stored, id) and @is_over_limit())
@@ -240,6 +253,7 @@ fn Context.write(edit self, edit work: Transaction, id: RowId, row: Row?) {
 }
 
 fn Context.find(edit self, edit work: Transaction, query: Query) -> List<(RowId, Row)> {
+  proved require work.tracks(@stored)
   claim work.has_only_read_since(old work) and @has_only_asked(work, old self, old work)
   claim if succeeds { has_asked(work, query) }
 
@@ -248,6 +262,7 @@ fn Context.find(edit self, edit work: Transaction, query: Query) -> List<(RowId,
 }
 
 fn Context.filter_for(edit self, edit work: Transaction, query: Query) -> Filter {
+  proved require work.tracks(@stored)
   claim work.has_only_read_since(old work) and @has_only_asked(work, old self, old work)
   claim every world: Rows {
     if (old self).sees(old work, world) {
@@ -270,6 +285,7 @@ fn Context.filter_for(edit self, edit work: Transaction, query: Query) -> Filter
 }
 
 fn Context.evaluate(edit self, edit work: Transaction, expression: Expression) -> Value {
+  proved require work.tracks(@stored)
   claim work.has_only_read_since(old work) and @has_only_asked(work, old self, old work)
   claim every world: Rows {
     if (old self).sees(old work, world) {
@@ -299,6 +315,7 @@ fn Context.evaluate(edit self, edit work: Transaction, expression: Expression) -
 }
 
 fn Context.ask(edit self, edit work: Transaction, question: Question) -> Value {
+  proved require work.tracks(@stored)
   claim work.has_only_read_since(old work) and @has_only_asked(work, old self, old work)
   claim work.reads.has(question.filter)
   claim every world: Rows {
@@ -321,6 +338,7 @@ fn Context.ask(edit self, edit work: Transaction, question: Question) -> Value {
 }
 
 fn Context.is_true(edit self, edit work: Transaction, condition: Expression) -> Bool {
+  proved require work.tracks(@stored)
   claim work.has_only_read_since(old work) and @has_only_asked(work, old self, old work)
   claim every world: Rows {
     if (old self).sees(old work, world) {
@@ -334,6 +352,7 @@ fn Context.is_true(edit self, edit work: Transaction, condition: Expression) -> 
 }
 
 fn Context.join(edit self, edit work: Transaction, parts: [Expression], decisive: Bool) -> Bool {
+  proved require work.tracks(@stored)
   claim work.has_only_read_since(old work) and @has_only_asked(work, old self, old work)
   claim every world: Rows {
     if (old self).sees(old work, world) {
@@ -350,6 +369,7 @@ fn Context.join(edit self, edit work: Transaction, parts: [Expression], decisive
 }
 
 fn Context.add_up(edit self, edit work: Transaction, terms: [Term]) -> Int {
+  proved require work.tracks(@stored)
   claim work.has_only_read_since(old work) and @has_only_asked(work, old self, old work)
   claim every world: Rows {
     if (old self).sees(old work, world) {

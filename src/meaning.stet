@@ -79,8 +79,7 @@ pub proof fn is_count(ids: [RowId], filter: Filter, world: Rows) {
   require every id: RowId { ids.has(id) == filter.selects(id, world.get(id)) }
   claim ids.size == count_of(filter, world)
 
-  pigeonhole(ids, id => id, matching(filter, world))
-  pigeonhole(matching(filter, world), id => id, ids)
+  values.same_size(ids, matching(filter, world))
 }
 
 // `other` passes each of the query's clauses that compare it with a column of `row`.

@@ -5,8 +5,22 @@ import ./values { Row, RowId, TableId, Value }
 // The rows of a table, or those of them that have one value in one column.
 pub type Bucket = whole(TableId) | cell(TableId, Size, Value)
 
+pub spec fn Bucket.table_id(self) -> TableId {
+  match self {
+    :whole(table_id) | :cell(table_id, _, _) => table_id
+  }
+}
+
+pub spec fn Bucket.holds(self, id: RowId, row: Row?) -> Bool {
+  row is some(cells) and belongs(id, cells, self)
+}
+
 // Returns the bucket that holds just the rows that match, if there is one.
 pub fn exact_bucket(filter: Filter) -> Bucket? {
+  claim if result is some(bucket) {
+    every id: RowId, row: Row? { bucket.holds(id, row) == filter.selects(id, row) }
+  }
+
   match filter.conditions {
     [] => :whole(filter.table_id)
     [only] if only.comparison is :equal => :cell(filter.table_id, only.column, only.value)
@@ -24,6 +38,13 @@ pub type Rows { by_id: Map<RowId, Row> = Map(), index: Index = Map() }
   claim every id, row in @by_id {
     every bucket: Bucket {
       if belongs(id, row, bucket) { lists(@index, bucket, id.key) }
+    }
+  }
+
+  // A bucket has no other keys.
+  claim every id: RowId, bucket: Bucket {
+    if id.table_id == bucket.table_id() and lists(@index, bucket, id.key) {
+      bucket.holds(id, @by_id.get(id))
     }
   }
 
@@ -54,11 +75,20 @@ pub fn Rows.get(self, id: RowId) -> read Row? {
 // This is a method and not a public field, so that package.stet can limit who reads it.
 pub fn Rows.contents(self) -> read Map<RowId, Row> { @by_id }
 
+// That row is the only change since `earlier`, and every other table's rows keep their order.
+pub spec fn Rows.has_only_set(self, id: RowId, row: Row?, earlier: Rows) -> Bool {
+  @get(id) == row
+    and every other: RowId { other == id or @get(other) == earlier.get(other) }
+    and every bookmark: Bookmark, other: RowId {
+      other.table_id == id.table_id
+        or @lies_ahead(bookmark, other) == earlier.lies_ahead(bookmark, other)
+    }
+}
+
 // Inserts or replaces the row, or deletes it if it's none.
 pub fn Rows.set(edit self, id: RowId, take row: Row?) {
   require row is not some(cells) or cells.first() == id.key
-  claim @get(id) == old row
-  claim every other: RowId { other == id or @get(other) == (old self).get(other) }
+  claim @has_only_set(id, old row, old self)
 
   if @by_id.swap_remove(id) is some(replaced) {
     unlist(edit @index, buckets_of(id, replaced), id.key)
@@ -69,20 +99,27 @@ pub fn Rows.set(edit self, id: RowId, take row: Row?) {
   @by_id[id] = added
 }
 
+spec fn has_only_changed(buckets: [Bucket], before: Index, after: Index) -> Bool {
+  every bucket: Bucket {
+    buckets.has(bucket) or identical(after.get(bucket), before.get(bucket))
+  }
+}
+
 fn list(edit index: Index, buckets: [Bucket], key: Value) {
-  claim every bucket in buckets { lists(index, bucket, key) }
+  claim has_only_changed(buckets, old index, index)
   claim every bucket: Bucket, other: Value {
-    if lists(old index, bucket, other) { lists(index, bucket, other) }
+    lists(index, bucket, other)
+      == (lists(old index, bucket, other) or (other == key and buckets.has(bucket)))
   }
 
   for bucket in buckets { index.get_or_insert(bucket, Set()).add(key) }
 }
 
 fn unlist(edit index: Index, buckets: [Bucket], key: Value) {
+  claim has_only_changed(buckets, old index, index)
   claim every bucket: Bucket, other: Value {
-    if lists(old index, bucket, other) and not (other == key and buckets.has(bucket)) {
-      lists(index, bucket, other)
-    }
+    lists(index, bucket, other)
+      == (lists(old index, bucket, other) and not (other == key and buckets.has(bucket)))
   }
 
   for bucket in buckets {
@@ -134,7 +171,18 @@ pub fn Rows.find_one(self, filter: Filter) -> RowId? {
 // A search goes through one bucket, and has passed `position` of its rows.
 pub data Bookmark { bucket: Bucket, position: Size }
 
+pub spec fn Rows.lies_ahead(self, bookmark: Bookmark, id: RowId) -> Bool {
+  id.table_id == bookmark.bucket.table_id()
+    and @index.get(bookmark.bucket) is some(keys)
+    and keys.position(id.key) is some(position)
+    and position >= bookmark.position
+}
+
 pub fn Rows.start_of(self, filter: Filter) -> Bookmark {
+  claim every id: RowId {
+    if filter.selects(id, @get(id)) { @lies_ahead(result, id) }
+  }
+
   Bookmark { bucket: @smallest_bucket(filter), position: 0 }
 }
 
@@ -145,6 +193,13 @@ pub fn Rows.find_from(
   filter: Filter,
   is_wanted: fn(RowId) -> Bool,
 ) -> RowId? {
+  claim if result is some(id) { filter.selects(id, @get(id)) and is_wanted(id) }
+  claim every id: RowId {
+    if filter.selects(id, @get(id)) and is_wanted(id) and @lies_ahead(old bookmark, id) {
+      result is not none and @lies_ahead(bookmark, id)
+    }
+  }
+
   keys = try @index.get(bookmark.bucket)
   while bookmark.position < keys.size {
     id = RowId { table_id: filter.table_id, key: keys.key_at(bookmark.position) }
@@ -171,4 +226,26 @@ fn Rows.smallest_bucket(self, filter: Filter) -> Bucket {
   smallest
 }
 
-pub fn Rows.size_of(self, bucket: Bucket) -> Size { @index.get(bucket)?.size else 0 }
+pub spec fn Rows.members(self, bucket: Bucket) -> [RowId] {
+  opaque
+
+  claim result.all_distinct(id => id)
+  claim every id: RowId { result.has(id) == bucket.holds(id, @get(id)) }
+
+  @by_id.keys().filter(id => bucket.holds(id, @get(id)))
+}
+
+pub fn Rows.size_of(self, bucket: Bucket) -> Size {
+  claim result == @members(bucket).size
+
+  keys = @index.get(bucket) else {
+    proof values.same_size([], @members(bucket))
+    return 0
+  }
+
+  proof values.same_size(
+    keys.keys().map(key => RowId { table_id: bucket.table_id(), key }),
+    @members(bucket),
+  )
+  keys.size
+}

@@ -13,6 +13,10 @@ pub fn grouping_of(bucket: Bucket) -> Grouping {
 }
 
 fn Grouping.bucket_for(self, id: RowId, row: Row?) -> Bucket? {
+  claim every bucket: Bucket {
+    (result == bucket) == (grouping_of(bucket) == self and bucket.holds(id, row))
+  }
+
   if id.table_id != @table_id { return none }
   cells = try row
   column = @column else return :whole(@table_id)
@@ -28,6 +32,14 @@ pub fn Tally.surplus(self, bucket: Bucket) -> Int { @by_bucket.get(bucket) else 
 
 // Counts one version of a row out, and another in.
 pub fn Tally.shift(edit self, id: RowId, from: Row?, to: Row?) {
+  claim @grouping == old @grouping
+  claim every bucket: Bucket {
+    if grouping_of(bucket) == @grouping {
+      @surplus(bucket)
+        == (old self).surplus(bucket) - Int(bucket.holds(id, from)) + Int(bucket.holds(id, to))
+    }
+  }
+
   if @grouping.bucket_for(id, from) is some(bucket) { @by_bucket.get_or_insert(bucket, 0) -= 1 }
   if @grouping.bucket_for(id, to) is some(bucket) { @by_bucket.get_or_insert(bucket, 0) += 1 }
 }

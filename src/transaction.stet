@@ -4,7 +4,8 @@
 // versions of rows that others have changed since it began, and above those its own writes.
 import ./bookmarks { Bookmarks }
 import ./filters { Filter }
-import ./rows { Rows }
+import ./meaning { count_of }
+import ./rows { Bucket, Rows }
 import ./tally { Grouping, Tally, grouping_of }
 import ./values { Change, Row, RowId, TableId, leads }
 
@@ -110,7 +111,55 @@ pub spec fn Transaction.is_up_to_date(self, stored: Rows) -> Bool {
   }
 }
 
+// The bucket's rows as they show through the layer, given those below it.
+spec fn Layer.members(self, bucket: Bucket, below: [RowId]) -> [RowId] {
+  opaque
+
+  claim if below.all_distinct(id => id) { result.all_distinct(id => id) }
+  claim every id: RowId {
+    result.has(id) == if @covered.has(id) { bucket.holds(id, @rows.get(id)) } else { below.has(id) }
+  }
+
+  @rows.members(bucket) + below.filter(id => not @covered.has(id))
+}
+
+spec fn Transaction.members(self, stored: Rows, bucket: Bucket) -> [RowId] {
+  claim result.all_distinct(id => id)
+  claim every id: RowId { result.has(id) == bucket.holds(id, @view(stored, id)) }
+
+  @written.members(bucket, @displaced.members(bucket, stored.members(bucket)))
+}
+
+spec fn Transaction.surplus(self, stored: Rows, bucket: Bucket) -> Int {
+  @members(stored, bucket).size - stored.members(bucket).size
+}
+
+spec fn Transaction.has_true_tallies(self, stored: Rows) -> Bool {
+  every bucket: Bucket {
+    if @tallies.get(grouping_of(bucket)) is some(counted) {
+      counted.grouping == grouping_of(bucket)
+        and counted.surplus(bucket) == @surplus(stored, bucket)
+    }
+  }
+}
+
+spec fn Transaction.only_skips_covered(self, stored: Rows) -> Bool {
+  every filter: Filter, id: RowId {
+    not @searches.written.skips(@written.rows, filter, id)
+      and (@written.covered.has(id) or not @searches.displaced.skips(@displaced.rows, filter, id))
+      and (@covers(id) or not @searches.stored.skips(stored, filter, id))
+  }
+}
+
+// What it remembers to speed up `count` and `exists` is true of these stored rows.
+pub spec fn Transaction.tracks(self, stored: Rows) -> Bool {
+  opaque
+
+  @has_true_tallies(stored) and @only_skips_covered(stored)
+}
+
 pub fn Transaction.new() -> Transaction {
+  claim every stored: Rows { result.tracks(stored) }
   claim every stored: Rows, id: RowId {
     result.snapshot(stored, id) == stored.get(id) and result.view(stored, id) == stored.get(id)
   }
@@ -138,6 +187,7 @@ pub fn Transaction.find(
   reader: Reader,
 ) -> List<(RowId, Row)> {
   claim @reads.has(filter)
+  claim if (old self).tracks(stored) { @tracks(stored) }
   claim result.all_distinct(entry => entry.0)
   claim every entry in result {
     @view(stored, entry.0) == entry.1 and filter.matches(entry.0, entry.1)
@@ -161,7 +211,8 @@ pub fn Transaction.find(
 }
 
 pub fn Transaction.exists(edit self, stored: Rows, filter: Filter, reader: Reader) -> Bool {
-  claim @reads.has(filter)
+  proved require @tracks(stored)
+  claim @reads.has(filter) and @tracks(stored)
   claim result == any id: RowId { filter.selects(id, @view(stored, id)) }
 
   @note_read(filter, reader)
@@ -176,9 +227,29 @@ pub fn Transaction.exists(edit self, stored: Rows, filter: Filter, reader: Reade
 
 // It only goes through the rows that match if they aren't a whole bucket.
 pub fn Transaction.count(edit self, stored: Rows, filter: Filter, reader: Reader) -> Int {
-  claim @reads.has(filter)
+  proved require @tracks(stored)
+  claim @reads.has(filter) and @tracks(stored)
+  claim every world: Rows {
+    if @shows(stored, world) { result == count_of(filter, world) }
+  }
 
-  bucket = rows.exact_bucket(filter) else return @find(stored, filter, reader).size
+  bucket = rows.exact_bucket(filter) else {
+    found = @find(stored, filter, reader)
+    prove every world: Rows {
+      if @shows(stored, world) { found.size == count_of(filter, world) }
+    } by {
+      meaning.is_count(found.map(entry => entry.0), filter, world)
+    }
+
+    return found.size
+  }
+
+  prove every world: Rows {
+    if @shows(stored, world) { @members(stored, bucket).size == count_of(filter, world) }
+  } by {
+    meaning.is_count(@members(stored, bucket), filter, world)
+  }
+
   @note_read(filter, reader)
   grouping = grouping_of(bucket)
   if not @tallies.has(grouping) { @tallies[grouping] = @tally_by(stored, grouping) }
@@ -186,15 +257,39 @@ pub fn Transaction.count(edit self, stored: Rows, filter: Filter, reader: Reader
 }
 
 fn Transaction.tally_by(self, stored: Rows, grouping: Grouping) -> Tally {
+  claim result.grouping == grouping
+  claim every bucket: Bucket {
+    if grouping_of(bucket) == grouping { result.surplus(bucket) == @surplus(stored, bucket) }
+  }
+
   var counted = Tally.new(grouping)
-  for id in @covered_in(grouping.table_id) {
+  ids = @covered_in(grouping.table_id)
+  for at, id in ids {
+    invariant counted.grouping == grouping
+    invariant every bucket: Bucket {
+      if grouping_of(bucket) == grouping {
+        counted.surplus(bucket)
+          == ids[..at].count(done => @members(stored, bucket).has(done))
+            - ids[..at].count(done => stored.members(bucket).has(done))
+      }
+    }
+
     counted.shift(id, stored.get(id), @current(stored, id))
+  }
+
+  prove every bucket: Bucket {
+    if grouping_of(bucket) == grouping { counted.surplus(bucket) == @surplus(stored, bucket) }
+  } by {
+    values.sizes_differ_by(@members(stored, bucket), stored.members(bucket), ids)
   }
 
   counted
 }
 
 fn Transaction.covered_in(self, table_id: TableId) -> List<RowId> {
+  claim result.all_distinct(id => id)
+  claim every id: RowId { result.has(id) == (id.table_id == table_id and @covers(id)) }
+
   own = @written.covered.filter(id => id.table_id == table_id)
   own.union(@displaced.covered.filter(id => id.table_id == table_id)).into_list()
 }
@@ -206,6 +301,8 @@ fn Transaction.covers(self, id: RowId) -> Bool {
 // Inserts or replaces the row, or deletes it if it's none. A write relies on the row that it
 // replaces, so it counts as a read too, and two writes of one row conflict.
 pub fn Transaction.write(edit self, stored: Rows, id: RowId, row: Row?, writer: Reader) -> Change {
+  proved require @tracks(stored)
+  claim @tracks(stored)
   claim result.id == id and result.before == (old self).view(stored, id) and result.after == row
   claim @view(stored, id) == row
   claim every other: RowId {
@@ -217,16 +314,34 @@ pub fn Transaction.write(edit self, stored: Rows, id: RowId, row: Row?, writer: 
   @written.set(id, row)
   @searches.written.forget(id.table_id)
   for _, edit counted in @tallies { counted.shift(id, change.before, row) }
+  prove every bucket: Bucket {
+    @surplus(stored, bucket)
+      == (old self).surplus(stored, bucket)
+        - Int(bucket.holds(id, change.before))
+        + Int(bucket.holds(id, row))
+  } by {
+    values.sizes_differ_by(@members(stored, bucket), (old self).members(stored, bucket), [id])
+  }
+
+  prove @has_true_tallies(stored)
+  prove @only_skips_covered(stored)
   change
 }
 
 pub fn Transaction.note_read(edit self, filter: Filter, reader: Reader) {
+  claim every stored: Rows { @tracks(stored) == (old self).tracks(stored) }
+
   if not @reads.has(filter) { @reads[filter] = reader }
 }
 
 // Keeps the snapshot as it is. Call this before another commit changes a stored row to `row`.
 pub fn Transaction.preserve(edit self, stored: Rows, id: RowId, row: Row?) {
+  proved require @tracks(stored)
   claim @has_preserved(id)
+  claim every later: Rows {
+    if later.has_only_set(id, row, stored) { @tracks(later) }
+  }
+
   claim every other: RowId {
     @snapshot(stored, other) == (old self).snapshot(stored, other)
   }
@@ -238,10 +353,30 @@ pub fn Transaction.preserve(edit self, stored: Rows, id: RowId, row: Row?) {
 
   @searches.stored.forget(id.table_id)
   for _, edit counted in @tallies { counted.shift(id, row, stored.get(id)) }
+  prove every later: Rows, bucket: Bucket {
+    if later.has_only_set(id, row, stored) {
+      @surplus(later, bucket)
+        == (old self).surplus(stored, bucket)
+          - Int(bucket.holds(id, row))
+          + Int(bucket.holds(id, stored.get(id)))
+    }
+  } by {
+    values.same_size(@members(later, bucket), (old self).members(stored, bucket))
+    values.sizes_differ_by(later.members(bucket), stored.members(bucket), [id])
+  }
+
+  prove every later: Rows {
+    if later.has_only_set(id, row, stored) { @has_true_tallies(later) }
+  }
+
+  prove every later: Rows {
+    if later.has_only_set(id, row, stored) { @only_skips_covered(later) }
+  }
 }
 
 // Gives up the snapshot, and so shows the stored rows as they would be with the writes.
 pub fn Transaction.rebased(take self) -> Transaction {
+  claim every stored: Rows { result.tracks(stored) }
   claim every stored: Rows, id: RowId { result.snapshot(stored, id) == stored.get(id) }
   claim every stored: Rows, world: Rows {
     if (old self).is_up_to_date(stored) and (old self).would_leave(stored, world) {

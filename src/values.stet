@@ -80,3 +80,27 @@ pub proof fn leads_directly(changes: [Change], id: RowId, from: Row?, to: Row?) 
     leads(changes, id, from, to)
   }
 }
+
+// Two lists of the same ids, each once, are as long as each other.
+pub proof fn same_size(first: [RowId], second: [RowId]) {
+  require first.all_distinct(id => id) and second.all_distinct(id => id)
+  require every id: RowId { first.has(id) == second.has(id) }
+  claim first.size == second.size
+
+  pigeonhole(first, id => id, second)
+  pigeonhole(second, id => id, first)
+}
+
+// If they only differ in some of the ids, those account for the difference in their sizes.
+pub proof fn sizes_differ_by(first: [RowId], second: [RowId], ids: [RowId]) {
+  require first.all_distinct(id => id)
+    and second.all_distinct(id => id)
+    and ids.all_distinct(id => id)
+  require every id: RowId { ids.has(id) or first.has(id) == second.has(id) }
+  claim first.size - second.size == ids.count(id => first.has(id)) - ids.count(id => second.has(id))
+
+  same_size(
+    first + ids.filter(id => not first.has(id)),
+    second + ids.filter(id => not second.has(id)),
+  )
+}
