@@ -141,8 +141,9 @@ something. That each command in a script asks for the right thing is only tested
    atomic, survives a crash and is read back is only tested.
 2. **Snapshots.** A transaction's snapshot is the stored rows when it begins, and no other session's
    command or commit changes what it sees, or ends it. Once a query's values are worked out, it
-   finds exactly the matching rows of the snapshot with the transaction's own edits, each once. What
-   a comparison takes for a match, and what's done with the rows that are found, are only tested.
+   finds exactly the matching rows of the snapshot with the transaction's own edits, each once. `count`
+   and `exists` answer for just those rows, whatever they've remembered to save time. What a
+   comparison takes for a match, and what's done with the rows that are found, are only tested.
 3. **Net changes.** They are exactly the rows that differ from the snapshot, each once, so a row
    that's inserted and deleted isn't among them. If there are none, no rule runs.
 4. **Firing.** A rule is kept until it's replaced or dropped, though that it's saved and read back
@@ -157,8 +158,9 @@ something. That each command in a script asks for the right thing is only tested
    and no read is forgotten before the commit. A read is stale if a row that it matches, in the
    snapshot or now, differs between the two. A transaction with net changes, whose rules settle, is
    refused as a conflict just when a read is stale. So `exists` and `count` can conflict though
-   their answer would be the same. Which queries an action reaches, and the values in them, are only
-   tested.
+   their answer would be the same. A session with a stale read only has anything stored by a retry
+   in which each of its selects, at its place, found just the rows that it had shown. Which queries
+   an action reaches, the values in them, and printing a select's rows, are only tested.
 6. **Settling.** A transaction is accepted only when no rule has a change left to see, and none made
    a change in a round past the limit. It's refused as unsettled only if one did. At most one round
    runs past the limit.
@@ -181,13 +183,13 @@ something. That each command in a script asks for the right thing is only tested
     transaction's net changes. It's the first such check by name, and the rows that are found are
     just those that fail it. Their order, and printing them, are only tested.
 12. **A retry is stored once at most.** A retry begins just when the first try ends in a conflict,
-    and nothing of that try has been stored by then. No command makes more than two tries, or stores
-    more than one commit. If a retry's action fails, nothing is stored. However it ends, the
-    session's next command isn't skipped.
+    or its rules fail or don't settle and a read so far is stale. Nothing of that try has been stored
+    by then. No command makes more than two tries, or stores more than one commit. If a retry's
+    action fails, nothing is stored. However it ends, the session's next command isn't skipped.
 13. **A retry is a new transaction.** A retry that reaches its commit began on what's stored now, and
-    has run just the session's actions since its `begin`, once each and in order. That commit can't
-    meet a conflict, and 1 to 11 cover it. That a retry does reach its commit unless an action fails,
-    and stores the same rows as sending the actions again, is only tested.
+    has run just the session's actions and selects since its `begin`, once each and in order. That
+    commit can't meet a conflict, and 1 to 11 cover it. That a retry does reach its commit unless one
+    of them fails or shows other rows, and stores the same rows as sending them again, is only tested.
 
 In 10 and 11, "true" is by the definition in src/meaning.stet. It uses the engine's own `=`, `<` and
 other comparisons, so those are only tested, as is parsing the condition.
@@ -200,6 +202,9 @@ nor read the stored rows itself.
 
 - Parsing, what actions and comparisons do, what a rule's `old`, `new` and `row` hold, the
   printed text and the exit codes.
+- That a script does the same whichever line ends it has, and that stored definitions keep their
+  meaning.
+- How long queries take.
 - That rows are visited and printed in key order, and that the rest of a failed transaction is
   skipped.
 - That the right query is relied on, wherever it stands in a command or a rule. Each place is tried
@@ -218,16 +223,40 @@ that conditions and sums get values of the right type.
 
 Each run loads the whole database into memory, and indexes every column. With 500,000 rows, it opens
 in half a second and takes 300 MB, and a commit of 200,000 deletes with 200,000 effects takes 4
-seconds. A query visits the rows that share its rarest `=` value, or the whole table if it has none.
-So deleting 20,000 releases of a single theme, where each firing looks at them all, takes 6 seconds.
+seconds.
 
-A rule that runs away with small rows takes 700 MB and under 2 seconds to reach the default limit.
+A rule that runs away with small rows takes 700 MB and about 2 seconds to reach the default limit,
+even if it makes its keys with `count`. Some other queries can make it far slower, as listed below.
 
 Each open transaction keeps its own copy of every row that others change. So updating 50,000 rows
 takes 80 MB alone, but 2.6 GB while 100 transactions are open.
 
-A transaction keeps its actions until it ends, in case it's retried. One of 500,000 inserts takes
-610 MB and about 2 seconds, or 640 MB and 3 seconds with a retry.
+A transaction keeps its actions, and the rows that its selects showed, until it ends, in case it's
+retried. One of 500,000 inserts takes 610 MB and about 2 seconds, or 640 MB and 3 seconds with a
+retry.
+
+### What queries cost
+
+A query visits the rows that share its rarest `=` value, or the whole table if it has none. That
+includes stored rows that the transaction has changed or deleted. There are two exceptions.
+
+- **A `count` of a whole table, or with a single `=` clause,** takes the same time however many rows
+  match. A transaction's first count of each table or column makes one pass over the rows that have
+  been written since it began.
+- **An `exists` stops at the first match,** and if it's asked again with the same values, it carries
+  on from there. It starts again on the transaction's own rows after it writes to that table, and on
+  the others after someone else commits to it.
+
+So updating 100,000 jobs takes about a second if each firing inserts `log (id = count(log) + 1, …)`,
+or asks `not exists(jobs where state = "new")`.
+
+The limits count changes and rounds, and not time. **These can still make a runaway or a bulk edit
+slow,** since a rule that visits all the rows on each firing costs the square of their number:
+
+- A `count` with several clauses, or with a comparison other than `=`, unless it has a rare `=` value.
+- An `exists` with such clauses that passes many rows before it finds a match, or finds none, if its
+  values differ from one firing to the next or the rules keep writing to its table.
+- The query of a `for`, an `update` or a `delete`, unless it has a rare `=` value.
 
 ### What checks cost
 
