@@ -102,6 +102,12 @@ pub spec fn Database.has_just_begun(self, session: Str) -> Bool {
   }
 }
 
+// The session's transaction is open, and nothing has changed since it began.
+pub spec fn Database.has_fresh_snapshot(self, session: Str) -> Bool {
+  @open.get(session) is some(work)
+    and every id: RowId { work.snapshot(@stored, id) == @stored.get(id) }
+}
+
 pub fn Database.new() -> Database { Database { catalog: Catalog.new(), stored: Rows.new() } }
 
 // A new check has to pass this before it's defined. One that's read back from a file already has.
@@ -185,6 +191,7 @@ pub fn Database.finish(edit self, session: Str, limits: Limits) -> Outcome {
 
   // It's a conflict just when something that the session or the rules read no longer stands.
   claim if result.verdict is :accepted(_) { edited.is_up_to_date(@stored) }
+  claim if (old self).has_fresh_snapshot(session) { result.verdict is not :conflict(_) }
   claim every triggers.settle(work: settled) returned _ {
     settled.continues(edited)
       and settled.is_explained_by(@stored, result.history.changes)

@@ -354,9 +354,7 @@ fn repeat(edit state: Database, session: Str, take steps: List<Step>) {
   claim state.has_left_others(session, old state)
   claim identical(state.stored, (old state).stored)
     and identical(state.catalog, (old state).catalog)
-  claim if (old state).open.get(session) is some(earlier) {
-    state.open.get(session) is some(work) and work.continues(earlier)
-  }
+  claim if (old state).has_fresh_snapshot(session) { state.has_fresh_snapshot(session) }
 
   // It takes just the steps, once each and in order.
   claim before Database.perform(_, performer, next) {
@@ -401,6 +399,9 @@ fn Runner.commit(edit self, session: Str, may_retry: Bool = false) -> Ending {
 
   claim Database.finish.calls.size == 1 and Storage.commit.calls.size <= 1
   claim before Storage.commit(_, _, _) { (old self).may_store(session, :commit) }
+  claim every Database.finish returned decided {
+    if (old @state).has_fresh_snapshot(session) { decided.verdict is not :conflict(_) }
+  }
 
   // Only what was accepted is stored, and nobody is told of a commit until it has been.
   claim before Storage.commit(_, _, saved) {
