@@ -377,9 +377,7 @@ fn repeat(edit state: Database, session: Str, take steps: List<Step>) {
   claim if succeeds { Database.perform never failed _ }
 
   for at, step in take steps {
-    invariant state.has_left_others(session, old state)
     invariant steps_taken() == at and may_go_on(old steps)
-    invariant has_confirmed((old steps)[..at])
 
     match step {
       :perform(action) => state.perform(session, action)

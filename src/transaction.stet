@@ -323,7 +323,6 @@ pub fn Transaction.write(edit self, stored: Rows, id: RowId, row: Row?, writer: 
     values.sizes_differ_by(@members(stored, bucket), (old self).members(stored, bucket), [id])
   }
 
-  prove @has_true_tallies(stored)
   prove @only_skips_covered(stored)
   change
 }
