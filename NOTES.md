@@ -56,19 +56,20 @@ None.
 - A check on an empty table passes, whatever its condition.
 - Sessions stay within one process. A second run on a database is refused while the first has it
   open.
-- A session with no net changes isn't retried, even on stale data, and nor is one that its own action
-  or `select` has already discarded.
-- A retry runs all of the transaction's actions, including those that changed nothing the first time.
-- A retry only compares the rows that a `select` shows, so a `count` in its clauses may have changed.
-  A `select` outside the transaction isn't repeated.
+- A session with no net changes isn't retried, even on stale data, and nor is one that its own
+  action or `select` has already discarded.
+- A retry runs all of the transaction's actions, including those that changed nothing the first
+  time.
+- A retry only compares the rows that a `select` shows, so a `count` in its clauses may have
+  changed. A `select` outside the transaction isn't repeated.
 - A transaction that's open when the script ends is discarded.
 - If a run is killed or runs out of memory, its last commit may be stored without being reported.
 - An insert gives every column, and a key can't be updated. An update works out all of its rows
   and columns before it writes any, and a `for` visits the rows that matched when it began. Its name
   for the row hides an outer one.
 - Each definition is stored by itself, and none is allowed while a transaction is open.
-- A definition is stored and dumped with LF, whichever line ends its script had. In one that an earlier
-  version stored, a bare CR doesn't end a comment, so `dump` prints it there as a space.
+- A definition is stored and dumped with LF, whichever line ends its script had. In one that an
+  earlier version stored, a bare CR doesn't end a comment, so `dump` prints it there as a space.
 - Defining a rule again replaces it, and a new rule doesn't fire on rows that are already there. A
   table can be defined again only with the same columns, and can't be dropped.
 - Actions, and expressions, can nest 200 deep, counting the innermost action or value.

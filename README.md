@@ -141,8 +141,8 @@ something. That each command in a script asks for the right thing is only tested
    atomic, survives a crash and is read back is only tested.
 2. **Snapshots.** A transaction's snapshot is the stored rows when it begins, and no other session's
    command or commit changes what it sees, or ends it. Once a query's values are worked out, it
-   finds exactly the matching rows of the snapshot with the transaction's own edits, each once. `count`
-   and `exists` answer for just those rows, whatever they've remembered to save time. What a
+   finds exactly the matching rows of the snapshot with the transaction's own edits, each once.
+   `count` and `exists` answer for just those rows, whatever they've remembered to save time. What a
    comparison takes for a match, and what's done with the rows that are found, are only tested.
 3. **Net changes.** They are exactly the rows that differ from the snapshot, each once, so a row
    that's inserted and deleted isn't among them. If there are none, no rule runs.
@@ -183,13 +183,15 @@ something. That each command in a script asks for the right thing is only tested
     transaction's net changes. It's the first such check by name, and the rows that are found are
     just those that fail it. Their order, and printing them, are only tested.
 12. **A retry is stored once at most.** A retry begins just when the first try ends in a conflict,
-    or its rules fail or don't settle and a read so far is stale. Nothing of that try has been stored
-    by then. No command makes more than two tries, or stores more than one commit. If a retry's
-    action fails, nothing is stored. However it ends, the session's next command isn't skipped.
-13. **A retry is a new transaction.** A retry that reaches its commit began on what's stored now, and
-    has run just the session's actions and selects since its `begin`, once each and in order. That
-    commit can't meet a conflict, and 1 to 11 cover it. That a retry does reach its commit unless one
-    of them fails or shows other rows, and stores the same rows as sending them again, is only tested.
+    or its rules fail or don't settle and a read so far is stale. Nothing of that try has been
+    stored by then. No command makes more than two tries, or stores more than one commit. If a
+    retry's action fails, nothing is stored. However it ends, the session's next command isn't
+    skipped.
+13. **A retry is a new transaction.** A retry that reaches its commit began on what's stored now,
+    and has run just the session's actions and selects since its `begin`, once each and in order.
+    That commit can't meet a conflict, and 1 to 11 cover it. That a retry does reach its commit
+    unless one of them fails or shows other rows, and stores the same rows as sending them again, is
+    only tested.
 
 In 10 and 11, "true" is by the definition in src/meaning.stet. It uses the engine's own `=`, `<` and
 other comparisons, so those are only tested, as is parsing the condition.
@@ -253,7 +255,8 @@ or asks `not exists(jobs where state = "new")`.
 The limits count changes and rounds, and not time. **These can still make a runaway or a bulk edit
 slow,** since a rule that visits all the rows on each firing costs the square of their number:
 
-- A `count` with several clauses, or with a comparison other than `=`, unless it has a rare `=` value.
+- A `count` with several clauses, or with a comparison other than `=`, unless it has a rare `=`
+  value.
 - An `exists` with such clauses that passes many rows before it finds a match, or finds none, if its
   values differ from one firing to the next or the rules keep writing to its table.
 - The query of a `for`, an `update` or a `delete`, unless it has a rare `=` value.

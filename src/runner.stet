@@ -280,7 +280,7 @@ fn Runner.commit_or_retry(edit self, session: Str) {
   claim if Database.perform failed _ { fails Fault and Storage.commit never called }
   claim before Storage.commit(_, _, _) { (old self).may_store(session, :commit_or_retry) }
 
-  // It retries just after a conflict, with the session's steps, and with nothing stored or lost.
+  // It retries just after a stale read, with the session's steps, and with nothing stored or lost.
   claim before Runner.retry(runner, retried, steps) {
     last Database.finish returned first
       and first.verdict is :conflict(_) | :failed(_, some(_))

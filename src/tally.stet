@@ -1,4 +1,4 @@
-// A running count of how many more rows than are stored a transaction sees in each bucket.
+// A running count, for each bucket, of the rows that a transaction sees less those that are stored.
 import ./rows { Bucket }
 import ./values { Row, RowId, TableId }
 

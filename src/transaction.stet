@@ -225,7 +225,7 @@ pub fn Transaction.exists(edit self, stored: Rows, filter: Filter, reader: Reade
     )
 }
 
-// It only goes through the rows that match if they aren't a whole bucket.
+// If the rows that match are a whole bucket, it counts them without visiting any.
 pub fn Transaction.count(edit self, stored: Rows, filter: Filter, reader: Reader) -> Int {
   proved require @tracks(stored)
   claim @reads.has(filter) and @tracks(stored)

@@ -1,6 +1,6 @@
 #!/bin/sh
-# Counts 100,000 rows again and again. Each run takes a second or two, but would take many minutes if
-# a count went through the rows that match.
+# Counts 100,000 rows again and again. Each run takes a second or two, but would take many minutes
+# if a count went through the rows that match.
 set -eu
 
 # Runs the script on standard input on a copy of the jobs. $2 lines of its output must match $1.
@@ -31,7 +31,8 @@ for query in 'jobs' 'jobs where state = "new"'; do
     while read -r total edit; do
       case="count($query) after $edit $other"
       expect_lines 'audit, because' 100000 <<END
-rule audit on insert, update, delete of jobs when exists(log where id = 0) and count($query) = $total {
+rule audit on insert, update, delete of jobs
+    when exists(log where id = 0) and count($query) = $total {
   insert log (id = row.id, job = row.id);
 }
 begin; insert log (id = 0, job = 0); $edit $other commit or retry;
