@@ -26,59 +26,60 @@ None.
     that moment.
 
 ## Other rules
-- A rule's priority is 0 by default, and ties go by name. Rows are visited and printed by key.
-- A firing's event, `old`, `new` and `row` are fixed when the turn reaches its row. Its queries see
-  every change so far.
-- A rule has seen a row once its turn reaches it, whether or not it fires, so it's never shown the
-  delete of a row that it never saw. It sees all other rows as of the turn's beginning.
-- A rule that saw a row before another rule deleted it is shown that delete.
-- "Because of" lists every change to the row since the rule last saw it.
-- A session's own queries never see its rules' effects, since those come at commit.
+
+### Actions
+- An insert gives every column, and a key can't be updated.
+- An update works out all of its rows and columns before it writes any.
+- A `for` visits the rows that matched when it began. Its name for the row hides an outer one.
+- Rows are visited and printed by key.
+- Inserting a key that's taken, or a sum outside 64 bits, discards the transaction. The session's
+  commands are then skipped, up to and including its commit or rollback.
+- Actions, and expressions, can nest 200 deep, counting the innermost action or value.
+
+### Commits
 - An update that changes nothing, or is undone, is no change. A delete and an insert of one key are
   an update.
-- A session with no net changes always commits, as of its snapshot. A commit that stores nothing
-  gets no number.
-- A row that others have changed and then changed back hasn't changed, and so is no conflict.
-- `exists` and `count` rely on every row that matches, and on all of its columns. So they can
-  conflict though their answer would be the same.
-- Inserting a key that's taken, or a sum outside 64 bits, discards the transaction. The session's
-  commands are then skipped, up to its commit or rollback.
+- A session with no net changes always commits, as of its snapshot, so it's never retried. A commit
+  that stores nothing gets no number.
+- `exists` and `count` rely on every row that matches, and on all of its columns. A row that others
+  have changed and then changed back is no conflict.
+- If the rules fail or don't settle, that's the reason that `commit` gives, even if there's a
+  conflict too.
+- A retry repeats all of the transaction's actions and selects, even an action that changed nothing
+  the first time, and no `select` from outside it. It only compares the rows that a `select` shows,
+  so a `count` in its clauses may have changed.
+- A transaction that's open when the script ends is discarded.
+- The chain of causes is printed and not stored.
+
+### Firing
+- A rule's priority is 0 by default, and ties go by name.
+- A rule has seen a row once its turn reaches it, whether or not it fires, and all other rows as of
+  the turn's beginning. So it's shown a row's delete just if it saw that row, whoever deleted it.
+  "Because of" lists every change to the row since the rule last saw it.
+- A firing's event, `old`, `new` and `row` are fixed when the turn reaches its row. Its queries see
+  every change so far, even in that round. A session's own queries never see its rules' effects.
 - The limit on rounds counts those in which a rule changes a row, even if the rules undo it all in
-  that round. So the last round, which only finds that nothing changes, is free. A rule sees what
-  the rules before it did in the same round.
+  that round. So the last round, which only finds that nothing changes, is free.
 - Each change of a rule that the chain would number counts against `--changes`, even if it's later
   undone. The session's own don't. The one that's too many fails its rule at once, even in the
   middle of a firing, and then only the first 20 lines of the chain are printed.
-- If the rules fail or don't settle, that's the reason that `commit` gives, even if there's a
-  conflict too. A conflict is given before a check that fails.
-- A check's `and` and `or` stop at the first part that decides them, as a rule's do. So a sum that
-  isn't reached can't fail a row. One that's reached fails it even under a `not`.
-- A check on an empty table passes, whatever its condition.
-- Sessions stay within one process. A second run on a database is refused while the first has it
-  open.
-- A session with no net changes isn't retried, even on stale data, and nor is one that its own
-  action or `select` has already discarded.
-- A retry runs all of the transaction's actions, including those that changed nothing the first
-  time.
-- A retry only compares the rows that a `select` shows, so a `count` in its clauses may have
-  changed. A `select` outside the transaction isn't repeated.
-- A transaction that's open when the script ends is discarded.
-- If a run is killed or runs out of memory, its last commit may be stored without being reported.
-- An insert gives every column, and a key can't be updated. An update works out all of its rows
-  and columns before it writes any, and a `for` visits the rows that matched when it began. Its name
-  for the row hides an outer one.
+
+### Definitions
 - Each definition is stored by itself, and none is allowed while a transaction is open.
-- A definition is stored and dumped with LF, whichever line ends its script had. In one that an
-  earlier version stored, a bare CR doesn't end a comment, so `dump` prints it there as a space.
 - Defining a rule again replaces it, and a new rule doesn't fire on rows that are already there. A
   table can be defined again only with the same columns, and can't be dropped.
-- Actions, and expressions, can nest 200 deep, counting the innermost action or value.
-- `run` creates a missing database, if the script has no mistake.
+- `and` and `or` stop at the first part that decides them, in a check as in a rule. So a sum that
+  isn't reached can't fail a row. One that's reached fails it even under a `not`.
+- A check on an empty table passes, whatever its condition.
+- A definition is stored and dumped with LF, whichever line ends its script had. In one that an
+  earlier version stored, a bare CR doesn't end a comment, so `dump` prints it there as a space.
+
+### Files
+- Sessions stay within one process. A second run on a database is refused while the first has it
+  open.
+- If a run is killed or runs out of memory, its last commit may be stored without being reported.
+- A damaged log is refused, unless it looks like a crash during a write.
 - A refused run may still mend a database that's there. Opening it puts back a lost log file that it
   can do without, or saves a torn end in log.torn, before the script's names can be checked.
 - `dump` takes no lock, so beside a run it may show a commit that's still being synced. If the run's
   checkpoint gets in its way, it starts again, and only gives up after 10 tries.
-- A damaged log is refused, unless it looks like a crash during a write. So a log that has lost its
-  end, as a partial copy has, opens without the commits that were there, and may give no warning.
-- The chain of causes is printed and not stored.
-- The sizes and costs in README.md are acceptable.

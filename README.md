@@ -127,6 +127,20 @@ sum leaves 64 bits fails. After marketplace.txt, `delete themes;` prints:
 - **Dropping an unknown check** is a mistake, judged as if every definition before it were accepted.
   If it isn't there because it was refused, the drop does nothing.
 
+## Limits to know about
+
+- **A backup can be short unnoticed.** A log that has lost its end, as a partial copy has, opens
+  without the commits that were there, and `dump` gives no warning of that. If `run` finds a torn
+  end, it warns and moves that end to log.torn, but that keeps only the first 256 KB. If the cut
+  left nothing torn, `run` gives no warning either.
+- **`--changes` counts changes and not bytes.** A rule that runs away with large rows can use up the
+  memory first, so give it a lower limit. With 4 KB of text in each row, it takes about 5 GB to
+  reach the default.
+- **A retry runs a key as it's written.** Say that Bob inserts an order with `id = count(orders) +
+  1`, guesses that it's 2, and updates `orders where id = 2`. If Ann commits her own order 2 first,
+  his retry inserts order 3 and edits hers. Had he selected his new row, the retry would have been
+  discarded.
+
 ## What's proved
 
 The numbers are those of the rules in NOTES.md. The proofs are about calls that return, so they
