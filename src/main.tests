@@ -1,4 +1,4 @@
-// These tests run the real main on a simulated machine.
+// Helpers for the tests in end_to_end/, which run the real main on a simulated machine.
 import json
 import random
 import server/scenarios {
@@ -7,35 +7,43 @@ import server/scenarios {
 import ./model { Ending, Trigger }
 import ./scripts { Caller, Script, Step }
 
-const marketplace: Str = embed "../examples/marketplace.txt"
+pub const marketplace: Str = embed "../examples/marketplace.txt"
 const race: Str = embed "../examples/race.txt"
 
+pub fn with_no_database(scene: fn()) { scenarios.run(main, autostart: false, scene) }
+
+// The run that creates a database says so on standard error, which `expect_run` doesn't allow.
+pub fn with_empty_database(scene: fn()) {
+  with_no_database(() => {
+    expect run_command("run db").exit_code == 0
+    scene()
+  })
+}
+
 // Runs a scene with the marketplace already in the folder db.
-fn with_marketplace(scene: fn()) {
+pub fn with_marketplace(scene: fn()) {
   scenarios.run(main, autostart: false, files: [("marketplace.txt", marketplace)], () => {
     expect run_command("run db marketplace.txt").exit_code == 0
     scene()
   })
 }
 
-// The run that creates a database says so on standard error, which `expect_run` doesn't allow.
-fn with_empty_database(scene: fn()) {
-  scenarios.run(main, autostart: false, () => {
-    expect run_command("run db").exit_code == 0
-    scene()
-  })
-}
-
-fn expect_run(script: Str, exit_code: Int, output: Str) {
+pub fn expect_run(script: Str, exit_code: Int, output: Str) {
   expect run_command("run db", input: script) == CommandResult { exit_code, stdout: "{output}\n" }
 }
 
 // Runs a script where there's no database yet.
-fn expect_first_run(script: Str, exit_code: Int, output: Str, command: Str = "run db") {
-  scenarios.run(main, autostart: false, () => {
+pub fn expect_first_run(script: Str, exit_code: Int, output: Str, command: Str = "run db") {
+  with_no_database(() => {
     ran = run_command(command, input: script)
     expect (ran.exit_code, ran.stdout) == (exit_code, "{output}\n")
   })
+}
+
+// The script follows a line that would edit the marketplace if any of it ran.
+pub fn expect_refused(script: [u8], message: Str) {
+  expect run_command("run db", input: concat(["delete members;\n", script]))
+    == CommandResult { exit_code: 2, stderr: "settle: {message}\n" }
 }
 
 test "a rule's read loses a race, and the retry hides the theme and its bundle" with scenarios {
@@ -57,7 +65,7 @@ test "a rule's read loses a race, and the retry hides the theme and its bundle" 
   })
 }
 
-test "a plain commit that loses the race has to be sent again" with scenarios {
+test "a plain commit that loses a race has to be sent again" with scenarios {
   script = `
     ann: begin;
     bob: begin;
@@ -87,285 +95,8 @@ test "a plain commit that loses the race has to be sent again" with scenarios {
   })
 }
 
-test "every row that a loop changes is given a cause, and fires the next rule" with scenarios {
-  script = `
-    table t (id int);
-    table log (id int);
-    rule fill on delete of members { for each in releases { insert t (id = each.id); } }
-    rule note on insert of t { insert log (id = new.id); }
-    delete members;
-    `
-
-  output = `
-    committed as #2
-      1. delete members (id = 1, bundle = "starter", theme = "aurora")
-      round 1: fill, because of 1
-        2. insert t (id = 1)
-        3. insert t (id = 2)
-      round 1: note, because of 2
-        4. insert log (id = 1)
-      round 1: note, because of 3
-        5. insert log (id = 2)
-    `
-
-  with_marketplace(() => expect_run(script, 0, output))
-}
-
-test "a rule that deletes duplicates keeps the first of two new ones" with scenarios {
-  script = `
-    table tags (id int, name text);
-    table gone (id int);
-    rule unique_name priority 1 on insert of tags { delete tags where name = new.name and id != new.id; }
-    rule note_gone on delete of tags { insert gone (id = old.id); }
-    begin;
-    insert tags (id = 1, name = "dark");
-    insert tags (id = 2, name = "dark");
-    commit;
-    select tags;
-    `
-
-  output = `
-    committed as #1
-      1. insert tags (id = 1, name = "dark")
-      2. insert tags (id = 2, name = "dark")
-      round 1: unique_name, because of 1
-        3. delete tags (id = 2, name = "dark")
-    1 row in tags
-      (id = 1, name = "dark")
-    `
-
-  expect_first_run(script, 0, output)
-}
-
-test "of two new releases that are marked current, one stays so" with scenarios {
-  script = `
-    table releases (id int, current bool);
-    rule one_current on insert, update of releases when new.current {
-      update releases set current = false where id != new.id;
-    }
-    begin;
-    insert releases (id = 1, current = true);
-    insert releases (id = 2, current = true);
-    commit;
-    select releases;
-    `
-
-  output = `
-    committed as #1
-      1. insert releases (id = 1, current = true)
-      2. insert releases (id = 2, current = true)
-      round 1: one_current, because of 1
-        3. update releases 2: current true -> false
-    2 rows in releases
-      (id = 1, current = true)
-      (id = 2, current = false)
-    `
-
-  expect_first_run(script, 0, output)
-}
-
-test "a firing takes in what its rule did to the row earlier in the turn" with scenarios {
-  script = `
-    table tanks (id int, level int);
-    begin;
-    insert tanks (id = 1, level = 0);
-    insert tanks (id = 2, level = 0);
-    insert tanks (id = 3, level = 0);
-    commit;
-    rule pass_on on update of tanks {
-      update tanks set level = level + new.level - old.level where id = new.id + 1;
-    }
-    update tanks set level = 5 where id < 3;
-    `
-
-  output = `
-    committed as #1
-      1. insert tanks (id = 1, level = 0)
-      2. insert tanks (id = 2, level = 0)
-      3. insert tanks (id = 3, level = 0)
-    committed as #2
-      1. update tanks 1: level 0 -> 5
-      2. update tanks 2: level 0 -> 5
-      round 1: pass_on, because of 1
-        3. update tanks 2: level 5 -> 10
-      round 1: pass_on, because of 2, 3
-        4. update tanks 3: level 0 -> 10
-    `
-
-  expect_first_run(script, 0, output)
-}
-
-test "a rule isn't shown the delete of a row that it never saw" with scenarios {
-  script = `
-    table tags (id int, name text);
-    table seen (id int, tag int);
-    rule tidy on insert, delete of tags {
-      insert seen (id = count(seen) + 1, tag = row.id);
-      delete tags where name = row.name and id > row.id;
-    }
-    begin;
-    insert tags (id = 1, name = "dark");
-    insert tags (id = 2, name = "dark");
-    insert tags (id = 3, name = "light");
-    commit;
-    `
-
-  output = `
-    committed as #1
-      1. insert tags (id = 1, name = "dark")
-      2. insert tags (id = 2, name = "dark")
-      3. insert tags (id = 3, name = "light")
-      round 1: tidy, because of 1
-        4. insert seen (id = 1, tag = 1)
-        5. delete tags (id = 2, name = "dark")
-      round 1: tidy, because of 3
-        6. insert seen (id = 2, tag = 3)
-    `
-
-  expect_first_run(script, 0, output)
-}
-
-test "a session that counted an empty table loses to an insert" with scenarios {
-  script = `
-    table t (id int, n int);
-    table log (id int, n int);
-    a: begin;
-    a: insert log (id = 1, n = count(t));
-    insert t (id = 1, n = 0);
-    a: commit;
-    select log;
-    `
-
-  output = `
-    committed as #2
-      1. insert t (id = 1, n = 0)
-    a: discarded: the session relied on all of t, but t 1 has since changed
-      1. insert log (id = 1, n = 0)
-    0 rows in log
-    `
-
-  with_marketplace(() => expect_run(script, 1, output))
-}
-
-test "a session sees its snapshot and its own edits" with scenarios {
-  script = `
-    ann: begin;
-    ann: delete releases where id = 1;
-    delete releases where id = 2;
-    ann: select releases;
-    ann: rollback;
-    ann: select releases;
-    `
-
-  output = `
-    committed as #2
-      1. delete releases (id = 2, theme = "aurora", supported = true)
-    ann: 1 row in releases
-      (id = 2, theme = "aurora", supported = true)
-    ann: rolled back
-    ann: 1 row in releases
-      (id = 1, theme = "aurora", supported = true)
-    `
-
-  with_marketplace(() => expect_run(script, 0, output))
-}
-
-test "rows are fired on and printed in the order of their keys" with scenarios {
-  script = `
-    table names (name text);
-    table turns (turn int, name text);
-    rule number on insert of names { insert turns (turn = count(turns), name = new.name); }
-    if true { insert names (name = "b"); insert names (name = "ab"); insert names (name = ""); }
-    select names;
-    `
-
-  output = `
-    committed as #2
-      1. insert names (name = "")
-      2. insert names (name = "ab")
-      3. insert names (name = "b")
-      round 1: number, because of 1
-        4. insert turns (turn = 0, name = "")
-      round 1: number, because of 2
-        5. insert turns (turn = 1, name = "ab")
-      round 1: number, because of 3
-        6. insert turns (turn = 2, name = "b")
-    3 rows in names
-      (name = "")
-      (name = "ab")
-      (name = "b")
-    `
-
-  with_marketplace(() => expect_run(script, 0, output))
-}
-
-test "nothing is kept of a transaction that fails or is left open" with scenarios {
-  script = `
-    ann: begin;
-    ann: delete members;
-    ann: insert themes (id = "aurora", hidden = true);
-    ann: delete members;
-    ann: commit;
-    ann: if true { delete members; insert themes (id = "aurora", hidden = true); }
-    ann: select members where id = 9223372036854775807 + 1;
-    ann: begin;
-    ann: delete members;
-    `
-
-  output = `
-    ann: discarded: themes "aurora" already exists
-    ann: skipped, as the transaction was discarded
-    ann: skipped, as the transaction was discarded
-    ann: discarded: themes "aurora" already exists
-    ann: discarded: a sum doesn't fit in 64 bits
-    ann: discarded: the script ended before its commit
-    `
-
-  with_marketplace(() => {
-    expect_run(script, 1, output)
-    expect run_command("run db", input: "select members;").stdout.starts_with("1 row")
-  })
-}
-
-test "a failed transaction is skipped up to its end, and no further" with scenarios {
-  (label, ending) = (each("", "ann: "), each("commit", "commit or retry", "rollback"))
-  script = """
-    {label}begin;
-    {label}insert themes (id = "aurora", hidden = true);
-    {label}delete members;
-    {label}{ending};
-    {label}delete members;
-    """
-
-  output = """
-    {label}discarded: themes "aurora" already exists
-    {label}skipped, as the transaction was discarded
-    {label}skipped, as the transaction was discarded
-    {label}committed as #2
-      1. delete members (id = 1, bundle = "starter", theme = "aurora")
-    """
-
-  with_marketplace(() => expect_run(script, 1, output))
-}
-
-test "a select that found nothing is relied on until the commit" with scenarios {
-  script = `
-    ann: begin;
-    ann: select themes where hidden = true;
-    update themes set hidden = true;
-    ann: delete releases where id = 1;
-    ann: commit;
-    `
-
-  reason = `the session relied on themes where hidden = true, but themes "aurora" has since changed`
-  with_marketplace(() => {
-    refused = run_command("run db", input: script)
-    expect refused.exit_code == 1 and refused.stdout.contains("ann: discarded: {reason}\n")
-  })
-}
-
 fn expect_as_modeled(script: Script) {
-  scenarios.run(main, autostart: false, () => {
+  with_no_database(() => {
     limits = "--rounds {scripts.round_limit} --changes {scripts.change_limit}"
     ran = run_command("run db {limits}", input: script.source)
     expect ran.exit_code == script.exit_code
@@ -391,7 +122,7 @@ test "interleaved sessions print, store and exit as the model says" (
   expect_as_modeled(Script.new(rules.first_items(3), steps))
 }
 
-test "so do long scripts, which reach every ending" with scenarios {
+test "long scripts, which reach every ending, do as the model says" with scenarios {
   var rng = random.new(1)
   drawn = List.filled_by(20, _ => Script.random(edit rng))
   for words in [
@@ -403,7 +134,7 @@ test "so do long scripts, which reach every ending" with scenarios {
   expect_as_modeled(drawn[each(0..drawn.size)])
 }
 
-test "so do long scripts that define and drop checks" with scenarios {
+test "long scripts that define and drop checks do as the model says" with scenarios {
   var rng = random.new(1)
   drawn = List.filled_by(20, _ => Script.random_with_checks(edit rng))
   for words in ["refused: check", "discarded: check", "relied on"] {
@@ -413,155 +144,7 @@ test "so do long scripts that define and drop checks" with scenarios {
   expect_as_modeled(drawn[each(0..drawn.size)])
 }
 
-test "a rule's fault is enough to exit with 1" with scenarios {
-  script = `
-    rule again on insert of bundles { insert bundles (id = new.id, hidden = true); }
-    insert bundles (id = "b", hidden = false);
-    `
-
-  output = `
-    discarded: rule again failed on bundles "b": bundles "b" already exists
-      1. insert bundles (id = "b", hidden = false)
-    `
-
-  with_marketplace(() => expect_run(script, 1, output))
-}
-
-test "the round limit can be chosen, and discards all that the rules did" with scenarios {
-  script = `
-    table t (id int);
-    rule next on insert of t when new.id < 3 { insert t (id = new.id + 1); }
-    insert t (id = 0);
-    select t;
-    `
-
-  with_marketplace(() => {
-    refused = run_command("run db --rounds 2", input: script)
-    expect refused.exit_code == 1 and refused.stdout.ends_with("0 rows in t\n")
-    accepted = run_command("run db --rounds 3", input: script)
-    expect accepted.exit_code == 0 and accepted.stdout.contains("4 rows in t\n")
-    expect run_command("run db --rounds 0").exit_code == 2
-  })
-}
-
-test "rules get 100 rounds by default" with scenarios {
-  depth = each(100, 101)
-  script = """
-    table t (id int);
-    rule next on insert of t when new.id < {depth} \{ insert t (id = new.id + 1); }
-    insert t (id = 0);
-    """
-
-  verdict: Str = if depth == 100 { "committed as #2" } else { "didn't settle in 100 rounds" }
-  with_marketplace(() => {
-    expect run_command("run db", input: script).stdout.contains(verdict)
-  })
-}
-
-test "the change that's one too many fails its rule, and the script goes on" with scenarios {
-  script = `
-    table themes (id int, hidden bool);
-    table bundles (id int, theme int, hidden bool);
-    begin;
-    insert themes (id = 1, hidden = false);
-    insert themes (id = 2, hidden = false);
-    insert bundles (id = 1, theme = 1, hidden = false);
-    insert bundles (id = 2, theme = 2, hidden = false);
-    insert bundles (id = 3, theme = 2, hidden = false);
-    insert bundles (id = 4, theme = 2, hidden = true);
-    commit;
-    rule hide on update of themes { update bundles set hidden = true where theme = new.id; }
-    update themes set hidden = true;
-    update themes set hidden = true where id = 2;
-    update themes set hidden = true where id = 1;
-    `
-
-  output = `
-    committed as #1
-      1. insert themes (id = 1, hidden = false)
-      2. insert themes (id = 2, hidden = false)
-      3. insert bundles (id = 1, theme = 1, hidden = false)
-      4. insert bundles (id = 2, theme = 2, hidden = false)
-      5. insert bundles (id = 3, theme = 2, hidden = false)
-      6. insert bundles (id = 4, theme = 2, hidden = true)
-    discarded: rule hide failed on themes 2: the rules made more than 2 changes
-      1. update themes 1: hidden false -> true
-      2. update themes 2: hidden false -> true
-      round 1: hide, because of 1
-        3. update bundles 1: hidden false -> true
-    committed as #2
-      1. update themes 2: hidden false -> true
-      round 1: hide, because of 1
-        2. update bundles 2: hidden false -> true
-        3. update bundles 3: hidden false -> true
-    committed as #3
-      1. update themes 1: hidden false -> true
-      round 1: hide, because of 1
-        2. update bundles 1: hidden false -> true
-    `
-
-  expect_first_run(script, 1, output, "run db --changes 2")
-}
-
-test "a runaway rule leaves the other sessions alone" with scenarios {
-  script = `
-    table t (id int);
-    rule next on insert of t when new.id > 0 { insert t (id = new.id + 1); }
-    ann: begin;
-    ann: insert t (id = 0);
-    bob: insert t (id = 1);
-    ann: commit;
-    select t;
-    `
-
-  output = `
-    bob: discarded: rule next failed on t 2: the rules made more than 1 change
-      1. insert t (id = 1)
-      round 1: next, because of 1
-        2. insert t (id = 2)
-    ann: committed as #1
-      1. insert t (id = 0)
-    1 row in t
-      (id = 0)
-    `
-
-  expect_first_run(script, 1, output, "run db --changes 1")
-}
-
-test "the limit on changes is at least 1" with scenarios {
-  with_marketplace(() => {
-    expect run_command("run db --changes {each("0", "-1", "many")}").exit_code == 2
-  })
-}
-
-test "every value in an update is worked out from the row as it was" with scenarios {
-  script = `
-    table t (id int, a int, b int);
-    insert t (id = 1, a = 1, b = 2);
-    update t set a = b, b = a;
-    `
-
-  with_marketplace(() => {
-    expect run_command("run db", input: script).stdout.ends_with("t 1: a 1 -> 2, b 2 -> 1\n")
-  })
-}
-
-// The delete is `actions` deep, and its value is `values` deep.
-fn nested_rule(actions: Int, values: Int) -> Text {
-  delete = "delete bundles where hidden = {"(".repeat(values - 1)}false{")".repeat(values - 1)};"
-  "rule r on delete of members {"\{ if true ".repeat(actions - 1)}\{ {delete} {"}".repeat(actions)}"
-}
-
-test "a rule that's nested to the limit is read back and fired" with scenarios {
-  with_marketplace(() => {
-    expect run_command("run db", input: nested_rule(201, 1)).exit_code == 2
-    expect run_command("run db", input: nested_rule(1, 201)).exit_code == 2
-    expect run_command("run db", input: nested_rule(200, 200)).exit_code == 0
-    expect run_command("run db", input: "delete members;").stdout.contains("2. delete bundles")
-  })
-}
-
-test "so do long scripts whose retries reach every ending but a conflict" with scenarios {
+test "retries, which reach every ending but a conflict, do as the model says" with scenarios {
   var rng = random.new(1)
   drawn = List.filled_by(100, _ => Script.random_with_retries(edit rng))
   endings = drawn.flat_map(script => script.retry_endings())
@@ -578,11 +161,6 @@ test "so do long scripts whose retries reach every ending but a conflict" with s
 
   expect not endings.any(ending => ending.contains("relied on"))
   expect_as_modeled(drawn[each(0..drawn.size)])
-}
-
-fn expect_refused(script: [u8], message: Str) {
-  expect run_command("run db", input: concat(["delete members;\n", script]))
-    == CommandResult { exit_code: 2, stderr: "settle: {message}\n" }
 }
 
 test "none of a script runs if it has a mistake" with scenarios {
@@ -603,7 +181,7 @@ test "none of a script runs if it has a mistake" with scenarios {
 }
 
 test "a mistyped folder isn't left as an empty database" with scenarios {
-  scenarios.run(main, autostart: false, () => {
+  with_no_database(() => {
     refused = run_command("run shpo", input: "select tags;\n")
     expect refused.exit_code == 2 and refused.stdout == "" and refused.stderr.contains("tags")
     dumped = run_command("dump shpo")
@@ -650,7 +228,7 @@ test "a refused run creates nothing, and the same run without its mistake has a 
 ) with scenarios {
   (arguments, ending) = mistakes[mistake % mistakes.size]
   source = Script.new(rules.first_items(3), steps).source
-  scenarios.run(main, autostart: false, () => {
+  with_no_database(() => {
     folder = place.prepare()
     (names, dumped) = (names_on_disk(), run_command("dump {folder}"))
     expect run_command("run {folder}{arguments}", input: concat([source, ending])).exit_code == 2
@@ -735,7 +313,7 @@ test "two runs at once act as if one ran after the other" with scenarios {
 
 test "two runs that both find no database act as if one ran after the other" with scenarios {
   second_input = each("table b (id int); insert b (id = 2);", "table a (id text);", "select a;")
-  scenarios.run(main, autostart: false, () => {
+  with_no_database(() => {
     check_concurrent(
       "run db",
       "run db",
@@ -852,7 +430,7 @@ test "a refused check leaves the earlier one, and dropping it does nothing" with
 
     `
 
-  scenarios.run(main, autostart: false, () => {
+  with_no_database(() => {
     expect run_command("run db", input: script).exit_code == 1
     expect run_command("dump db").stdout == dumped
     expect run_command("run restored", input: dumped).exit_code == 0
@@ -876,13 +454,13 @@ test "none of a script runs if one of its checks has a mistake" with scenarios {
     {mistake}
     """
 
-  scenarios.run(main, autostart: false, () => {
+  with_no_database(() => {
     refused = run_command("run db", input: script)
     expect refused.exit_code == 2 and refused.stdout == "" and refused.stderr.contains(message)
   })
 }
 
-test "check is still a name and a label" with scenarios {
+test "the word check can be a name and a label" with scenarios {
   script = `
     table check (check int);
     rule check on delete of check { for check in check where check = old.check {} }
@@ -1268,7 +846,7 @@ test "a retry works out its conditions and loops afresh" with scenarios {
   expect_first_run(script, 0, output)
 }
 
-test "only a conflict is retried, and only on request" with scenarios {
+test "a failed check or action isn't retried, and nor is a plain commit" with scenarios {
   script = `
     table t (id int, n int);
     check small on t: row.n < 10;
@@ -1305,7 +883,7 @@ test "only a conflict is retried, and only on request" with scenarios {
   expect_first_run(script, 1, output)
 }
 
-test "each try has its own limits, and retry is still a name and a label" with scenarios {
+test "each try has its own limits, and the word retry can be a name and a label" with scenarios {
   script = `
     table retry (id int);
     table total (id int, n int);
@@ -1637,59 +1215,7 @@ test "a script does the same whichever line ends it has" (
     mixed += "{line}{comment}{ends[at % ends.size].characters}"
   }
 
-  scenarios.run(main, autostart: false, () => {
+  with_no_database(() => {
     expect all_effects("mixed", mixed) == all_effects("plain", plain)
   })
-}
-
-test "count and exists see the snapshot and the session's own edits" with scenarios {
-  script = `
-    table jobs (id int, state text);
-    table tally (id int, total int, waiting int, busy bool);
-    begin;
-    insert jobs (id = 1, state = "new");
-    insert jobs (id = 2, state = "new");
-    insert jobs (id = 3, state = "new");
-    commit;
-    bob: begin;
-    ann: begin;
-    ann: delete jobs where id = 1;
-    ann: update jobs set state = "done" where id = 2;
-    ann: insert jobs (id = 4, state = "new");
-    ann: insert jobs (id = 5, state = "new");
-    ann: commit;
-    bob: insert tally (id = 1, total = count(jobs), waiting = count(jobs where state = "new"), busy = exists(jobs where state = "new"));
-    bob: delete jobs where id = 1;
-    bob: insert jobs (id = 4, state = "done");
-    bob: insert jobs (id = 6, state = "new");
-    bob: delete jobs where id = 6;
-    bob: update jobs set state = "done" where id = 3;
-    bob: insert tally (id = 2, total = count(jobs), waiting = count(jobs where state = "new"), busy = exists(jobs where state = "new"));
-    bob: delete jobs where id = 2;
-    bob: insert tally (id = 3, total = count(jobs), waiting = count(jobs where state = "new"), busy = exists(jobs where state = "new"));
-    bob: select tally;
-    bob: rollback;
-    insert tally (id = 4, total = count(jobs), waiting = count(jobs where state = "new"), busy = exists(jobs where state = "new"));
-    `
-
-  output = `
-    committed as #1
-      1. insert jobs (id = 1, state = "new")
-      2. insert jobs (id = 2, state = "new")
-      3. insert jobs (id = 3, state = "new")
-    ann: committed as #2
-      1. delete jobs (id = 1, state = "new")
-      2. update jobs 2: state "new" -> "done"
-      3. insert jobs (id = 4, state = "new")
-      4. insert jobs (id = 5, state = "new")
-    bob: 3 rows in tally
-      (id = 1, total = 3, waiting = 3, busy = true)
-      (id = 2, total = 3, waiting = 1, busy = true)
-      (id = 3, total = 2, waiting = 0, busy = false)
-    bob: rolled back
-    committed as #3
-      1. insert tally (id = 4, total = 4, waiting = 3, busy = true)
-    `
-
-  expect_first_run(script, 0, output)
 }
