@@ -1,6 +1,65 @@
 // When rules fire, what each firing sees, and the chain of causes that's printed.
 import server/scenarios
-import /src/main { expect_first_run, expect_run, with_marketplace }
+import /src/main { expect_first_run, expect_run, with_empty_database, expect_run, with_marketplace }
+
+test "rules fire on net changes, by priority and name, until they're replaced" with scenarios {
+  first_script = `
+    table t (id int, n int);
+    table log (id int, what text);
+    insert t (id = 1, n = 1);
+    rule on_insert on insert of t { insert log (id = count(log) + 1, what = "insert"); }
+    rule on_update on update of t { insert log (id = count(log) + 1, what = "update"); }
+    rule on_delete on delete of t { insert log (id = count(log) + 1, what = "delete"); }
+    begin;
+    insert t (id = 2, n = 0);
+    delete t where id = 2;
+    update t set n = 5;
+    update t set n = 1;
+    commit;
+    begin;
+    delete t where id = 1;
+    insert t (id = 1, n = 7);
+    commit;
+    `
+
+  first_output = `
+    committed as #1
+      1. insert t (id = 1, n = 1)
+    committed with no net changes
+    committed as #2
+      1. update t 1: n 1 -> 7
+      round 1: on_update, because of 1
+        2. insert log (id = 1, what = "update")
+    `
+
+  second_script = `
+    drop rule on_delete;
+    rule on_insert priority -1 on insert of t { insert log (id = count(log) + 1, what = "last"); }
+    rule b on insert of t { update t set n = n + 1 where id = new.id; }
+    rule a on insert of t { insert log (id = count(log) + 1, what = "first"); }
+    begin;
+    insert t (id = 3, n = 0);
+    delete t where id = 1;
+    commit;
+    `
+
+  second_output = `
+    committed as #3
+      1. delete t (id = 1, n = 7)
+      2. insert t (id = 3, n = 0)
+      round 1: a, because of 2
+        3. insert log (id = 2, what = "first")
+      round 1: b, because of 2
+        4. update t 3: n 0 -> 1
+      round 1: on_insert, because of 2, 4
+        5. insert log (id = 3, what = "last")
+    `
+
+  with_empty_database(() => {
+    expect_run(first_script, 0, first_output)
+    expect_run(second_script, 0, second_output)
+  })
+}
 
 test "every row that a loop changes is given a cause, and fires the next rule" with scenarios {
   script = `

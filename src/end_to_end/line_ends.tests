@@ -1,7 +1,8 @@
 // A script's lines may end at LF, CR LF or a bare CR.
 import server/scenarios { CommandResult, run_command }
 import /src/main {
-  expect_first_run, expect_refused, marketplace, with_marketplace, with_no_database,
+  expect_first_run, expect_refused, expect_run, marketplace, with_empty_database, with_marketplace,
+  with_no_database,
 }
 
 test "a bare CR ends a comment" with scenarios {
@@ -19,6 +20,32 @@ test "a bare CR ends a comment" with scenarios {
     `
 
   expect_first_run(script, 0, output)
+}
+
+test "a definition is dumped with LF, whichever line ends it had" with scenarios {
+  script = "table tags (name text);\r\n"
+    + "rule plain on insert of tags when new.name = \"#\" \{ # not a tag\r"
+    + "  delete tags where name = \"#\";\r\n}\r"
+    + "check named on tags: # never empty\r  row.name != \"\";\rinsert tags (name = \"#dark\");\r"
+
+  dumped = `
+    table tags (name text);
+    begin;
+    insert tags (name = "#dark");
+    commit;
+    rule plain on insert of tags when new.name = "#" { # not a tag
+      delete tags where name = "#";
+    }
+    check named on tags: # never empty
+      row.name != "";
+    `
+
+  with_empty_database(() => {
+    expect_run(script, 0, "committed as #1\n  1. insert tags (name = \"#dark\")")
+    expect run_command("dump db") == CommandResult { exit_code: 0, stdout: "{dumped}\n" }
+    expect run_command("run db", input: "delete tags;\r# a note\r\r  ann: comit;\r")
+      == CommandResult { exit_code: 2, stderr: "settle: line 4, column 8: expected a command\n" }
+  })
 }
 
 test "a mistake has the same line and column after any line end" with scenarios {

@@ -285,6 +285,39 @@ test "a rule's fault is retried on request, if anything is stale" with scenarios
   expect_first_run(script, 1, output)
 }
 
+test "rules that make too many changes on stale data are retried" with scenarios {
+  script = `
+    table themes (id int);
+    table bundles (id int, theme int);
+    rule clear on delete of themes { delete bundles where theme = old.id; }
+    begin;
+    insert themes (id = 1);
+    insert bundles (id = 1, theme = 1);
+    insert bundles (id = 2, theme = 1);
+    commit;
+    ann: begin;
+    ann: delete themes;
+    delete bundles where id = 2;
+    ann: commit or retry;
+    `
+
+  output = `
+    committed as #1
+      1. insert themes (id = 1)
+      2. insert bundles (id = 1, theme = 1)
+      3. insert bundles (id = 2, theme = 1)
+    committed as #2
+      1. delete bundles (id = 2, theme = 1)
+    ann: retrying: rule clear relied on bundles where theme = 1, but bundles 2 has since changed
+    ann: committed as #3
+      1. delete themes (id = 1)
+      round 1: clear, because of 1
+        2. delete bundles (id = 1, theme = 1)
+    `
+
+  expect_first_run(script, 0, output, "run db --changes 1")
+}
+
 test "rules that don't settle on stale data are retried once" with scenarios {
   script = `
     table goals (id int, n int);
@@ -418,6 +451,28 @@ test "a retry doesn't edit another's row by a key that a select showed" with sce
     `
 
   expect_first_run(script, 1, output)
+}
+
+test "a retry edits another's row by a key that was guessed and never selected" with scenarios {
+  script = `
+    table orders (id int, buyer text, item text);
+    bob: begin;
+    bob: insert orders (id = count(orders) + 1, buyer = "bob", item = "pen");
+    bob: update orders set item = "ink" where id = 1;
+    ann: insert orders (id = count(orders) + 1, buyer = "ann", item = "pen");
+    bob: commit or retry;
+    `
+
+  output = `
+    ann: committed as #1
+      1. insert orders (id = 1, buyer = "ann", item = "pen")
+    bob: retrying: the session relied on all of orders, but orders 1 has since changed
+    bob: committed as #2
+      1. update orders 1: item "pen" -> "ink"
+      2. insert orders (id = 2, buyer = "bob", item = "pen")
+    `
+
+  expect_first_run(script, 0, output)
 }
 
 test "a select whose sum overflows in a retry fails as an action does" with scenarios {

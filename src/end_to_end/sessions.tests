@@ -127,6 +127,60 @@ test "a select that found nothing is relied on until the commit" with scenarios 
   })
 }
 
+test "a row that a rule didn't find is a conflict, unless it has gone again" with scenarios {
+  script = `
+    table themes (id text, hidden bool);
+    table releases (id int, theme text);
+    rule hide on delete of releases when not exists(releases where theme = old.theme) { update themes set hidden = true where id = old.theme; }
+    begin;
+    insert themes (id = "aurora", hidden = false);
+    insert themes (id = "dusk", hidden = false);
+    insert releases (id = 1, theme = "aurora");
+    insert releases (id = 2, theme = "dusk");
+    commit;
+    ann: begin;
+    ann: delete releases where id = 1;
+    bob: begin;
+    bob: delete releases where id = 2;
+    cy: begin;
+    cy: delete themes;
+    insert releases (id = 3, theme = "aurora");
+    insert releases (id = 4, theme = "dusk");
+    delete releases where id = 4;
+    ann: commit;
+    bob: commit;
+    select themes;
+    `
+
+  output = `
+    committed as #1
+      1. insert themes (id = "aurora", hidden = false)
+      2. insert themes (id = "dusk", hidden = false)
+      3. insert releases (id = 1, theme = "aurora")
+      4. insert releases (id = 2, theme = "dusk")
+    committed as #2
+      1. insert releases (id = 3, theme = "aurora")
+    committed as #3
+      1. insert releases (id = 4, theme = "dusk")
+    committed as #4
+      1. delete releases (id = 4, theme = "dusk")
+    ann: discarded: rule hide relied on releases where theme = "aurora", but releases 3 has since changed
+      1. delete releases (id = 1, theme = "aurora")
+      round 1: hide, because of 1
+        2. update themes "aurora": hidden false -> true
+    bob: committed as #5
+      1. delete releases (id = 2, theme = "dusk")
+      round 1: hide, because of 1
+        2. update themes "dusk": hidden false -> true
+    2 rows in themes
+      (id = "aurora", hidden = false)
+      (id = "dusk", hidden = true)
+    cy: discarded: the script ended before its commit
+    `
+
+  expect_first_run(script, 1, output)
+}
+
 test "nothing is kept of a transaction that fails or is left open" with scenarios {
   script = `
     ann: begin;
