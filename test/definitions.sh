@@ -1,6 +1,7 @@
 #!/bin/sh
 # Opens a database of 2,000 long rules, which takes a fraction of a second if the time is linear.
 set -eu
+. "$(dirname "$0")/helpers.sh"
 
 awk 'BEGIN {
   print "table t (id int, n int);"
@@ -12,5 +13,5 @@ awk 'BEGIN {
 }' > script
 "$PROGRAM" run db script
 
-timeout 10 "$PROGRAM" dump db > out || { echo "the database didn't open in 10 seconds"; exit 1; }
-[ "$(grep -c '^rule' out)" = 2000 ]
+expect_exit 0 timeout 10 "$PROGRAM" dump db
+expect_count '^rule' 2000

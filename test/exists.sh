@@ -2,15 +2,7 @@
 # Makes bulk edits whose rule asks whether any rows are left. Each run takes a second or two, but
 # would take minutes if each firing looked at the same rows again.
 set -eu
-
-# Runs the script on standard input on a copy of the database $1. A rule must fire $2 times.
-expect_firings() {
-  rm -rf db
-  cp -R "$1" db
-  timeout 30 "$PROGRAM" run db > out || { echo "$case: failed or too slow"; exit 1; }
-  found=$(grep -c 'because of' out || true)
-  [ "$found" = "$2" ] || { echo "$case: expected $2 firings, but got $found"; exit 1; }
-}
+. "$(dirname "$0")/helpers.sh"
 
 awk 'BEGIN {
   print "table jobs (id int, state text); table log (id int); begin;"
@@ -19,10 +11,11 @@ awk 'BEGIN {
 }' | "$PROGRAM" run jobs > out
 
 case='finishing every job'
-expect_firings jobs 100000 <<'END'
+run_on_copy jobs <<'END'
 rule idle on update of jobs when not exists(jobs where state = "new") { insert log (id = new.id); }
 update jobs set state = "done";
 END
+expect_count 'because of' 100000
 
 awk 'BEGIN {
   print "table releases (id int, theme int, supported bool, n int); table log (id int); begin;"
@@ -34,10 +27,11 @@ awk 'BEGIN {
 
 is_gone='not exists(releases where theme = old.theme and supported = true)'
 case='deleting every release'
-expect_firings releases 100000 <<END
+run_on_copy releases <<END
 rule hide on delete of releases when $is_gone { insert log (id = old.id); }
 delete releases where theme = 1;
 END
+expect_count 'because of' 100000
 
 # Theme 1 gains 50,000 unsupported releases, and theme 2 as many supported ones. So each clause goes
 # on matching many rows, even when none matches both.
@@ -56,8 +50,8 @@ END
 for other in '' 'bob: update releases set n = 1 where id <= 100000;'; do
   while read -r firings edit; do
     case="$edit $other"
-    echo "begin; insert log (id = 0); $edit $other commit or retry;" |
-      expect_firings releases "$firings"
+    echo "begin; insert log (id = 0); $edit $other commit or retry;" | run_on_copy releases
+    expect_count 'because of' "$firings"
   done <<'END'
 100000 delete releases where theme = 1 and supported = true;
 0 delete releases where id < 100000;

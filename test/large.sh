@@ -1,11 +1,7 @@
 #!/bin/sh
 # Runs the built program on 200,000 rows, 1,000 open sessions and a cascade 10,000 rounds deep.
 set -eu
-
-expect_count() {
-  found=$(grep -c -- "$1" out || true)
-  [ "$found" = "$2" ] || { echo "expected $2 lines with '$1', but got $found"; exit 1; }
-}
+. "$(dirname "$0")/helpers.sh"
 
 cat > script <<'END'
 table themes (id int, hidden bool);
@@ -34,9 +30,7 @@ awk 'BEGIN {
   for (i = 0; i < 1000; i++) printf "s%d: begin; s%d: delete releases where id = %d;\n", i, i, i
   for (i = 0; i < 1000; i++) printf "s%d: commit;\n", i
 }' > script
-code=0
-"$PROGRAM" run db script > out || code=$?
-[ "$code" = 1 ]
+expect_exit 1 "$PROGRAM" run db script
 expect_count 'committed as' 500
 expect_count 'discarded: rule hide_theme relied on' 500
 

@@ -1,11 +1,7 @@
 #!/bin/sh
 # Retries a transaction of 200,000 actions, and has 1,000 sessions race to retire a theme's releases.
 set -eu
-
-expect_count() {
-  found=$(grep -c -- "$1" out || true)
-  [ "$found" = "$2" ] || { echo "expected $2 lines with '$1', but got $found"; exit 1; }
-}
+. "$(dirname "$0")/helpers.sh"
 
 awk 'BEGIN {
   print "table tally (id int, n int); insert tally (id = 1, n = 0); ann: begin;"

@@ -1,6 +1,7 @@
 #!/bin/sh
 # Runs a rule that doubles its rows in each round, up to the default limit on changes.
 set -eu
+. "$(dirname "$0")/helpers.sh"
 
 cat > script <<'END'
 table nodes (id int);
@@ -42,8 +43,6 @@ END
 
 # The first run has so few rounds that it can't fill the memory, even if the limit is broken.
 for arguments in 'script --rounds 18' script counting; do
-  code=0
-  timeout 60 "$PROGRAM" run db $arguments > out || code=$?
-  cmp -s expected out || { echo "the run printed $(wc -l < out) lines: $(head -3 out)"; exit 1; }
-  [ "$code" = 1 ]
+  expect_exit 1 timeout 60 "$PROGRAM" run db $arguments
+  cmp -s expected out || fail "the run printed $(wc -l < out) lines: $(head -3 out)"
 done
