@@ -1,20 +1,13 @@
 import random
-import ./catalog { Catalog }
 import ./filters { Comparison }
+import ./fixtures { catalog_of }
 import ./model { pick }
-import ./parser
 import ./samples { row_of }
 
 // Parses a check on the first of three tables.
 fn check_of(condition: Str) -> Check {
-  var known = Catalog.new()
-  for name in ["a", "b", "c"] {
-    known.apply(parser.parse_definition("table {name} (id int, n int);", known))
-  }
-
-  :add_check(check) =
-    parser.parse_definition("check c on a: {condition};", known) else panic("this defines a check")
-  check
+  tables = "table a (id int, n int); table b (id int, n int); table c (id int, n int);"
+  catalog_of("{tables} check c on a: {condition};").checks[0]
 }
 
 fn random_query(edit rng: random.Rng, depth: Int) -> Text {

@@ -1,7 +1,9 @@
-import ./parser
+import ./fixtures { action_of, database_of }
 import ./samples { id_of, row_of }
 
-const hide_rule = `
+const definitions = `
+  table themes (id int, hidden int);
+  table releases (id int, theme int);
   rule hide on delete of releases when not exists(releases where theme = old.theme) {
     update themes set hidden = 1 where id = old.theme;
   }
@@ -9,15 +11,7 @@ const hide_rule = `
 
 // A theme's `hidden` is 0 or 1. Theme 1 has the releases 1 and 2, and theme 2 has release 3.
 fn marketplace() -> Database {
-  var database = Database.new()
-  for source in [
-    "table themes (id int, hidden int);",
-    "table releases (id int, theme int);",
-    hide_rule,
-  ] {
-    database.define(parser.parse_definition(source, database.catalog))
-  }
-
+  var database = database_of(definitions)
   for id in 1..=2 {
     database.run("setup", "insert themes (id = {id}, hidden = 0);")
   }
@@ -32,7 +26,7 @@ fn marketplace() -> Database {
 
 fn Database.run(edit self, session: Str, source: Str) {
   if not @open.has(session) { @begin(session) }
-  @perform(session, parser.parse_action(source, @catalog))
+  @perform(session, action_of(source, @catalog))
 }
 
 fn Database.commit(edit self, session: Str) -> Verdict {

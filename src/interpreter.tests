@@ -1,14 +1,13 @@
-import ./catalog { Catalog }
-import ./parser
+import ./fixtures { action_of, catalog_of }
 import ./samples { id_of, row_of }
 
 // Runs an action where the rows 1, 2 and 3 hold 10, 20 and 30, and returns each key and value.
 fn after(source: Str) -> List<(Int, Int)> {
-  var known = Catalog.new(), stored = Rows.new(), work = Transaction.new()
-  known.apply(parser.parse_definition("table t (id int, n int);", known))
+  known = catalog_of("table t (id int, n int);")
+  var stored = Rows.new(), work = Transaction.new()
   for key in 1..=3 { stored.set(id_of(key), row_of(key, key * 10)) }
 
-  _ = perform(edit work, stored, :session, [parser.parse_action(source, known)])
+  _ = perform(edit work, stored, :session, [action_of(source, known)])
   select(edit work, stored, Query { table_id: 0, clauses: [] }).map(row => {
     [:int(key), :int(value)] = row.value else panic("t has two int columns")
     (key, value)

@@ -2,6 +2,8 @@
 // full copy, and a rule finds net changes by comparing the data with its own copy from last time.
 import random
 
+pub fn pick<T: Copy>(edit rng: random.Rng, choices: [T]) -> T { choices[rng.below(choices.size)] }
+
 pub type Digit = Int where 0 <= it <= 2
 pub type Side = left | right
 
@@ -24,6 +26,15 @@ pub type Operation =
 
 pub data Edit { operation: Operation, side: Side, key: Digit, value: Digit }
 
+pub fn Edit.random(edit rng: random.Rng) -> Edit {
+  Edit {
+    operation: pick(edit rng, Operation.all),
+    side: pick(edit rng, Side.all),
+    key: rng.below(3),
+    value: rng.below(3),
+  }
+}
+
 pub table Events | source: Str {
   inserts        | "insert"
   updates        | "update"
@@ -38,8 +49,6 @@ pub data Trigger {
   operation: Operation,
   target: Side,
 }
-
-pub fn pick<T: Copy>(edit rng: random.Rng, choices: [T]) -> T { choices[rng.below(choices.size)] }
 
 pub fn Trigger.random(edit rng: random.Rng) -> Trigger {
   Trigger {

@@ -1,12 +1,5 @@
 part of parser
 
-pub fn parse_action(source: Str, known: Catalog) -> Action {
-  var parser = Parser.new(source, known)
-  action = parser.action() else fail parser.input.error("expected an action")
-  parser.input.expect_end()
-  action
-}
-
 // Returns none, having consumed nothing, if no action comes next.
 fn Parser.action(edit self) -> Action? {
   max_depth max_nesting

@@ -1,12 +1,9 @@
 import tasks
+import ./fixtures { action_of, catalog_of }
 
 const marketplace: [u8] = embed "../examples/marketplace.txt"
 
-fn shop() -> Catalog {
-  var known = Catalog.new()
-  known.apply(parse_definition("table items (name text, count int, sold bool);", known))
-  known
-}
+fn shop() -> Catalog { catalog_of("table items (name text, count int, sold bool);") }
 
 fn condition(source: Str) -> Expression {
   var parser = Parser.new(source, shop())
@@ -21,7 +18,7 @@ fn error_of<T: Owned>(parse: fn() -> T fails scan.ParseError | TooDeep) -> Text?
 }
 
 fn condition_error(source: Str) -> Text? { error_of(() => condition(source)) }
-fn action_error(source: Str) -> Text? { error_of(() => parse_action(source, shop())) }
+fn action_error(source: Str) -> Text? { error_of(() => action_of(source, shop())) }
 fn definition_error(source: Str) -> Text? { error_of(() => parse_definition(source, shop())) }
 
 test "operators bind as usual" {
@@ -57,6 +54,10 @@ test "a mistake in an expression is reported where it is" {
 
 test "deep nesting is refused" {
   expect condition(each("(", "not ", "count(items where count = ").repeat(10_000)) fails TooDeep {}
+
+  (source, known) = ("if true \{".repeat(10_000), shop())
+  var parser = Parser.new(source, known)
+  expect parser.action() fails TooDeep {}
 }
 
 test "a mistake in an action is reported where it is" {
@@ -68,7 +69,6 @@ test "a mistake in an action is reported where it is" {
   expect action_error("update items set count = 1 where count = count;") == "42: expected a value"
   expect action_error("if true \{ for i in items \{} if i.sold \{} }")
     == "32: there is no row i here"
-  expect parse_action("if true \{".repeat(10_000), shop()) fails TooDeep {}
 }
 
 test "a mistake in a table is reported where it is" {

@@ -1,18 +1,16 @@
-import ./database { Database }
-import ./parser
+import ./fixtures { action_of, database_of }
 import ./triggers { Limits }
 
-const definitions: List<Text> = [
-  "table t (id text, n int, m int);",
-  `rule up priority 1 on insert, update of t when new.n < 2 { update t set n = n + 1; }`,
-  `rule mark on insert of t { update t set m = m + 1; }`,
-]
+const definitions = `
+  table t (id text, n int, m int);
+  rule up priority 1 on insert, update of t when new.n < 2 { update t set n = n + 1; }
+  rule mark on insert of t { update t set m = m + 1; }
+  `
 
 fn report_of(action: Str) -> Text {
-  var state = Database.new()
-  for source in definitions { state.define(parser.parse_definition(source, state.catalog)) }
+  var state = database_of(definitions)
   state.begin("ann")
-  state.perform("ann", parser.parse_action(action, state.catalog))
+  state.perform("ann", action_of(action, state.catalog))
   outcome = state.finish("ann", Limits { rounds: 1, changes: 100 })
   commit(state.catalog, outcome)
 }
@@ -51,16 +49,12 @@ test "a discarded transaction shows why, and what was tried" {
 
 // A rule deletes each of the new rows, and on the last one it goes on to overflow.
 fn lines_of_failure(row_count: Int, changes: Int) -> List<Text> {
-  var state = Database.new()
   overflow = "if new.id = {row_count} and new.id + 9223372036854775807 > 0 \{}"
   rule = "rule r on insert of t \{ delete t where id = new.id; {overflow} }"
-  for source in ["table t (id int);", rule] {
-    state.define(parser.parse_definition(source, state.catalog))
-  }
-
+  var state = database_of("table t (id int); {rule}")
   state.begin("ann")
   for id in 1..=row_count {
-    state.perform("ann", parser.parse_action("insert t (id = {id});", state.catalog))
+    state.perform("ann", action_of("insert t (id = {id});", state.catalog))
   }
 
   outcome = state.finish("ann", Limits { rounds: 1, changes })

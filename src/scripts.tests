@@ -1,7 +1,7 @@
 // Writes a script of interleaved sessions, and works out by the model what it should print and
 // store.
 import random
-import ./model { Constraint, Digit, Edit, Ending, Operation, Session, Side, Trigger, World, pick }
+import ./model { Constraint, Digit, Edit, Ending, Session, Side, Trigger, World, pick }
 import ./sources
 
 pub const round_limit = 2
@@ -42,7 +42,7 @@ pub type Script {
 }
 
 pub fn Script.new(rules: [Trigger], steps: [(Caller, Step)]) -> Script {
-  var script = Script { source: sources.definitions(rules).join("\n"), rules }
+  var script = Script { source: sources.definitions(rules), rules }
   for (caller, step) in steps { script.add(caller, step) }
 
   for caller in [Caller.unlabeled, :ann, :bob] {
@@ -89,9 +89,15 @@ pub fn Script.random_with_checks(edit rng: random.Rng) -> Script {
 
 fn random_steps(edit rng: random.Rng, count: Size) -> List<(Caller, Step)> {
   List.filled_by(count, _ => {
-    (operation, side) = (pick(edit rng, Operation.all), pick(edit rng, Side.all))
-    change = Edit { operation, side, key: rng.below(3), value: rng.below(3) }
-    others: List<Step> = [:begin, :begin, :select(side, change.value), :commit, :commit, :rollback]
+    change = Edit.random(edit rng)
+    others: List<Step> = [
+      :begin,
+      :begin,
+      :select(change.side, change.value),
+      :commit,
+      :commit,
+      :rollback,
+    ]
     step = if rng.below(2) == 0 { Step.make(change) } else { pick(edit rng, others) }
     (pick(edit rng, Caller.all), step)
   })

@@ -1,12 +1,9 @@
 // Runs generated rules, checks and interleaved sessions on both the engine and the model.
 import random
 import ./database { Database, Verdict }
+import ./fixtures { action_of, database_of }
 import ./interpreter { ChangeLimit }
-import ./model {
-  Constraint, Difference, Digit, Edit, Ending, Fired, Operation, Session, Side, Trigger, World,
-  pick,
-}
-import ./parser
+import ./model { Constraint, Difference, Digit, Edit, Ending, Fired, Session, Side, Trigger, World }
 import ./sources
 import ./syntax { Clause, Query }
 import ./trail { Trail }
@@ -23,16 +20,6 @@ type Step =
   | make(session: Digit, Edit)
   | select(session: Digit, Side, value: Digit)
   | commit(session: Digit)
-
-fn engine_with(rules: [Trigger], checks: [Constraint]) -> Database {
-  var engine = Database.new(), definitions = sources.definitions(rules)
-  for number, check in checks { definitions.push(sources.check(number, check)) }
-  for source in definitions {
-    engine.define(parser.parse_definition(source, engine.catalog))
-  }
-
-  engine
-}
 
 fn ending_of(verdict: Verdict) -> Ending {
   match verdict {
@@ -117,7 +104,7 @@ fn Pair.select(edit self, name: Str, side: Side, value: Int) {
 
 fn Pair.make(edit self, name: Str, change: Edit) {
   @begin_if_needed(name)
-  action = parser.parse_action(sources.action(change), @engine.catalog)
+  action = action_of(sources.action(change), @engine.catalog)
   if @sessions[name].make(change) { return @engine.perform(name, action) }
 
   expect @engine.perform(name, action) fails :duplicate_key(_)
@@ -166,7 +153,8 @@ fn compare(
   steps: [Step],
   change_limit: ChangeLimit,
 ) -> List<Ending> {
-  var pair = Pair { rules, checks, engine: engine_with(rules, checks), change_limit }
+  engine = database_of(sources.definitions(rules, checks))
+  var pair = Pair { rules, checks, engine, change_limit }
   for step in steps {
     match step {
       :make(session, change) => pair.make("s{session}", change)
@@ -187,7 +175,7 @@ test "the engine agrees with the model" (
   for limit in [Int(tight_limit), no_limit] { _ = compare(rules.first_items(10), [], steps, limit) }
 }
 
-test "they agree when there are checks too" (
+test "the engine agrees with the model when there are checks" (
   rules: List<Trigger>,
   checks: List<Constraint>,
   steps: List<Step>,
@@ -195,7 +183,7 @@ test "they agree when there are checks too" (
   _ = compare(rules.first_items(3), checks.first_items(3), steps, no_limit)
 }
 
-test "they agree in long runs, which reach every ending" {
+test "the engine agrees with the model in long runs, which reach every ending" {
   check_count = each(0, 2)
   var rng = random.new(1), endings = List<Ending>()
   for _ in 0..300 {
@@ -203,9 +191,9 @@ test "they agree in long runs, which reach every ending" {
     checks = List.filled_by(check_count, _ => Constraint.random(edit rng))
     steps = List.filled_by(100, _ => {
       if rng.below(3) == 0 { return Step.commit(rng.below(3)) }
-      (operation, side) = (pick(edit rng, Operation.all), pick(edit rng, Side.all))
-      if rng.below(8) == 0 { return Step.select(rng.below(3), side, rng.below(3)) }
-      Step.make(rng.below(3), Edit { operation, side, key: rng.below(3), value: rng.below(3) })
+      change = Edit.random(edit rng)
+      if rng.below(8) == 0 { return Step.select(rng.below(3), change.side, change.value) }
+      Step.make(rng.below(3), change)
     })
 
     for limit in [1 + rng.below(8), no_limit] { endings += compare(rules, checks, steps, limit) }

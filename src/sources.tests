@@ -1,14 +1,15 @@
 // Writes the model's operations and rules as script.
 import ./model { Constraint, Edit, Operation, Side, Trigger }
 
-pub fn definitions(rules: [Trigger]) -> List<Text> {
+pub fn definitions(rules: [Trigger], checks: [Constraint] = []) -> Text {
   var sources = Side.all.map(side => "table {side.name} (id int, n int);")
   for number, rule in rules {
     head = "rule r{number} priority {rule.priority} on {rule.events.source} of {rule.watched.name}"
     sources.push("{head} \{ {source_of(rule.operation, rule.target, "row.id", "row.n")} }")
   }
 
-  sources
+  for number, constraint in checks { sources.push(check(number, constraint)) }
+  sources.join("\n")
 }
 
 pub fn check(number: Int, constraint: Constraint) -> Text {

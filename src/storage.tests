@@ -1,6 +1,6 @@
 import error
 import system { FakeDisk }
-import ./catalog { Catalog }
+import ./fixtures { catalog_of }
 import ./report
 import ./samples { id_of, row_of }
 
@@ -112,11 +112,7 @@ test "a stored definition with a bare CR keeps its meaning, even through a dump"
   }
 
   loaded = load("db")
-  var restored = Catalog.new()
-  for statement in parser.parse_script(report.dump(loaded), Catalog.new()) {
-    if statement is :define(definition) { restored.apply(definition) }
-  }
-
+  restored = catalog_of(report.dump(loaded))
   for known in [loaded.catalog.duplicate(), restored] {
     expect known.tables[0].columns.size == 1 and known.rules[0].body.is_empty()
     expect known.checks[0].condition == :compare(:field(0, 0), :unequal, :literal(:text("#\r")))

@@ -1,5 +1,4 @@
-import ./catalog { Catalog }
-import ./parser
+import ./fixtures { action_of, catalog_of }
 
 // Makes the edits in empty tables and settles. Returns the round and the rule of each firing.
 fn firings(
@@ -8,20 +7,10 @@ fn firings(
   limit: RoundLimit = 10,
   changes: ChangeLimit = 100,
 ) -> List<Text> {
-  var known = Catalog.new(), work = Transaction.new()
-  for name in ["t", "log"] {
-    known.apply(parser.parse_definition("table {name} (id int, n int);", known))
-  }
-
-  for rule in rules { known.apply(parser.parse_definition(rule, known)) }
-
+  known = catalog_of("table t (id int, n int); table log (id int, n int); {rules.join("\n")}")
   stored = Rows.new()
-  _ = interpreter.perform(
-    edit work,
-    stored,
-    :session,
-    edits.map(each => parser.parse_action(each, known)),
-  )
+  var work = Transaction.new()
+  _ = interpreter.perform(edit work, stored, :session, edits.map(each => action_of(each, known)))
   var history = Trail.new(work.net_changes(stored))
   settle(edit work, edit history, stored, known.rules, Limits { rounds: limit, changes })
   history.firings.map(firing => "{firing.round} {firing.rule}")
