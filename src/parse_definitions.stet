@@ -1,23 +1,11 @@
 part of parser
 
-// Parses a stored definition. One from an earlier version may have a bare CR, which doesn't end a
-// comment here as it would in a script.
+// Parses a stored definition, which mustn't be normalized first. line_ends.stet says why.
 pub fn parse_definition(source: Str, known: Catalog) -> Definition {
   var parser = Parser.new(source, known)
   definition = parser.definition() else fail parser.input.error("expected a definition")
   parser.input.expect_end()
   definition
-}
-
-// Returns a stored definition as a script has to spell it, with no bare CR in a comment.
-pub fn as_script(source: Str) -> Text {
-  source.split('\n')
-    .map(line => {
-      start = line.find_or_end('#')
-      end = start + line[start..].trim_suffix("\r").size
-      "{line[..start]}{line[start..end].replace("\r", " ")}{line[end..]}"
-    })
-    .join("\n")
 }
 
 // Returns none, having consumed nothing, if no definition comes next.

@@ -4,9 +4,7 @@ const byte_order_mark = "\u{feff}"
 
 // Parses a whole script, so that a mistake anywhere in it is found before any of it runs.
 pub fn parse_script(source: Str, known: Catalog) -> List<Statement> {
-  // The scanner only ends a line at LF. Definitions take their source from this text, so they're
-  // read back as they were parsed.
-  text = source.replace("\r\n", "\n").replace("\r", "\n")
+  text = line_ends.normalize(source)
   var input = scanner(text), defined = known.duplicate()
   var statements = List<Statement>(), begun = Set<Text>()
   _ = input.eat(byte_order_mark)

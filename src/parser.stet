@@ -5,6 +5,7 @@ import json
 import scan
 import ./catalog { Catalog }
 import ./filters { Comparison }
+import ./line_ends
 import ./syntax {
   Action, Assignment, Check, Clause, Column, Command, Definition, Expression, Query, Rule,
   Statement, Table, Term, Type,

@@ -5,7 +5,7 @@ import ./checks { Violation }
 import ./database { Database, Outcome, Verdict }
 import ./filters { Filter }
 import ./interpreter { Fault }
-import ./parser
+import ./line_ends
 import ./syntax { Table }
 import ./trail { Trail }
 import ./transaction { Conflict }
@@ -42,7 +42,7 @@ pub fn refusal(names: Catalog, violation: Violation) -> Text {
 // A script that makes the same database. The rules come after the rows, so that they don't fire.
 pub fn dump(state: Database) -> Text {
   var text = ""
-  for owner in state.catalog.tables { text += "{parser.as_script(owner.source)}\n" }
+  for owner in state.catalog.tables { text += "{line_ends.respell(owner.source)}\n" }
 
   text += "begin;\n"
   var ids = state.stored.contents().keys()
@@ -53,8 +53,8 @@ pub fn dump(state: Database) -> Text {
   }
 
   text += "commit;\n"
-  for rule in state.catalog.rules { text += "{parser.as_script(rule.source)}\n" }
-  for check in state.catalog.checks { text += "{parser.as_script(check.source)}\n" }
+  for rule in state.catalog.rules { text += "{line_ends.respell(rule.source)}\n" }
+  for check in state.catalog.checks { text += "{line_ends.respell(check.source)}\n" }
   text
 }
 
