@@ -62,7 +62,7 @@ spec fn lists_differences(changes: [Change], before: Rows, after: Rows) -> Bool 
 
 // Tries a check on every row of its table.
 pub fn try_in_full(edit work: Transaction, stored: Rows, check: Check) -> Violation? {
-  proved require work.tracks(stored)
+  proved require work.caches_agree_with(stored)
   claim every world: Rows {
     if (old work).shows(stored, world) {
       if result is some(violation) { violation.is_of(check, world) } else { holds(check, world) }
@@ -74,7 +74,7 @@ pub fn try_in_full(edit work: Transaction, stored: Rows, check: Check) -> Violat
 
 // Returns the first check that the transaction's changes make untrue. All were true without them.
 pub fn first_broken(edit work: Transaction, stored: Rows, checks: [Check]) -> Violation? {
-  proved require work.tracks(stored)
+  proved require work.caches_agree_with(stored)
   proved require every id: RowId { work.snapshot(stored, id) == stored.get(id) }
   claim every world: Rows {
     if all_hold(checks, stored) and (old work).shows(stored, world) {
@@ -109,8 +109,8 @@ pub fn first_broken(edit work: Transaction, stored: Rows, checks: [Check]) -> Vi
 
 // Tries a check on the rows that any of the filters match.
 fn try_on(edit work: Transaction, stored: Rows, check: Check, filters: Set<Filter>) -> Violation? {
-  proved require work.tracks(stored)
-  claim work.tracks(stored)
+  proved require work.caches_agree_with(stored)
+  claim work.caches_agree_with(stored)
   claim work.has_only_read_since(old work)
   claim every world: Rows {
     if (old work).shows(stored, world) and covers_failures(filters, check, world) {
@@ -126,8 +126,8 @@ fn try_on(edit work: Transaction, stored: Rows, check: Check, filters: Set<Filte
 }
 
 fn find_all(edit work: Transaction, stored: Rows, filters: Set<Filter>) -> Map<RowId, Row> {
-  proved require work.tracks(stored)
-  claim work.tracks(stored)
+  proved require work.caches_agree_with(stored)
+  claim work.caches_agree_with(stored)
   claim work.has_only_read_since(old work)
   claim every id: RowId {
     row = (old work).view(stored, id)

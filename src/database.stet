@@ -67,7 +67,7 @@ pub type Database {
   pub readonly last_commit: Int = 0,
   pub readonly open: Map<Text, Transaction> = Map(),
 }
-  claim every _, work in @open { work.tracks(@stored) }
+  claim every _, work in @open { work.caches_agree_with(@stored) }
 
   // Only a commit changes the stored rows.
   claim every method except [apply] {
@@ -251,9 +251,9 @@ pub fn Database.finish(edit self, session: Str, limits: Limits) -> Outcome {
 }
 
 fn Database.decide(self, edit work: Transaction, edit history: Trail, limits: Limits) -> Verdict {
-  proved require work.tracks(@stored)
+  proved require work.caches_agree_with(@stored)
   proved require work.is_explained_by(@stored, history.changes) and history.is_unread()
-  claim work.tracks(@stored)
+  claim work.caches_agree_with(@stored)
   claim work.continues(old work) and history.extends(old history)
   claim if result is not :failed(_, _) { work.is_explained_by(@stored, history.changes) }
   claim if result is :accepted(_) {

@@ -41,8 +41,8 @@ pub fn perform(
   take variables: List<Row> = [],
   allowance: Allowance? = none,
 ) -> List<Change> {
-  proved require work.tracks(stored)
-  claim work.tracks(stored)
+  proved require work.caches_agree_with(stored)
+  claim work.caches_agree_with(stored)
   claim work.continues(old work)
   claim if succeeds {
     every id: RowId {
@@ -60,8 +60,8 @@ pub fn perform(
 }
 
 pub fn select(edit work: Transaction, stored: Rows, query: Query) -> List<Row> {
-  proved require work.tracks(stored)
-  claim work.tracks(stored)
+  proved require work.caches_agree_with(stored)
+  claim work.caches_agree_with(stored)
   claim work.has_only_read_since(old work)
   claim if succeeds { has_asked(work, query) }
 
@@ -76,8 +76,8 @@ pub fn failing_rows(
   condition: Expression,
   candidates: Map<RowId, Row>,
 ) -> List<(RowId, Row)> {
-  proved require work.tracks(stored)
-  claim work.tracks(stored)
+  proved require work.caches_agree_with(stored)
+  claim work.caches_agree_with(stored)
   claim work.has_only_read_since(old work)
   claim result.all_distinct(entry => entry.0)
   claim every world: Rows, id: RowId, row: Row {
@@ -147,7 +147,7 @@ spec fn Context.has_only_asked(
   earlier_work: Transaction,
 ) -> Bool {
   identical(self, Context { ..earlier, answers: @answers })
-    and work.tracks(@stored)
+    and work.caches_agree_with(@stored)
     and every world: Rows {
       if earlier.sees(earlier_work, world) { @sees(work, world) }
     }
@@ -171,7 +171,7 @@ spec fn Context.has_recorded(
 ) -> Bool {
   identical(@stored, earlier.stored)
     and work.continues(earlier_work)
-    and work.tracks(@stored)
+    and work.caches_agree_with(@stored)
     and every id: RowId, start: Row? {
       if leads(earlier.effects, id, start, earlier_work.view(@stored, id)) {
         leads(@effects, id, start, work.view(@stored, id))
@@ -180,7 +180,7 @@ spec fn Context.has_recorded(
 }
 
 fn Context.perform_all(edit self, edit work: Transaction, actions: [Action]) {
-  proved require work.tracks(@stored)
+  proved require work.caches_agree_with(@stored)
   claim @has_recorded(work, old self, old work)
   claim if succeeds { @has_kept_to_limit(old self) }
 
@@ -188,7 +188,7 @@ fn Context.perform_all(edit self, edit work: Transaction, actions: [Action]) {
 }
 
 fn Context.perform(edit self, edit work: Transaction, action: Action) {
-  proved require work.tracks(@stored)
+  proved require work.caches_agree_with(@stored)
   claim @has_recorded(work, old self, old work)
   claim if succeeds { @has_kept_to_limit(old self) }
   claim if succeeds and action is :update(query, _) | :delete(query) | :for_each(query, _) {
@@ -218,7 +218,7 @@ fn Context.perform(edit self, edit work: Transaction, action: Action) {
 
 // Every new row is worked out before any is written, so the order of the keys doesn't matter.
 fn Context.update(edit self, edit work: Transaction, query: Query, assignments: [Assignment]) {
-  proved require work.tracks(@stored)
+  proved require work.caches_agree_with(@stored)
   claim @has_recorded(work, old self, old work)
   claim if succeeds { @has_kept_to_limit(old self) }
   claim if succeeds { has_asked(work, query) }
@@ -239,7 +239,7 @@ fn Context.update(edit self, edit work: Transaction, query: Query, assignments: 
 }
 
 fn Context.write(edit self, edit work: Transaction, id: RowId, row: Row?) {
-  proved require work.tracks(@stored)
+  proved require work.caches_agree_with(@stored)
   claim @has_recorded(work, old self, old work)
   claim if succeeds { @has_kept_to_limit(old self) }
   claim fails == (row != (old work).view(@stored, id) and @is_over_limit())
@@ -253,7 +253,7 @@ fn Context.write(edit self, edit work: Transaction, id: RowId, row: Row?) {
 }
 
 fn Context.find(edit self, edit work: Transaction, query: Query) -> List<(RowId, Row)> {
-  proved require work.tracks(@stored)
+  proved require work.caches_agree_with(@stored)
   claim work.has_only_read_since(old work) and @has_only_asked(work, old self, old work)
   claim if succeeds { has_asked(work, query) }
 
@@ -262,7 +262,7 @@ fn Context.find(edit self, edit work: Transaction, query: Query) -> List<(RowId,
 }
 
 fn Context.filter_for(edit self, edit work: Transaction, query: Query) -> Filter {
-  proved require work.tracks(@stored)
+  proved require work.caches_agree_with(@stored)
   claim work.has_only_read_since(old work) and @has_only_asked(work, old self, old work)
   claim every world: Rows {
     if (old self).sees(old work, world) {
@@ -285,7 +285,7 @@ fn Context.filter_for(edit self, edit work: Transaction, query: Query) -> Filter
 }
 
 fn Context.evaluate(edit self, edit work: Transaction, expression: Expression) -> Value {
-  proved require work.tracks(@stored)
+  proved require work.caches_agree_with(@stored)
   claim work.has_only_read_since(old work) and @has_only_asked(work, old self, old work)
   claim every world: Rows {
     if (old self).sees(old work, world) {
@@ -315,7 +315,7 @@ fn Context.evaluate(edit self, edit work: Transaction, expression: Expression) -
 }
 
 fn Context.ask(edit self, edit work: Transaction, question: Question) -> Value {
-  proved require work.tracks(@stored)
+  proved require work.caches_agree_with(@stored)
   claim work.has_only_read_since(old work) and @has_only_asked(work, old self, old work)
   claim work.reads.has(question.filter)
   claim every world: Rows {
@@ -338,7 +338,7 @@ fn Context.ask(edit self, edit work: Transaction, question: Question) -> Value {
 }
 
 fn Context.is_true(edit self, edit work: Transaction, condition: Expression) -> Bool {
-  proved require work.tracks(@stored)
+  proved require work.caches_agree_with(@stored)
   claim work.has_only_read_since(old work) and @has_only_asked(work, old self, old work)
   claim every world: Rows {
     if (old self).sees(old work, world) {
@@ -352,7 +352,7 @@ fn Context.is_true(edit self, edit work: Transaction, condition: Expression) -> 
 }
 
 fn Context.join(edit self, edit work: Transaction, parts: [Expression], decisive: Bool) -> Bool {
-  proved require work.tracks(@stored)
+  proved require work.caches_agree_with(@stored)
   claim work.has_only_read_since(old work) and @has_only_asked(work, old self, old work)
   claim every world: Rows {
     if (old self).sees(old work, world) {
@@ -369,7 +369,7 @@ fn Context.join(edit self, edit work: Transaction, parts: [Expression], decisive
 }
 
 fn Context.add_up(edit self, edit work: Transaction, terms: [Term]) -> Int {
-  proved require work.tracks(@stored)
+  proved require work.caches_agree_with(@stored)
   claim work.has_only_read_since(old work) and @has_only_asked(work, old self, old work)
   claim every world: Rows {
     if (old self).sees(old work, world) {

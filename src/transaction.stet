@@ -152,14 +152,14 @@ spec fn Transaction.only_skips_covered(self, stored: Rows) -> Bool {
 }
 
 // What it remembers to speed up `count` and `exists` is true of these stored rows.
-pub spec fn Transaction.tracks(self, stored: Rows) -> Bool {
+pub spec fn Transaction.caches_agree_with(self, stored: Rows) -> Bool {
   opaque
 
   @has_true_tallies(stored) and @only_skips_covered(stored)
 }
 
 pub fn Transaction.new() -> Transaction {
-  claim every stored: Rows { result.tracks(stored) }
+  claim every stored: Rows { result.caches_agree_with(stored) }
   claim every stored: Rows, id: RowId {
     result.snapshot(stored, id) == stored.get(id) and result.view(stored, id) == stored.get(id)
   }
@@ -187,7 +187,7 @@ pub fn Transaction.find(
   reader: Reader,
 ) -> List<(RowId, Row)> {
   claim @reads.has(filter)
-  claim if (old self).tracks(stored) { @tracks(stored) }
+  claim if (old self).caches_agree_with(stored) { @caches_agree_with(stored) }
   claim result.all_distinct(entry => entry.0)
   claim every entry in result {
     @view(stored, entry.0) == entry.1 and filter.matches(entry.0, entry.1)
@@ -211,8 +211,8 @@ pub fn Transaction.find(
 }
 
 pub fn Transaction.exists(edit self, stored: Rows, filter: Filter, reader: Reader) -> Bool {
-  proved require @tracks(stored)
-  claim @reads.has(filter) and @tracks(stored)
+  proved require @caches_agree_with(stored)
+  claim @reads.has(filter) and @caches_agree_with(stored)
   claim result == any id: RowId { filter.selects(id, @view(stored, id)) }
 
   @note_read(filter, reader)
@@ -227,8 +227,8 @@ pub fn Transaction.exists(edit self, stored: Rows, filter: Filter, reader: Reade
 
 // If the rows that match are a whole bucket, it counts them without visiting any.
 pub fn Transaction.count(edit self, stored: Rows, filter: Filter, reader: Reader) -> Int {
-  proved require @tracks(stored)
-  claim @reads.has(filter) and @tracks(stored)
+  proved require @caches_agree_with(stored)
+  claim @reads.has(filter) and @caches_agree_with(stored)
   claim every world: Rows {
     if @shows(stored, world) { result == count_of(filter, world) }
   }
@@ -301,8 +301,8 @@ fn Transaction.covers(self, id: RowId) -> Bool {
 // Inserts or replaces the row, or deletes it if it's none. A write relies on the row that it
 // replaces, so it counts as a read too, and two writes of one row conflict.
 pub fn Transaction.write(edit self, stored: Rows, id: RowId, row: Row?, writer: Reader) -> Change {
-  proved require @tracks(stored)
-  claim @tracks(stored)
+  proved require @caches_agree_with(stored)
+  claim @caches_agree_with(stored)
   claim result.id == id and result.before == (old self).view(stored, id) and result.after == row
   claim @view(stored, id) == row
   claim every other: RowId {
@@ -328,17 +328,19 @@ pub fn Transaction.write(edit self, stored: Rows, id: RowId, row: Row?, writer: 
 }
 
 pub fn Transaction.note_read(edit self, filter: Filter, reader: Reader) {
-  claim every stored: Rows { @tracks(stored) == (old self).tracks(stored) }
+  claim every stored: Rows {
+    @caches_agree_with(stored) == (old self).caches_agree_with(stored)
+  }
 
   if not @reads.has(filter) { @reads[filter] = reader }
 }
 
 // Keeps the snapshot as it is. Call this before another commit changes a stored row to `row`.
 pub fn Transaction.preserve(edit self, stored: Rows, id: RowId, row: Row?) {
-  proved require @tracks(stored)
+  proved require @caches_agree_with(stored)
   claim @has_preserved(id)
   claim every later: Rows {
-    if later.has_only_set(id, row, stored) { @tracks(later) }
+    if later.has_only_set(id, row, stored) { @caches_agree_with(later) }
   }
 
   claim every other: RowId {
@@ -375,7 +377,7 @@ pub fn Transaction.preserve(edit self, stored: Rows, id: RowId, row: Row?) {
 
 // Gives up the snapshot, and so shows the stored rows as they would be with the writes.
 pub fn Transaction.rebased(take self) -> Transaction {
-  claim every stored: Rows { result.tracks(stored) }
+  claim every stored: Rows { result.caches_agree_with(stored) }
   claim every stored: Rows, id: RowId { result.snapshot(stored, id) == stored.get(id) }
   claim every stored: Rows, world: Rows {
     if (old self).is_up_to_date(stored) and (old self).would_leave(stored, world) {

@@ -79,9 +79,9 @@ pub fn settle(
   rules: [Rule],
   limits: Limits,
 ) {
-  proved require work.tracks(stored)
+  proved require work.caches_agree_with(stored)
   proved require work.is_explained_by(stored, history.changes) and history.is_unread()
-  claim work.tracks(stored)
+  claim work.caches_agree_with(stored)
   claim work.continues(old work) and history.extends(old history)
   claim if succeeds { work.is_explained_by(stored, history.changes) }
   claim if succeeds { is_settled(history, rules) }
@@ -146,9 +146,9 @@ fn run_round(
   round: Int,
   limit: ChangeLimit,
 ) {
-  proved require work.tracks(stored)
+  proved require work.caches_agree_with(stored)
   proved require work.is_explained_by(stored, history.changes)
-  claim work.tracks(stored)
+  claim work.caches_agree_with(stored)
 
   // Every rule takes one turn, in order.
   claim before take_turn(rule: next) {
@@ -176,9 +176,9 @@ fn take_turn(
   round: Int,
   limit: ChangeLimit,
 ) {
-  proved require work.tracks(stored)
+  proved require work.caches_agree_with(stored)
   proved require work.is_explained_by(stored, history.changes)
-  claim work.tracks(stored)
+  claim work.caches_agree_with(stored)
   claim work.continues(old work) and history.extends(old history)
   claim if succeeds { work.is_explained_by(stored, history.changes) }
   claim has_grown(old history, history, round)
@@ -300,8 +300,8 @@ fn fire(
   change: Change,
   allowance: Allowance,
 ) -> List<Change> {
-  proved require work.tracks(stored)
-  claim work.tracks(stored)
+  proved require work.caches_agree_with(stored)
+  claim work.caches_agree_with(stored)
   claim if succeeds {
     interpreter.perform.calls.size == 1 and interpreter.perform(actions: rule.body) returned _
   }
