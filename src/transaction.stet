@@ -1,24 +1,11 @@
-// A transaction's view of the data, what it has read, and whether that still stands.
-//
-// Taking a snapshot copies nothing. A transaction reads the stored rows through two layers: the old
-// versions of rows that others have changed since it began, and above those its own writes.
+// A transaction: what it sees, what it has read, and whether that still stands.
 import ./bookmarks { Bookmarks }
 import ./filters { Filter }
+import ./layers { Layers }
 import ./meaning { count_of }
 import ./rows { Bucket, Rows }
 import ./tally { Grouping, Tally, grouping_of }
 import ./values { Change, Row, RowId, TableId, leads }
-
-// Rows that stand in for those below them. An id that's covered but has no row reads as missing.
-type Layer { rows: Rows, covered: Set<RowId> }
-  claim every id: RowId { @covered.has(id) or @rows.get(id) is none }
-
-fn Layer.new() -> Layer { Layer { rows: Rows.new(), covered: Set() } }
-
-fn Layer.set(edit self, id: RowId, take row: Row?) {
-  @covered.add(id)
-  @rows.set(id, row)
-}
 
 // How far `exists` has got in each layer, and in the stored rows. A row that's covered stays so,
 // and needn't be looked at again.
@@ -37,8 +24,7 @@ pub data Conflict { reader: Reader, filter: Filter, id: RowId }
 // nobody can ask a copy, or put an earlier one back, and so lose a read. `tallies` has the
 // groupings that it has counted by.
 pub unique type Transaction {
-  displaced: Layer,
-  written: Layer,
+  layers: Layers,
   pub readonly reads: Map<Filter, Reader>,
   tallies: Map<Grouping, Tally> = Map(),
   searches: Searches = Searches {},
@@ -49,19 +35,17 @@ pub unique type Transaction {
   }
 
   // Every write counts as a read, and no read is forgotten.
-  claim every id in @written.covered { @reads.has(Filter.by_key(id)) }
+  claim every id in @layers.written.covered { @reads.has(Filter.by_key(id)) }
   claim every method {
     every filter, _ in old @reads { @reads.has(filter) }
   }
 
 // The row in the transaction's snapshot, and in its view, which has its own writes too.
 pub spec fn Transaction.snapshot(self, stored: Rows, id: RowId) -> Row? {
-  if @displaced.covered.has(id) { @displaced.rows.get(id) } else { stored.get(id) }
+  @layers.snapshot(stored, id)
 }
 
-pub spec fn Transaction.view(self, stored: Rows, id: RowId) -> Row? {
-  if @written.covered.has(id) { @written.rows.get(id) } else { @snapshot(stored, id) }
-}
+pub spec fn Transaction.view(self, stored: Rows, id: RowId) -> Row? { @layers.view(stored, id) }
 
 // Its view has just the rows of `world`.
 pub spec fn Transaction.shows(self, stored: Rows, world: Rows) -> Bool {
@@ -82,12 +66,12 @@ pub spec fn Transaction.changes_nothing(self, stored: Rows) -> Bool {
 
 // It has the snapshot of `earlier`, and all of its reads.
 pub spec fn Transaction.continues(self, earlier: Transaction) -> Bool {
-  identical(@displaced, earlier.displaced)
+  identical(@layers.displaced, earlier.layers.displaced)
     and every filter, _ in earlier.reads { @reads.has(filter) }
 }
 
 pub spec fn Transaction.has_only_read_since(self, earlier: Transaction) -> Bool {
-  @continues(earlier) and identical(@written, earlier.written)
+  @continues(earlier) and identical(@layers.written, earlier.layers.written)
 }
 
 // The changes are all that took each row from the snapshot to the view.
@@ -96,7 +80,7 @@ pub spec fn Transaction.is_explained_by(self, stored: Rows, changes: [Change]) -
 }
 
 // The snapshot has its own copy of the row, so it no longer depends on what's stored.
-pub spec fn Transaction.has_preserved(self, id: RowId) -> Bool { @displaced.covered.has(id) }
+pub spec fn Transaction.has_preserved(self, id: RowId) -> Bool { @layers.displaced.covered.has(id) }
 
 // The row has changed since the snapshot, and the filter selects one version or the other.
 pub spec fn Transaction.has_missed(self, stored: Rows, filter: Filter, id: RowId) -> Bool {
@@ -111,27 +95,8 @@ pub spec fn Transaction.is_up_to_date(self, stored: Rows) -> Bool {
   }
 }
 
-// The bucket's rows as they show through the layer, given those below it.
-spec fn Layer.members(self, bucket: Bucket, below: [RowId]) -> [RowId] {
-  opaque
-
-  claim if below.all_distinct(id => id) { result.all_distinct(id => id) }
-  claim every id: RowId {
-    result.has(id) == if @covered.has(id) { bucket.holds(id, @rows.get(id)) } else { below.has(id) }
-  }
-
-  @rows.members(bucket) + below.filter(id => not @covered.has(id))
-}
-
-spec fn Transaction.members(self, stored: Rows, bucket: Bucket) -> [RowId] {
-  claim result.all_distinct(id => id)
-  claim every id: RowId { result.has(id) == bucket.holds(id, @view(stored, id)) }
-
-  @written.members(bucket, @displaced.members(bucket, stored.members(bucket)))
-}
-
 spec fn Transaction.surplus(self, stored: Rows, bucket: Bucket) -> Int {
-  @members(stored, bucket).size - stored.members(bucket).size
+  @layers.members(stored, bucket).size - stored.members(bucket).size
 }
 
 spec fn Transaction.has_true_tallies(self, stored: Rows) -> Bool {
@@ -145,9 +110,10 @@ spec fn Transaction.has_true_tallies(self, stored: Rows) -> Bool {
 
 spec fn Transaction.only_skips_covered(self, stored: Rows) -> Bool {
   every filter: Filter, id: RowId {
-    not @searches.written.skips(@written.rows, filter, id)
-      and (@written.covered.has(id) or not @searches.displaced.skips(@displaced.rows, filter, id))
-      and (@covers(id) or not @searches.stored.skips(stored, filter, id))
+    not @searches.written.skips(@layers.written.rows, filter, id)
+      and (@layers.written.covered.has(id)
+        or not @searches.displaced.skips(@layers.displaced.rows, filter, id))
+      and (@layers.covers(id) or not @searches.stored.skips(stored, filter, id))
   }
 }
 
@@ -164,17 +130,7 @@ pub fn Transaction.new() -> Transaction {
     result.snapshot(stored, id) == stored.get(id) and result.view(stored, id) == stored.get(id)
   }
 
-  Transaction { displaced: Layer.new(), written: Layer.new(), reads: Map() }
-}
-
-// Returns the row as it was when the transaction began.
-fn Transaction.original(self, stored: Rows, id: RowId) -> read Row? {
-  if @displaced.covered.has(id) { @displaced.rows.get(id) } else { stored.get(id) }
-}
-
-// Returns the row as the transaction has left it.
-fn Transaction.current(self, stored: Rows, id: RowId) -> read Row? {
-  if @written.covered.has(id) { @written.rows.get(id) } else { @original(stored, id) }
+  Transaction { layers: Layers.new(), reads: Map() }
 }
 
 // Returns the rows that match, in the order of their keys.
@@ -200,14 +156,7 @@ pub fn Transaction.find(
   }
 
   @note_read(filter, reader)
-  var found = @written.rows.find(filter)
-  found += @displaced.rows.find(filter).filter(id => not @written.covered.has(id))
-  prove found.all_distinct(id => id)
-  found += stored.find(filter).filter(id => not @covers(id))
-  prove found.all_distinct(id => id)
-  found.sort_with((first, second) => first.is_before(second))
-  prove found.all_distinct(id => id)
-  found.map(id => (id, copy @current(stored, id) else panic("a row that was found exists")))
+  @layers.find(stored, filter)
 }
 
 pub fn Transaction.exists(edit self, stored: Rows, filter: Filter, reader: Reader) -> Bool {
@@ -216,13 +165,13 @@ pub fn Transaction.exists(edit self, stored: Rows, filter: Filter, reader: Reade
   claim result == any id: RowId { filter.selects(id, @view(stored, id)) }
 
   @note_read(filter, reader)
-  @searches.written.has_match(@written.rows, filter, _ => true)
-    or @searches.displaced.has_match(@displaced.rows, filter, id => not @written.covered.has(id))
-    or @searches.stored.has_match(
-      stored,
+  @searches.written.has_match(@layers.written.rows, filter, _ => true)
+    or @searches.displaced.has_match(
+      @layers.displaced.rows,
       filter,
-      id => not (@written.covered.has(id) or @displaced.covered.has(id)),
+      id => not @layers.written.covered.has(id),
     )
+    or @searches.stored.has_match(stored, filter, id => not @layers.covers(id))
 }
 
 // If the rows that match are a whole bucket, it counts them without visiting any.
@@ -245,9 +194,11 @@ pub fn Transaction.count(edit self, stored: Rows, filter: Filter, reader: Reader
   }
 
   prove every world: Rows {
-    if @shows(stored, world) { @members(stored, bucket).size == count_of(filter, world) }
+    if @shows(stored, world) {
+      @layers.members(stored, bucket).size == count_of(filter, world)
+    }
   } by {
-    meaning.is_count(@members(stored, bucket), filter, world)
+    meaning.is_count(@layers.members(stored, bucket), filter, world)
   }
 
   @note_read(filter, reader)
@@ -263,39 +214,27 @@ fn Transaction.tally_by(self, stored: Rows, grouping: Grouping) -> Tally {
   }
 
   var counted = Tally.new(grouping)
-  ids = @covered_in(grouping.table_id)
+  ids = @layers.covered_in(grouping.table_id)
   for at, id in ids {
     invariant counted.grouping == grouping
     invariant every bucket: Bucket {
       if grouping_of(bucket) == grouping {
         counted.surplus(bucket)
-          == ids[..at].count(done => @members(stored, bucket).has(done))
+          == ids[..at].count(done => @layers.members(stored, bucket).has(done))
             - ids[..at].count(done => stored.members(bucket).has(done))
       }
     }
 
-    counted.shift(id, stored.get(id), @current(stored, id))
+    counted.shift(id, stored.get(id), @layers.current(stored, id))
   }
 
   prove every bucket: Bucket {
     if grouping_of(bucket) == grouping { counted.surplus(bucket) == @surplus(stored, bucket) }
   } by {
-    values.sizes_differ_by(@members(stored, bucket), stored.members(bucket), ids)
+    values.sizes_differ_by(@layers.members(stored, bucket), stored.members(bucket), ids)
   }
 
   counted
-}
-
-fn Transaction.covered_in(self, table_id: TableId) -> List<RowId> {
-  claim result.all_distinct(id => id)
-  claim every id: RowId { result.has(id) == (id.table_id == table_id and @covers(id)) }
-
-  own = @written.covered.filter(id => id.table_id == table_id)
-  own.union(@displaced.covered.filter(id => id.table_id == table_id)).into_list()
-}
-
-fn Transaction.covers(self, id: RowId) -> Bool {
-  @written.covered.has(id) or @displaced.covered.has(id)
 }
 
 // Inserts or replaces the row, or deletes it if it's none. A write relies on the row that it
@@ -310,8 +249,7 @@ pub fn Transaction.write(edit self, stored: Rows, id: RowId, row: Row?, writer: 
   }
 
   @note_read(Filter.by_key(id), writer)
-  change = Change { id, before: @current(stored, id), after: row }
-  @written.set(id, row)
+  change = @layers.write(stored, id, row)
   @searches.written.forget(id.table_id)
   for _, edit counted in @tallies { counted.shift(id, change.before, row) }
   prove every bucket: Bucket {
@@ -320,7 +258,9 @@ pub fn Transaction.write(edit self, stored: Rows, id: RowId, row: Row?, writer: 
         - Int(bucket.holds(id, change.before))
         + Int(bucket.holds(id, row))
   } by {
-    values.sizes_differ_by(@members(stored, bucket), (old self).members(stored, bucket), [id])
+    values.sizes_differ_by(@layers.members(stored, bucket), (old @layers).members(stored, bucket), [
+      id,
+    ])
   }
 
   prove @only_skips_covered(stored)
@@ -347,11 +287,7 @@ pub fn Transaction.preserve(edit self, stored: Rows, id: RowId, row: Row?) {
     @snapshot(stored, other) == (old self).snapshot(stored, other)
   }
 
-  if not @displaced.covered.has(id) {
-    @displaced.set(id, stored.get(id))
-    @searches.displaced.forget(id.table_id)
-  }
-
+  if @layers.preserve(stored, id) { @searches.displaced.forget(id.table_id) }
   @searches.stored.forget(id.table_id)
   for _, edit counted in @tallies { counted.shift(id, row, stored.get(id)) }
   prove every later: Rows, bucket: Bucket {
@@ -362,7 +298,7 @@ pub fn Transaction.preserve(edit self, stored: Rows, id: RowId, row: Row?) {
           + Int(bucket.holds(id, stored.get(id)))
     }
   } by {
-    values.same_size(@members(later, bucket), (old self).members(stored, bucket))
+    values.same_size(@layers.members(later, bucket), (old @layers).members(stored, bucket))
     values.sizes_differ_by(later.members(bucket), stored.members(bucket), [id])
   }
 
@@ -385,7 +321,7 @@ pub fn Transaction.rebased(take self) -> Transaction {
     }
   }
 
-  Transaction { displaced: Layer.new(), written: @written, reads: @reads }
+  Transaction { layers: @layers.rebased(), reads: @reads }
 }
 
 // Returns how the rows now differ from the snapshot, however they got there, by table and key.
@@ -405,21 +341,7 @@ pub fn Transaction.net_changes(self, stored: Rows) -> List<Change> {
   claim result.all_distinct(change => change.id)
   claim @is_explained_by(stored, result)
 
-  var changes = List<Change>()
-  for id in @written.covered {
-    invariant changes.all_distinct(change => change.id)
-    invariant every change in changes { not _rest.has(change.id) }
-    invariant every other: RowId {
-      if not _rest.has(other) and @view(stored, other) != @snapshot(stored, other) {
-        any change in changes { change.id == other }
-      }
-    }
-
-    change = Change { id, before: @original(stored, id), after: @current(stored, id) }
-    if change.before != change.after { changes.push(change) }
-  }
-
-  changes.sort_with((first, second) => first.id.is_before(second.id))
+  changes = @layers.net_changes(stored)
   prove every id: RowId { leads(changes, id, @snapshot(stored, id), @view(stored, id)) } by {
     values.leads_directly(changes, id, @snapshot(stored, id), @view(stored, id))
   }
@@ -434,42 +356,13 @@ pub fn Transaction.find_conflict(self, stored: Rows) -> Conflict? {
     @reads.has(conflict.filter) and @has_missed(stored, conflict.filter, conflict.id)
   }
 
-  (were, are) = @changed_rows(stored)
+  (were, are) = @layers.changed_rows(stored)
   for filter, reader in @reads {
     changed = were.find_one(filter) else are.find_one(filter)
     if changed is some(id) { return Conflict { reader, filter, id } }
   }
 
   none
-}
-
-// Returns the rows that have changed since the snapshot, as they were and as they are. They're
-// indexed, so that a read needn't be tried on each one.
-fn Transaction.changed_rows(self, stored: Rows) -> (Rows, Rows) {
-  claim every id: RowId {
-    if @snapshot(stored, id) == stored.get(id) {
-      result.0.get(id) is none and result.1.get(id) is none
-    } else {
-      result.0.get(id) == @snapshot(stored, id) and result.1.get(id) == stored.get(id)
-    }
-  }
-
-  var were = Rows.new(), are = Rows.new()
-  for id in @displaced.covered {
-    invariant every other: RowId {
-      if _rest.has(other) or @snapshot(stored, other) == stored.get(other) {
-        were.get(other) is none and are.get(other) is none
-      } else {
-        were.get(other) == @snapshot(stored, other) and are.get(other) == stored.get(other)
-      }
-    }
-
-    if @displaced.rows.get(id) == stored.get(id) { continue }
-    were.set(id, @displaced.rows.get(id))
-    are.set(id, stored.get(id))
-  }
-
-  (were, are)
 }
 
 // A transaction that's up to date never overwrites a change that it didn't see.
