@@ -28,6 +28,24 @@ pub spec fn Layers.view(self, stored: Rows, id: RowId) -> Row? {
   if @written.covered.has(id) { @written.rows.get(id) } else { @snapshot(stored, id) }
 }
 
+// The change is all that has happened to the view since `earlier`.
+pub spec fn Layers.has_only_made(self, change: Change, stored: Rows, earlier: Layers) -> Bool {
+  earlier.view(stored, change.id) == change.before
+    and @view(stored, change.id) == change.after
+    and every other: RowId {
+      other == change.id or @view(stored, other) == earlier.view(stored, other)
+    }
+}
+
+pub spec fn Layers.has_same_view(
+  self,
+  stored: Rows,
+  earlier: Layers,
+  earlier_stored: Rows,
+) -> Bool {
+  every id: RowId { @view(stored, id) == earlier.view(earlier_stored, id) }
+}
+
 // The bucket's rows as they show through the layer, given those below it.
 spec fn Layer.members(self, bucket: Bucket, below: [RowId]) -> [RowId] {
   opaque

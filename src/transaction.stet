@@ -3,8 +3,8 @@ import ./bookmarks { Bookmarks }
 import ./filters { Filter }
 import ./layers { Layers }
 import ./meaning { count_of }
-import ./rows { Bucket, Rows }
-import ./tally { Grouping, Tally, grouping_of }
+import ./rows { Rows }
+import ./tallies { Tallies }
 import ./values { Change, Row, RowId, TableId, leads }
 
 // How far `exists` has got in each layer, and in the stored rows. A row that's covered stays so,
@@ -21,12 +21,11 @@ pub type Reader = session | rule(name: Text)
 pub data Conflict { reader: Reader, filter: Filter, id: RowId }
 
 // `reads` has each question that was asked, and who asked it first. The type is unique, so that
-// nobody can ask a copy, or put an earlier one back, and so lose a read. `tallies` has the
-// groupings that it has counted by.
+// nobody can ask a copy, or put an earlier one back, and so lose a read.
 pub unique type Transaction {
   layers: Layers,
   pub readonly reads: Map<Filter, Reader>,
-  tallies: Map<Grouping, Tally> = Map(),
+  tallies: Tallies = Tallies.new(),
   searches: Searches = Searches {},
 }
   // Nothing that a transaction does changes its snapshot. `preserve` claims that for itself.
@@ -95,19 +94,6 @@ pub spec fn Transaction.is_up_to_date(self, stored: Rows) -> Bool {
   }
 }
 
-spec fn Transaction.surplus(self, stored: Rows, bucket: Bucket) -> Int {
-  @layers.members(stored, bucket).size - stored.members(bucket).size
-}
-
-spec fn Transaction.has_true_tallies(self, stored: Rows) -> Bool {
-  every bucket: Bucket {
-    if @tallies.get(grouping_of(bucket)) is some(counted) {
-      counted.grouping == grouping_of(bucket)
-        and counted.surplus(bucket) == @surplus(stored, bucket)
-    }
-  }
-}
-
 spec fn Transaction.only_skips_covered(self, stored: Rows) -> Bool {
   every filter: Filter, id: RowId {
     not @searches.written.skips(@layers.written.rows, filter, id)
@@ -121,7 +107,7 @@ spec fn Transaction.only_skips_covered(self, stored: Rows) -> Bool {
 pub spec fn Transaction.caches_agree_with(self, stored: Rows) -> Bool {
   opaque
 
-  @has_true_tallies(stored) and @only_skips_covered(stored)
+  @tallies.agree_with(@layers, stored) and @only_skips_covered(stored)
 }
 
 pub fn Transaction.new() -> Transaction {
@@ -202,39 +188,7 @@ pub fn Transaction.count(edit self, stored: Rows, filter: Filter, reader: Reader
   }
 
   @note_read(filter, reader)
-  grouping = grouping_of(bucket)
-  if not @tallies.has(grouping) { @tallies[grouping] = @tally_by(stored, grouping) }
-  stored.size_of(bucket) + @tallies[grouping].surplus(bucket)
-}
-
-fn Transaction.tally_by(self, stored: Rows, grouping: Grouping) -> Tally {
-  claim result.grouping == grouping
-  claim every bucket: Bucket {
-    if grouping_of(bucket) == grouping { result.surplus(bucket) == @surplus(stored, bucket) }
-  }
-
-  var counted = Tally.new(grouping)
-  ids = @layers.covered_in(grouping.table_id)
-  for at, id in ids {
-    invariant counted.grouping == grouping
-    invariant every bucket: Bucket {
-      if grouping_of(bucket) == grouping {
-        counted.surplus(bucket)
-          == ids[..at].count(done => @layers.members(stored, bucket).has(done))
-            - ids[..at].count(done => stored.members(bucket).has(done))
-      }
-    }
-
-    counted.shift(id, stored.get(id), @layers.current(stored, id))
-  }
-
-  prove every bucket: Bucket {
-    if grouping_of(bucket) == grouping { counted.surplus(bucket) == @surplus(stored, bucket) }
-  } by {
-    values.sizes_differ_by(@layers.members(stored, bucket), stored.members(bucket), ids)
-  }
-
-  counted
+  @tallies.count(@layers, stored, bucket)
 }
 
 // Inserts or replaces the row, or deletes it if it's none. A write relies on the row that it
@@ -251,18 +205,7 @@ pub fn Transaction.write(edit self, stored: Rows, id: RowId, row: Row?, writer: 
   @note_read(Filter.by_key(id), writer)
   change = @layers.write(stored, id, row)
   @searches.written.forget(id.table_id)
-  for _, edit counted in @tallies { counted.shift(id, change.before, row) }
-  prove every bucket: Bucket {
-    @surplus(stored, bucket)
-      == (old self).surplus(stored, bucket)
-        - Int(bucket.holds(id, change.before))
-        + Int(bucket.holds(id, row))
-  } by {
-    values.sizes_differ_by(@layers.members(stored, bucket), (old @layers).members(stored, bucket), [
-      id,
-    ])
-  }
-
+  @tallies.note_write(change)
   prove @only_skips_covered(stored)
   change
 }
@@ -289,23 +232,7 @@ pub fn Transaction.preserve(edit self, stored: Rows, id: RowId, row: Row?) {
 
   if @layers.preserve(stored, id) { @searches.displaced.forget(id.table_id) }
   @searches.stored.forget(id.table_id)
-  for _, edit counted in @tallies { counted.shift(id, row, stored.get(id)) }
-  prove every later: Rows, bucket: Bucket {
-    if later.has_only_set(id, row, stored) {
-      @surplus(later, bucket)
-        == (old self).surplus(stored, bucket)
-          - Int(bucket.holds(id, row))
-          + Int(bucket.holds(id, stored.get(id)))
-    }
-  } by {
-    values.same_size(@layers.members(later, bucket), (old @layers).members(stored, bucket))
-    values.sizes_differ_by(later.members(bucket), stored.members(bucket), [id])
-  }
-
-  prove every later: Rows {
-    if later.has_only_set(id, row, stored) { @has_true_tallies(later) }
-  }
-
+  @tallies.note_commit(stored, id, row)
   prove every later: Rows {
     if later.has_only_set(id, row, stored) { @only_skips_covered(later) }
   }
