@@ -6,14 +6,14 @@ limits src/main.stet
   may edit $1
   only src/main, src/storage may use files
   // A query has to go through its session's transaction, which notes it for the conflict check.
+  only src/transaction may use src/bookmarks.stet
   only src/transaction may use src/tallies.stet
-  only src/tallies, src/transaction may use src/layers.stet
-  only src/layers may use src/rows.Rows.find
+  only src/bookmarks, src/tallies, src/transaction may use src/layers.stet
   only src/transaction may use src/rows.Rows.find_one
+  only src/layers may use src/rows.Rows.find
   only src/layers, src/tallies may use src/rows.Rows.get
   only src/tallies may use src/rows.Rows.size_of
-  only src/transaction may use src/bookmarks.Bookmarks.has_match
-  only src/bookmarks may use src/rows.Rows.start_of
+  only src/bookmarks may use src/rows.Rows.smallest_bucket
   only src/bookmarks may use src/rows.Rows.find_from
   only src/report, src/storage may use src/rows.Rows.contents
   only src/database may use src/transaction.Transaction.new

@@ -12,7 +12,16 @@ pub type Layer { pub readonly rows: Rows, pub readonly covered: Set<RowId> }
 
 fn Layer.new() -> Layer { Layer { rows: Rows.new(), covered: Set() } }
 
+// It covers that row, which is the only change since `earlier`.
+pub spec fn Layer.has_only_set(self, id: RowId, earlier: Layer) -> Bool {
+  @rows.has_only_set(id, @rows.get(id), earlier.rows) and every other: RowId {
+    @covered.has(other) == (other == id or earlier.covered.has(other))
+  }
+}
+
 fn Layer.set(edit self, id: RowId, take row: Row?) {
+  claim @has_only_set(id, old self)
+
   @covered.add(id)
   @rows.set(id, row)
 }

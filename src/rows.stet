@@ -79,9 +79,9 @@ pub fn Rows.contents(self) -> read Map<RowId, Row> { @by_id }
 pub spec fn Rows.has_only_set(self, id: RowId, row: Row?, earlier: Rows) -> Bool {
   @get(id) == row
     and every other: RowId { other == id or @get(other) == earlier.get(other) }
-    and every bookmark: Bookmark, other: RowId {
+    and every bucket: Bucket, position: Size, other: RowId {
       other.table_id == id.table_id
-        or @lies_ahead(bookmark, other) == earlier.lies_ahead(bookmark, other)
+        or @lies_ahead(bucket, position, other) == earlier.lies_ahead(bucket, position, other)
     }
 }
 
@@ -164,56 +164,51 @@ pub fn Rows.find_one(self, filter: Filter) -> RowId? {
     every id: RowId { not filter.selects(id, @get(id)) }
   }
 
-  var bookmark = @start_of(filter)
-  @find_from(edit bookmark, filter, _ => true)
+  var position: Size = 0
+  @find_from(@smallest_bucket(filter), edit position, filter, _ => true)
 }
 
-// A search goes through one bucket, and has passed `position` of its rows.
-pub data Bookmark { bucket: Bucket, position: Size }
-
-pub spec fn Rows.lies_ahead(self, bookmark: Bookmark, id: RowId) -> Bool {
-  id.table_id == bookmark.bucket.table_id()
-    and @index.get(bookmark.bucket) is some(keys)
+// The row is in the bucket, at `start` or after it.
+pub spec fn Rows.lies_ahead(self, bucket: Bucket, start: Size, id: RowId) -> Bool {
+  id.table_id == bucket.table_id()
+    and @index.get(bucket) is some(keys)
     and keys.position(id.key) is some(position)
-    and position >= bookmark.position
+    and position >= start
 }
 
-pub fn Rows.start_of(self, filter: Filter) -> Bookmark {
-  claim every id: RowId {
-    if filter.selects(id, @get(id)) { @lies_ahead(result, id) }
-  }
-
-  Bookmark { bucket: @smallest_bucket(filter), position: 0 }
-}
-
-// Moves the bookmark on until it's at a row that matches and is wanted, and returns that row's id.
+// Moves on through the bucket to a row that matches and is wanted, and returns that row's id.
 pub fn Rows.find_from(
   self,
-  edit bookmark: Bookmark,
+  bucket: Bucket,
+  edit position: Size,
   filter: Filter,
   is_wanted: fn(RowId) -> Bool,
 ) -> RowId? {
   claim if result is some(id) { filter.selects(id, @get(id)) and is_wanted(id) }
   claim every id: RowId {
-    if filter.selects(id, @get(id)) and is_wanted(id) and @lies_ahead(old bookmark, id) {
-      result is not none and @lies_ahead(bookmark, id)
+    if filter.selects(id, @get(id)) and is_wanted(id) and @lies_ahead(bucket, old position, id) {
+      result is not none and @lies_ahead(bucket, position, id)
     }
   }
 
-  keys = try @index.get(bookmark.bucket)
-  while bookmark.position < keys.size {
-    id = RowId { table_id: filter.table_id, key: keys.key_at(bookmark.position) }
+  keys = try @index.get(bucket)
+  while position < keys.size {
+    id = RowId { table_id: filter.table_id, key: keys.key_at(position) }
     if is_wanted(id) and filter.matches(id, @by_id[id]) { return id }
-    bookmark.position += 1
+    position += 1
   }
 
   none
 }
 
 // Returns the smallest bucket that is sure to hold every match.
-fn Rows.smallest_bucket(self, filter: Filter) -> Bucket {
+pub fn Rows.smallest_bucket(self, filter: Filter) -> Bucket {
   claim every id, row in @by_id {
     if filter.matches(id, row) { belongs(id, row, result) }
+  }
+
+  claim every id: RowId {
+    if filter.selects(id, @get(id)) { @lies_ahead(result, 0, id) }
   }
 
   var smallest = Bucket.whole(filter.table_id)

@@ -7,26 +7,19 @@ import ./rows { Rows }
 import ./tallies { Tallies }
 import ./values { Change, Row, RowId, TableId, leads }
 
-// How far `exists` has got in each layer, and in the stored rows. A row that's covered stays so,
-// and needn't be looked at again.
-data Searches {
-  written: Bookmarks = Bookmarks.new(),
-  displaced: Bookmarks = Bookmarks.new(),
-  stored: Bookmarks = Bookmarks.new(),
-}
-
 pub type Reader = session | rule(name: Text)
 
 // Another commit has changed the row `id`, which matched `filter` before that or does now.
 pub data Conflict { reader: Reader, filter: Filter, id: RowId }
 
 // `reads` has each question that was asked, and who asked it first. The type is unique, so that
-// nobody can ask a copy, or put an earlier one back, and so lose a read.
+// nobody can ask a copy, or put an earlier one back, and so lose a read. `tallies` and `bookmarks`
+// are caches, which speed up `count` and `exists`.
 pub unique type Transaction {
   layers: Layers,
   pub readonly reads: Map<Filter, Reader>,
   tallies: Tallies = Tallies.new(),
-  searches: Searches = Searches {},
+  bookmarks: Bookmarks = Bookmarks.new(),
 }
   // Nothing that a transaction does changes its snapshot. `preserve` claims that for itself.
   claim every method except [preserve] {
@@ -94,20 +87,12 @@ pub spec fn Transaction.is_up_to_date(self, stored: Rows) -> Bool {
   }
 }
 
-spec fn Transaction.only_skips_covered(self, stored: Rows) -> Bool {
-  every filter: Filter, id: RowId {
-    not @searches.written.skips(@layers.written.rows, filter, id)
-      and (@layers.written.covered.has(id)
-        or not @searches.displaced.skips(@layers.displaced.rows, filter, id))
-      and (@layers.covers(id) or not @searches.stored.skips(stored, filter, id))
-  }
-}
-
-// What it remembers to speed up `count` and `exists` is true of these stored rows.
+// Both caches are true of these stored rows. A transaction doesn't hold those rows, so this can't
+// be a claim of its type, and each function that's given both has to pass it on.
 pub spec fn Transaction.caches_agree_with(self, stored: Rows) -> Bool {
   opaque
 
-  @tallies.agree_with(@layers, stored) and @only_skips_covered(stored)
+  @tallies.agree_with(@layers, stored) and @bookmarks.agree_with(@layers, stored)
 }
 
 pub fn Transaction.new() -> Transaction {
@@ -151,13 +136,7 @@ pub fn Transaction.exists(edit self, stored: Rows, filter: Filter, reader: Reade
   claim result == any id: RowId { filter.selects(id, @view(stored, id)) }
 
   @note_read(filter, reader)
-  @searches.written.has_match(@layers.written.rows, filter, _ => true)
-    or @searches.displaced.has_match(
-      @layers.displaced.rows,
-      filter,
-      id => not @layers.written.covered.has(id),
-    )
-    or @searches.stored.has_match(stored, filter, id => not @layers.covers(id))
+  @bookmarks.exists(@layers, stored, filter)
 }
 
 // If the rows that match are a whole bucket, it counts them without visiting any.
@@ -204,9 +183,8 @@ pub fn Transaction.write(edit self, stored: Rows, id: RowId, row: Row?, writer: 
 
   @note_read(Filter.by_key(id), writer)
   change = @layers.write(stored, id, row)
-  @searches.written.forget(id.table_id)
+  @bookmarks.note_write(id)
   @tallies.note_write(change)
-  prove @only_skips_covered(stored)
   change
 }
 
@@ -230,12 +208,9 @@ pub fn Transaction.preserve(edit self, stored: Rows, id: RowId, row: Row?) {
     @snapshot(stored, other) == (old self).snapshot(stored, other)
   }
 
-  if @layers.preserve(stored, id) { @searches.displaced.forget(id.table_id) }
-  @searches.stored.forget(id.table_id)
+  if @layers.preserve(stored, id) { @bookmarks.note_displaced(id) }
+  @bookmarks.note_commit(id)
   @tallies.note_commit(stored, id, row)
-  prove every later: Rows {
-    if later.has_only_set(id, row, stored) { @only_skips_covered(later) }
-  }
 }
 
 // Gives up the snapshot, and so shows the stored rows as they would be with the writes.
