@@ -22,6 +22,17 @@ pub spec fn Commit.touches(self, id: RowId) -> Bool {
   any write in @writes { write.id == id }
 }
 
+// The commit has all that the session and the rules changed, and undoes nobody else's work.
+spec fn Commit.is_all_of(self, work: Transaction, stored: Rows) -> Bool {
+  every id: RowId {
+    work.view(stored, id) == work.snapshot(stored, id) or @touches(id)
+  }
+    and every write in @writes {
+      write.row == work.view(stored, write.id)
+        and stored.get(write.id) == work.snapshot(stored, write.id)
+    }
+}
+
 // Applying the commit to the stored rows leaves `world`.
 pub spec fn Commit.leaves(self, stored: Rows, world: Rows) -> Bool {
   every id: RowId {
@@ -229,51 +240,25 @@ pub fn Database.finish(edit self, session: Str, limits: Limits) -> Outcome {
     }
   }
 
-  var work = @open.swap_remove(session) else panic("only an open transaction is finished")
+  work = @open.swap_remove(session) else panic("only an open transaction is finished")
   var history = Trail.new(work.net_changes(@stored))
 
   // This step saves a long search.
   prove history.changes.is_empty() == edited.changes_nothing(@stored)
-  verdict = @decide(edit work, edit history, limits)
-  if verdict is :accepted(commit) {
-    prove every world: Rows {
-      if commit.leaves(@stored, world) { work.would_leave(@stored, world) }
-    }
-
-    // Checks judge what would be stored, and not the snapshot. So their reads are never stale.
-    var trial = work.rebased()
-    if checks.first_broken(edit trial, @stored, @catalog.checks) is some(violation) {
-      return Outcome { verdict: :violation(violation), history }
-    }
-  }
-
+  verdict = @decide(work, edit history, limits)
   Outcome { verdict, history }
 }
 
-fn Database.decide(self, edit work: Transaction, edit history: Trail, limits: Limits) -> Verdict {
+// The rules come first, then conflicts and then checks, and the first to object gives the verdict.
+fn Database.decide(self, take work: Transaction, edit history: Trail, limits: Limits) -> Verdict {
   proved require work.caches_agree_with(@stored)
   proved require work.is_explained_by(@stored, history.changes) and history.is_unread()
-  claim work.caches_agree_with(@stored)
-  claim work.continues(old work) and history.extends(old history)
-  claim if result is not :failed(_, _) { work.is_explained_by(@stored, history.changes) }
-  claim if result is :accepted(_) {
-    work.is_up_to_date(@stored) and triggers.is_settled(history, @catalog.rules)
-  }
-
-  claim if result is :conflict(_) { not work.is_up_to_date(@stored) }
-  claim if result is :unchanged { work.changes_nothing(@stored) }
-
-  // A commit has all that the session and the rules changed, and undoes nobody else's work.
-  claim if result is :accepted(commit) {
-    every id: RowId {
-      work.view(@stored, id) == work.snapshot(@stored, id) or commit.touches(id)
-    }
-  }
-
-  claim if result is :accepted(commit) {
-    every write in commit.writes {
-      write.row == work.view(@stored, write.id)
-        and @stored.get(write.id) == work.snapshot(@stored, write.id)
+  claim history.extends(old history)
+  claim every triggers.settle(work: settled) returned _ {
+    match result {
+      :accepted(commit) => commit.is_all_of(settled, @stored)
+      :unchanged => settled.changes_nothing(@stored)
+      :failed(_, _) | :conflict(_) | :violation(_) => true
     }
   }
 
@@ -287,12 +272,35 @@ fn Database.decide(self, edit work: Transaction, edit history: Trail, limits: Li
   // This comes after the rules, so that it covers what they read and wrote.
   if work.find_conflict(@stored) is some(conflict) { return :conflict(conflict) }
 
-  writes = work.net_changes(@stored).map(change => Write { id: change.id, row: change.after })
-  if writes.is_empty() {
-    :unchanged
-  } else {
-    :accepted(Commit { number: @last_commit + 1, writes })
+  commit = @commit_for(work) else return :unchanged
+  if @find_violation(work) is some(violation) { return :violation(violation) }
+
+  :accepted(commit)
+}
+
+// Returns the commit that would store the transaction, or none if it has no net changes.
+fn Database.commit_for(self, work: Transaction) -> Commit? {
+  proved require work.is_up_to_date(@stored)
+  claim (result is none) == work.changes_nothing(@stored)
+  claim if result is some(commit) {
+    commit.is_all_of(work, @stored) and commit.number == @last_commit + 1
   }
+
+  claim if result is some(commit) {
+    every world: Rows {
+      if commit.leaves(@stored, world) { work.would_leave(@stored, world) }
+    }
+  }
+
+  writes = work.net_changes(@stored).map(change => Write { id: change.id, row: change.after })
+  if writes.is_empty() { return none }
+  Commit { number: @last_commit + 1, writes }
+}
+
+// Checks judge what would be stored, and not the snapshot. So their reads are never stale.
+fn Database.find_violation(self, take work: Transaction) -> Violation? {
+  var trial = work.rebased()
+  checks.first_broken(edit trial, @stored, @catalog.checks)
 }
 
 pub fn Database.apply(edit self, commit: Commit) {
