@@ -146,7 +146,7 @@ fn find_all(edit work: Transaction, stored: Rows, filters: Set<Filter>) -> Map<R
       }
     }
 
-    matches = work.find(stored, filter, :session)
+    matches = work.find(stored, filter, :check)
     spec earlier = found
     for at, entry in matches {
       invariant every id, _ in earlier { found.has(id) }

@@ -160,7 +160,7 @@ pub fn Database.perform(edit self, session: Str, action: Action) {
   claim @has_left_others(session, old self)
   claim @open.get(session) is some(work) and work.continues((old @open)[session])
 
-  _ = interpreter.perform(edit @open[session], @stored, :session, [action])
+  interpreter.perform(edit @open[session], @stored, action)
 }
 
 pub fn Database.roll_back(edit self, session: Str) {

@@ -1,8 +1,8 @@
-// Runs actions in a transaction, in the same way for a session and for a rule.
+// Runs a session's commands, a rule's actions and a check's condition in a transaction.
 import ./filters { Condition, Filter }
 import ./meaning { count_of, filter_of, joined, signed, total_of, value_of }
 import ./rows { Rows }
-import ./syntax { Action, Assignment, Expression, Query, Term }
+import ./syntax { Action, Assignment, Expression, Query, Rule, Term }
 import ./transaction { Reader, Transaction }
 import ./values { Change, Row, RowId, TableId, Value, leads }
 
@@ -31,15 +31,25 @@ spec fn stands_for(filter: Filter, query: Query) -> Bool {
     }
 }
 
-// Returns the changes that the actions made, in order. After a fault, some of them are still in the
-// transaction, so it has to be discarded. A session has no allowance, and so no limit.
-pub fn perform(
+// Runs a session's action. After a fault, it may be partly done, so the transaction has to be
+// discarded.
+pub fn perform(edit work: Transaction, stored: Rows, action: Action) {
+  proved require work.caches_agree_with(stored)
+  claim work.caches_agree_with(stored)
+  claim work.continues(old work)
+
+  var context = Context.for_session(stored)
+  context.perform(edit work, action)
+}
+
+// Runs a rule's body, and returns the changes that it made, in order. After a fault, some of them
+// are still in the transaction, so it has to be discarded.
+pub fn run_rule(
   edit work: Transaction,
   stored: Rows,
-  reader: Reader,
-  actions: [Action],
-  take variables: List<Row> = [],
-  allowance: Allowance? = none,
+  rule: Rule,
+  take variables: List<Row>,
+  allowance: Allowance,
 ) -> List<Change> {
   proved require work.caches_agree_with(stored)
   claim work.caches_agree_with(stored)
@@ -50,12 +60,14 @@ pub fn perform(
     }
   }
 
-  claim if succeeds and allowance is some(given) and given.used <= given.limit {
-    given.used + result.size <= given.limit
+  claim if succeeds and allowance.used <= allowance.limit {
+    allowance.used + result.size <= allowance.limit
   }
 
-  var context = Context { stored, reader, variables, allowance }
-  context.perform_all(edit work, actions)
+  claim if succeeds { Context.perform_all(actions: rule.body) returned _ }
+
+  var context = Context.for_rule(stored, rule.name, variables, allowance)
+  context.perform_all(edit work, rule.body)
   context.effects
 }
 
@@ -65,7 +77,7 @@ pub fn select(edit work: Transaction, stored: Rows, query: Query) -> List<Row> {
   claim work.has_only_read_since(old work)
   claim if succeeds { has_asked(work, query) }
 
-  var context = Context { stored, reader: :session, variables: [] }
+  var context = Context.for_session(stored)
   context.find(edit work, query).map(((_, row)) => copy row)
 }
 
@@ -87,7 +99,7 @@ pub fn failing_rows(
     }
   }
 
-  var context = Context { stored, reader: :session, variables: [], answers: Map() }
+  var context = Context.for_check(stored)
   var failing = List<(RowId, Row)>()
   for id, row in candidates {
     invariant every world: Rows {
@@ -115,15 +127,34 @@ pub fn failing_rows(
 // Asks how many rows match, or else whether any does.
 data Question { filter: Filter, is_count: Bool }
 
-// Many rows of a check may ask the same question, so it keeps the `answers`. Actions don't, since
-// their writes would make them stale.
+// Only a rule has a limit on its changes. Only a check keeps its answers, since many of its rows
+// may ask the same question, and it writes nothing that would make them stale.
+type Role = session | rule(Allowance) | check(answers: Map<Question, Value>)
+
+// Its reads are put down to `reader`, and `effects` has its changes so far.
 type Context {
   stored: read Rows,
+  role: Role,
   reader: Reader,
-  variables: List<Row>,
-  allowance: Allowance? = none,
+  variables: List<Row> = [],
   effects: List<Change> = [],
-  answers: Map<Question, Value>? = none,
+}
+
+fn Context.for_session(stored: Rows) -> Context {
+  Context { stored, role: :session, reader: :session }
+}
+
+fn Context.for_rule(
+  stored: Rows,
+  take name: Text,
+  take variables: List<Row>,
+  allowance: Allowance,
+) -> Context {
+  Context { stored, role: :rule(allowance), reader: :rule(name), variables }
+}
+
+fn Context.for_check(stored: Rows) -> Context {
+  Context { stored, role: :check(Map()), reader: :check }
 }
 
 spec fn Question.answer_in(self, world: Rows) -> Value {
@@ -134,7 +165,7 @@ spec fn Question.answer_in(self, world: Rows) -> Value {
 // The transaction shows `world`, and so does every answer that has been kept.
 spec fn Context.sees(self, work: Transaction, world: Rows) -> Bool {
   work.shows(@stored, world)
-    and if @answers is some(known) {
+    and if @role is :check(known) {
       every question, answer in known { answer == question.answer_in(world) }
     }
 }
@@ -146,20 +177,26 @@ spec fn Context.has_only_asked(
   earlier: Context,
   earlier_work: Transaction,
 ) -> Bool {
-  identical(self, Context { ..earlier, answers: @answers })
+  identical(self, Context { ..earlier, role: @role })
+    and (identical(@role, earlier.role) or (@role is :check(_) and earlier.role is :check(_)))
     and work.caches_agree_with(@stored)
     and every world: Rows {
       if earlier.sees(earlier_work, world) { @sees(work, world) }
     }
 }
 
+spec fn Role.allowance(self) -> Allowance? {
+  if self is :rule(given) { given } else { none }
+}
+
 spec fn Context.is_over_limit(self) -> Bool {
-  @allowance is some(given) and given.used + @effects.size > given.limit
+  @role is :rule(given) and given.used + @effects.size > given.limit
 }
 
 // It has the allowance of `earlier`, and if that was within it, so is this.
 spec fn Context.has_kept_to_limit(self, earlier: Context) -> Bool {
-  @allowance == earlier.allowance and (earlier.is_over_limit() or not @is_over_limit())
+  @role.allowance() == earlier.role.allowance()
+    and (earlier.is_over_limit() or not @is_over_limit())
 }
 
 // The effects have kept up with all that was done to the transaction since `earlier_work`.
@@ -247,7 +284,7 @@ fn Context.write(edit self, edit work: Transaction, id: RowId, row: Row?) {
   change = work.write(@stored, id, row, @reader)
   if change.before == change.after { return }
   @effects.push(change)
-  if @allowance is some(given) and @effects.size > given.limit - given.used {
+  if @role is :rule(given) and @effects.size > given.limit - given.used {
     fail Fault.too_many_changes(given.limit)
   }
 }
@@ -322,7 +359,7 @@ fn Context.ask(edit self, edit work: Transaction, question: Question) -> Value {
     if (old self).sees(old work, world) { result == question.answer_in(world) }
   }
 
-  if @answers is some(known) and known.get(question) is some(answer) {
+  if @role is :check(known) and known.get(question) is some(answer) {
     work.note_read(question.filter, @reader)
     return answer
   }
@@ -333,7 +370,7 @@ fn Context.ask(edit self, edit work: Transaction, question: Question) -> Value {
     :bool(work.exists(@stored, question.filter, @reader))
   }
 
-  if edit @answers is some(known) { known[question] = answer }
+  if edit @role is :check(known) { known[question] = answer }
   answer
 }
 

@@ -7,7 +7,7 @@ fn after(source: Str) -> List<(Int, Int)> {
   var stored = Rows.new(), work = Transaction.new()
   for key in 1..=3 { stored.set(id_of(key), row_of(key, key * 10)) }
 
-  _ = perform(edit work, stored, :session, [action_of(source, known)])
+  perform(edit work, stored, action_of(source, known))
   select(edit work, stored, Query { table_id: 0, clauses: [] }).map(row => {
     [:int(key), :int(value)] = row.value else panic("t has two int columns")
     (key, value)

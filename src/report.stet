@@ -88,6 +88,7 @@ fn conflict_text(names: Catalog, conflict: Conflict) -> Text {
   reader: Text = match conflict.reader {
     :session => "the session"
     :rule(name) => "rule {name}"
+    :check => "a check"
   }
 
   changed = id_text(names, conflict.id)

@@ -7,7 +7,8 @@ import ./rows { Rows }
 import ./tallies { Tallies }
 import ./values { Change, Row, RowId, TableId, leads }
 
-pub type Reader = session | rule(name: Text)
+// Who asked a question. A check only reads what's stored by now, so it never has a conflict.
+pub type Reader = session | rule(name: Text) | check
 
 // Another commit has changed the row `id`, which matched `filter` before that or does now.
 pub data Conflict { reader: Reader, filter: Filter, id: RowId }

@@ -108,7 +108,8 @@ pub fn settle(
   claim never uses take_turn except [run_round]
   claim never uses Trail.take_unseen except [take_turn]
   claim never uses Trail.catch_up except [take_turn]
-  claim never uses interpreter.perform except [take_turn]
+  claim never uses interpreter.run_rule except [take_turn]
+  claim never uses interpreter.perform
 
   var rounds = 0
   loop {
@@ -303,17 +304,10 @@ fn fire(
   proved require work.caches_agree_with(stored)
   claim work.caches_agree_with(stored)
   claim if succeeds {
-    interpreter.perform.calls.size == 1 and interpreter.perform(actions: rule.body) returned _
+    interpreter.run_rule.calls.size == 1 and interpreter.run_rule(rule: rule) returned _
   }
 
-  interpreter.perform(
-    edit work,
-    stored,
-    :rule(rule.name),
-    rule.body,
-    variables_for(change),
-    allowance,
-  ) catch fault {
+  interpreter.run_rule(edit work, stored, rule, variables_for(change), allowance) catch fault {
     fail RuleFailure.fault(rule.name, change.id, fault)
   }
 }

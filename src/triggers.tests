@@ -10,7 +10,10 @@ fn firings(
   known = catalog_of("table t (id int, n int); table log (id int, n int); {rules.join("\n")}")
   stored = Rows.new()
   var work = Transaction.new()
-  _ = interpreter.perform(edit work, stored, :session, edits.map(each => action_of(each, known)))
+  for source in edits {
+    interpreter.perform(edit work, stored, action_of(source, known))
+  }
+
   var history = Trail.new(work.net_changes(stored))
   settle(edit work, edit history, stored, known.rules, Limits { rounds: limit, changes })
   history.firings.map(firing => "{firing.round} {firing.rule}")
