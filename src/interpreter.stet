@@ -11,11 +11,7 @@ pub type ChangeLimit = Int where it >= 1
 // The rules may make `limit` changes in a commit, and have made `used` before these actions.
 pub data Allowance { limit: ChangeLimit, used: Size }
 
-pub type Fault =
-  | duplicate_key(RowId)
-  | overflow
-  | too_many_changes(ChangeLimit)
-  | stale_select(TableId)  // In a retry, it would show other rows than it did.
+pub type Fault = duplicate_key(RowId) | overflow | too_many_changes(ChangeLimit)
 
 // The query is among the transaction's reads, with some value for each of its clauses.
 pub spec fn has_asked(work: Transaction, query: Query) -> Bool {

@@ -66,9 +66,11 @@ pub fn fault_text(names: Catalog, fault: Fault) -> Text {
       noun: Str = if limit == 1 { "change" } else { "changes" }
       "the rules made more than {limit} {noun}"  // with_noun would put commas in the number.
     }
-    :stale_select(table_id) =>
-      "a select of {names.tables[table_id].name} no longer shows the same rows"
   }
+}
+
+pub fn stale_select_text(owner: Table) -> Text {
+  "a select of {owner.name} no longer shows the same rows"
 }
 
 fn verdict_text(names: Catalog, verdict: Verdict) -> Text {

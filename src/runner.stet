@@ -2,17 +2,14 @@
 import io
 import ./catalog { Catalog }
 import ./checks
-import ./database { Database }
+import ./database { Database, Outcome }
 import ./interpreter { Fault }
 import ./parser
 import ./report
+import ./retry { StaleSelect, Step, has_confirmed }
 import ./storage { Storage }
 import ./syntax { Action, Command, Definition, Query, Statement }
 import ./triggers { Limits }
-import ./values { Row }
-
-// Something that a session did in its transaction.
-type Step = perform(Action) | select(Query, shown: List<Row>)
 
 // `discarded` has the sessions whose transaction failed before its commit or rollback. `steps` has
 // those so far of each transaction that a `begin` has opened, in case it's retried.
@@ -48,15 +45,6 @@ spec fn Runner.has_noted(self, session: Str, command: Command, before: Runner) -
   }
 }
 
-// Each select among the steps has been worked out again, and has shown the same rows.
-spec fn has_confirmed(steps: [Step]) -> Bool {
-  every step in steps {
-    if step is :select(query, shown) {
-      any Database.select(query: asked) returned found { asked == query and found == shown }
-    }
-  }
-}
-
 // None of the session's reads is stale, or else its retry has confirmed all that it was shown.
 spec fn Runner.may_store(self, session: Str, command: Command) -> Bool {
   if @state.open.get(session) is some(work) {
@@ -67,9 +55,10 @@ spec fn Runner.may_store(self, session: Str, command: Command) -> Bool {
 
 // Returns false if any transaction was discarded, or any check refused.
 pub fn run(folder: Path, script: Str, limits: Limits) -> Bool {
-  claim never uses Storage.commit except [Runner.commit]
+  claim never uses Storage.commit except [Runner.conclude]
+  claim never uses Runner.conclude except [Runner.dispatch]
   claim never uses Database.define except [Runner.define, storage.open]
-  claim never uses Database.finish except [Runner.commit]
+  claim never uses Database.finish except [Runner.commit, Runner.commit_or_retry]
   claim never uses Database.apply except [Storage.commit, storage.open]
   claim before Database.finish(_, _, given) { given == limits }
 
@@ -211,6 +200,11 @@ fn Runner.dispatch(edit self, session: Str, take command: Command) {
         or (command is :perform(_) and not (old @state).open.has(session)))
   }
 
+  // Only what was accepted is stored.
+  claim before Storage.commit(_, _, saved) {
+    last Database.finish returned decided and decided.verdict == :accepted(saved)
+  }
+
   // Nothing is stored twice, and only `commit or retry` gets a second try.
   claim Storage.commit.calls.size <= 1
   claim Database.finish.calls.size <= if command is :commit_or_retry { 2 } else { 1 }
@@ -233,7 +227,7 @@ fn Runner.dispatch(edit self, session: Str, take command: Command) {
     }
     :select(query) => @select(session, query)
     :perform(action) => @perform(session, action)
-    :commit => _ = @commit(session)
+    :commit => @commit(session)
     :commit_or_retry => @commit_or_retry(session)
     :rollback => {
       @roll_back(session)
@@ -260,7 +254,7 @@ fn Runner.select(edit self, session: Str, query: Query) {
 fn Runner.perform(edit self, session: Str, take action: Action) {
   stands_alone = @begin_if_needed(session)
   @state.perform(session, action)
-  if stands_alone { _ = @commit(session) } else { @steps[session].push(:perform(action)) }
+  if stands_alone { @commit(session) } else { @steps[session].push(:perform(action)) }
 }
 
 // A command outside a transaction gets one of its own. Returns true if that's so.
@@ -270,151 +264,54 @@ fn Runner.begin_if_needed(edit self, session: Str) -> Bool {
   true
 }
 
-fn Runner.commit_or_retry(edit self, session: Str) {
-  claim if (old @state).passes_checks() { @state.passes_checks() }
-  claim fails Fault or not @state.open.has(session)
-  claim @has_kept_other_steps(session, old self)
-  claim every other: Text { other == session or @state.has_kept(other, old @state) }
-  claim before Database.finish(_, finished, _) { finished == session }
-  claim Database.finish.calls.size <= 2 and Storage.commit.calls.size <= 1
-  claim if Database.perform failed _ { fails Fault and Storage.commit never called }
-  claim before Storage.commit(_, _, _) { (old self).may_store(session, :commit_or_retry) }
+fn Runner.commit(edit self, session: Str) {
+  @steps.swap_remove(session)
+  outcome = @state.finish(session, @limits)
+  @conclude(session, outcome)
+}
 
-  // It retries just after a stale read, with the session's steps, and with nothing stored or lost.
-  claim before Runner.retry(runner, retried, steps) {
+fn Runner.commit_or_retry(edit self, session: Str) {
+  // It retries just after a stale read, with the session's steps, and with nothing stored.
+  claim before retry.run(state, retried, steps, _) {
     last Database.finish returned first
       and first.verdict is :conflict(_) | :failed(_, some(_))
       and retried == session
       and (old @steps).get(session) is some(kept)
       and kept == steps
       and Storage.commit never called
-      and identical(runner.state.stored, (old @state).stored)
-      and runner.has_lost_work == old @has_lost_work
+      and identical(state.stored, (old @state).stored)
   }
 
   claim if succeeds {
-    Runner.retry called
+    retry.run called
       or every Database.finish returned first {
         first.verdict is not :conflict(_) | :failed(_, some(_))
       }
   }
 
+  // A retry isn't a discard, but if one of its steps fails, nothing is stored.
+  claim before Runner.conclude(runner, _, _) { runner.has_lost_work == old @has_lost_work }
+  claim if retry.run failed _ { Storage.commit never called }
+
   steps = @steps.swap_remove(session) else panic("the parser checks that it has begun")
-  if @commit(session, may_retry: true) is :to_retry { @retry(session, steps) }
+  outcome = @state.finish(session, @limits)
+  conflict = outcome.verdict.stale_read() else return @conclude(session, outcome)
+  say(session, report.retry(@state.catalog, conflict))
+
+  // The first try's changes may be large, so they're freed before the second makes its own.
+  _ = take outcome
+  retried = retry.run(edit @state, session, steps, @limits) catch StaleSelect(stale) {
+    return @discard(session, report.stale_select_text(@state.catalog.tables[stale.table_id]))
+  }
+
+  @conclude(session, retried)
 }
 
-// After a fault, the transaction is left open, and has to be discarded.
-fn Runner.retry(edit self, session: Str, take steps: List<Step>) {
-  claim if (old @state).passes_checks() { @state.passes_checks() }
-  claim fails Fault or not @state.open.has(session)
-  claim @has_kept_other_steps(session, old self)
-  claim every other: Text { other == session or @state.has_kept(other, old @state) }
-
-  // It's a new transaction on what's stored now, which takes just the same steps, in order.
-  claim Database.begin.calls.size <= 1
-  claim never uses Database.perform except [repeat]
-  claim before repeat(state, repeater, given) {
-    repeat never called
-      and repeater == session
-      and given == old steps
-      and state.has_just_begun(session)
-  }
-
-  // It's committed with nothing in between, so it can't meet another conflict.
-  claim before Database.finish(state, finished, _) {
-    finished == session
-      and repeat returned _
-      and has_confirmed(old steps)
-      and Database.perform never failed _
-      and identical(state.stored, (old @state).stored)
-  }
-
-  claim every Database.finish returned outcome { outcome.verdict is not :conflict(_) }
-  claim Database.finish.calls.size <= 1 and Storage.commit.calls.size <= 1
-
-  // A step that fails ends it, with nothing stored.
-  claim if Database.perform failed _ { fails Fault and Storage.commit never called }
-  claim if fails Fault { Storage.commit never called }
-
-  @state.begin(session)
-  repeat(edit @state, session, steps)
-  _ = @commit(session)
-}
-
-spec fn steps_taken() -> Int { Database.perform.calls.size + Database.select.calls.size }
-
-// If the latest step was a select, it showed the same rows.
-spec fn may_go_on(steps: [Step]) -> Bool {
-  if steps.get(steps_taken() - 1) is some(:select(_, shown)) {
-    last Database.select returned found and found == shown
-  }
-}
-
-fn repeat(edit state: Database, session: Str, take steps: List<Step>) {
-  claim state.has_left_others(session, old state)
-  claim identical(state.stored, (old state).stored)
-    and identical(state.catalog, (old state).catalog)
-  claim if (old state).has_fresh_snapshot(session) { state.has_fresh_snapshot(session) }
-
-  // It takes just the steps, once each and in order.
-  claim before Database.perform(_, performer, next) {
-    performer == session
-      and (old steps).get(steps_taken()) == Step.perform(next)
-      and may_go_on(old steps)
-  }
-
-  claim before Database.select(_, selector, next) {
-    selector == session
-      and (old steps).get(steps_taken()) is some(:select(query, _))
-      and query == next
-      and may_go_on(old steps)
-  }
-
-  claim if succeeds {
-    steps_taken() == (old steps).size and may_go_on(old steps) and has_confirmed(old steps)
-  }
-
-  claim if succeeds { Database.perform never failed _ }
-
-  for at, step in take steps {
-    invariant steps_taken() == at and may_go_on(old steps)
-
-    match step {
-      :perform(action) => state.perform(session, action)
-      :select(query, shown) => if state.select(session, query) != shown {
-        fail Fault.stale_select(query.table_id)
-      }
-    }
-  }
-}
-
-type Ending = over | to_retry
-
-fn Runner.commit(edit self, session: Str, may_retry: Bool = false) -> Ending {
-  claim not @state.open.has(session)
-  claim if (old @state).passes_checks() { @state.passes_checks() }
-  claim every other: Text { other == session or @state.has_kept(other, old @state) }
-
-  claim Database.finish.calls.size == 1 and Storage.commit.calls.size <= 1
-  claim before Storage.commit(_, _, _) { (old self).may_store(session, :commit) }
-  claim every Database.finish returned decided {
-    if (old @state).has_fresh_snapshot(session) { decided.verdict is not :conflict(_) }
-  }
-
-  // Only what was accepted is stored, and nobody is told of a commit until it has been.
-  claim before Storage.commit(_, _, saved) {
-    last Database.finish returned decided and decided.verdict == :accepted(saved)
-  }
-
+// Stores a finished transaction if it was accepted, and reports it either way.
+fn Runner.conclude(edit self, session: Str, outcome: Outcome) {
+  // Nobody is told of a commit until it has been stored.
   claim before report.commit(_, reported) {
     reported.verdict is not :accepted(_) or Storage.commit returned _
-  }
-
-  @steps.swap_remove(session)
-  outcome = @state.finish(session, @limits)
-  if may_retry and outcome.verdict.stale_read() is some(conflict) {
-    say(session, report.retry(@state.catalog, conflict))
-    return :to_retry
   }
 
   match outcome.verdict {
@@ -424,7 +321,6 @@ fn Runner.commit(edit self, session: Str, may_retry: Bool = false) -> Ending {
   }
 
   say(session, report.commit(@state.catalog, outcome))
-  :over
 }
 
 fn Runner.roll_back(edit self, session: Str) {
