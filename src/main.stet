@@ -24,7 +24,7 @@ data Run {
 Command is cli.Cli
 Run is cli.Cli { script as "SCRIPT" }
 
-const exit_discarded = 1
+const exit_discarded_or_refused = 1
 const exit_bad_input = 2
 const exit_stopped = 3
 
@@ -52,7 +52,7 @@ fn run(folder: Path, options: Run) -> u8 {
     }
   }
 
-  if is_all_kept { 0 } else { exit_discarded }
+  if is_all_kept { 0 } else { exit_discarded_or_refused }
 }
 
 fn dump(folder: Path) -> u8 {

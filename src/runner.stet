@@ -19,7 +19,7 @@ unique type Runner {
   limits: Limits,
   discarded: Set<Text> = Set(),
   steps: Map<Text, List<Step>> = Map(),
-  has_lost_work: Bool = false,
+  has_discarded_or_refused: Bool = false,
 }
 
 // Every other session has the steps that it had in `earlier`.
@@ -88,7 +88,7 @@ pub fn run(folder: Path, script: Str, limits: Limits) -> Bool {
     runner.discard(session, "the script ended before its commit")
   }
 
-  not runner.has_lost_work
+  not runner.has_discarded_or_refused
 }
 
 fn Runner.define(edit self, definition: Definition) {
@@ -100,12 +100,12 @@ fn Runner.define(edit self, definition: Definition) {
     if checks.holds(check, @state.stored) {
       fails or @state.catalog.checks.has(check)
     } else {
-      identical(@state, old @state) and @has_lost_work and Storage.define never called
+      identical(@state, old @state) and @has_discarded_or_refused and Storage.define never called
     }
   }
 
   if definition is :add_check(check) and @state.try_check(check) is some(violation) {
-    @has_lost_work = true
+    @has_discarded_or_refused = true
     return say("", report.refusal(@state.catalog, violation))
   }
 
@@ -290,7 +290,10 @@ fn Runner.commit_or_retry(edit self, session: Str) {
   }
 
   // A retry isn't a discard, but if one of its steps fails, nothing is stored.
-  claim before Runner.conclude(runner, _, _) { runner.has_lost_work == old @has_lost_work }
+  claim before Runner.conclude(runner, _, _) {
+    runner.has_discarded_or_refused == old @has_discarded_or_refused
+  }
+
   claim if retry.run failed _ { Storage.commit never called }
 
   steps = @steps.swap_remove(session) else panic("the parser checks that it has begun")
@@ -317,7 +320,7 @@ fn Runner.conclude(edit self, session: Str, outcome: Outcome) {
   match outcome.verdict {
     :accepted(commit) => @files.commit(edit @state, commit)
     :unchanged => {}
-    :failed(_, _) | :conflict(_) | :violation(_) => @has_lost_work = true
+    :failed(_, _) | :conflict(_) | :violation(_) => @has_discarded_or_refused = true
   }
 
   say(session, report.commit(@state.catalog, outcome))
@@ -335,7 +338,7 @@ fn Runner.discard(edit self, session: Str, reason: Str) {
   claim @has_kept_other_steps(session, old self)
 
   @roll_back(session)
-  @has_lost_work = true
+  @has_discarded_or_refused = true
   say(session, "discarded: {reason}\n")
 }
 
