@@ -11,45 +11,46 @@ import ./storage { Storage }
 import ./syntax { Action, Command, Definition, Query, Statement }
 import ./triggers { Limits }
 
-// `discarded` has the sessions whose transaction failed before its commit or rollback. `steps` has
-// those so far of each transaction that a `begin` has opened, in case it's retried.
 unique type Runner {
   files: Storage,
   state: Database,
   limits: Limits,
-  discarded: Set<Text> = Set(),
-  steps: Map<Text, List<Step>> = Map(),
   has_discarded_or_refused: Bool = false,
 }
 
-// Every other session has the steps that it had in `earlier`.
-spec fn Runner.has_kept_other_steps(self, session: Str, earlier: Runner) -> Bool {
-  every other: Text {
-    other == session or identical(@steps.get(other), earlier.steps.get(other))
-  }
+// Where a session stands between its commands. A command is only given its own session's standing,
+// so it can't change another's.
+type Standing =
+  | idle                     // Each command is a transaction by itself.
+  | open(steps: List<Step>)  // The steps since its `begin` are kept, in case it's retried.
+  | discarded                // Its transaction has failed, and is skipped up to its end.
+
+// The database has a transaction for the session just if the session is open.
+spec fn Runner.agrees_with(self, session: Str, standing: Standing) -> Bool {
+  @state.open.has(session) == (standing is :open(_))
 }
 
-// The session's steps are those that it had in `before`, and the command's.
-spec fn Runner.has_noted(self, session: Str, command: Command, before: Runner) -> Bool {
-  if command is :begin {
-    @steps.get(session) is some(kept) and kept.is_empty()
-  } else if before.steps.get(session) is some(earlier) {
-    @steps.get(session) is some(kept) and match command {
-      :perform(action) => kept == earlier + [Step.perform(action)]
-      :select(query) => kept.last() is some(step)
-        and step is :select(asked, _)
-        and asked == query
-        and kept == earlier + [step]
-      else => kept == earlier
-    }
+// Its steps are those that it had in `before`, and the command's.
+spec fn Standing.has_noted(self, command: Command, before: Standing) -> Bool {
+  :open(kept) = self else return false
+  if command is :begin { return kept.is_empty() }
+
+  :open(earlier) = before else return false
+  match command {
+    :perform(action) => kept == earlier + [Step.perform(action)]
+    :select(query) => kept.last() is some(step)
+      and step is :select(asked, _)
+      and asked == query
+      and kept == earlier + [step]
+    else => false
   }
 }
 
 // None of the session's reads is stale, or else its retry has confirmed all that it was shown.
-spec fn Runner.may_store(self, session: Str, command: Command) -> Bool {
+spec fn Runner.may_store(self, session: Str, standing: Standing, command: Command) -> Bool {
   if @state.open.get(session) is some(work) {
     work.is_up_to_date(@state.stored)
-      or (command is :commit_or_retry and @steps.get(session) is some(kept) and has_confirmed(kept))
+      or (command is :commit_or_retry and standing is :open(steps) and has_confirmed(steps))
   }
 }
 
@@ -77,10 +78,17 @@ pub fn run(folder: Path, script: Str, limits: Limits) -> Bool {
   statements = take checked else parser.parse_script(script, state.catalog)
 
   var runner = Runner { files, state, limits }
+  var sessions = Map<Text, Standing>()
   for statement in take statements {
+    // The standings agree with the database, so a command needs to look only at its own.
+    invariant every session: Text {
+      runner.state.open.has(session) == (sessions.get(session) is some(:open(_)))
+    }
+
     match take statement {
       :define(definition) => runner.define(definition)
-      :command(session, command) => runner.run_command(session, command)
+      :command(session, command) =>
+        runner.run_command(session, edit sessions.get_or_insert(session, :idle), command)
     }
   }
 
@@ -115,18 +123,16 @@ fn Runner.define(edit self, definition: Definition) {
   @files.define(edit @state, definition)
 }
 
-fn Runner.run_command(edit self, session: Str, take command: Command) {
+fn Runner.run_command(edit self, session: Str, edit standing: Standing, take command: Command) {
+  proved require @agrees_with(session, standing)
+  claim @agrees_with(session, standing)
   claim if (old @state).passes_checks() { @state.passes_checks() }
 
   // Whatever one session does, every other goes on as it was.
-  claim every other: Text {
-    if other != session {
-      @state.has_kept(other, old @state) and @discarded.has(other) == (old @discarded).has(other)
-    }
-  }
+  claim every other: Text { other == session or @state.has_kept(other, old @state) }
 
   // A transaction lasts from its begin to its commit or rollback.
-  claim if not (old @discarded).has(session) {
+  claim if (old standing) is not :discarded {
     match command {
       :begin => @state.has_just_begun(session)
       :commit | :commit_or_retry | :rollback => not @state.open.has(session)
@@ -136,7 +142,7 @@ fn Runner.run_command(edit self, session: Str, take command: Command) {
 
   // A command inside a transaction carries that transaction on, or else discards it.
   claim if command is :select(_) | :perform(_) and (old @state).open.get(session) is some(earlier) {
-    @discarded.has(session) or (@state.open.get(session) is some(work) and work.continues(earlier))
+    standing is :discarded or (@state.open.get(session) is some(work) and work.continues(earlier))
   }
 
   // A command is dispatched once at most, and nothing else acts or commits. So the claims of
@@ -144,56 +150,41 @@ fn Runner.run_command(edit self, session: Str, take command: Command) {
   claim never uses Database.perform except [Runner.dispatch]
   claim never uses Database.finish except [Runner.dispatch]
   claim never uses Storage.commit except [Runner.dispatch]
-  claim before Runner.dispatch(runner, name, given) {
+  claim before Runner.dispatch(runner, name, stood, given) {
     Runner.dispatch never called
       and identical(runner, old self)
       and name == session
+      and identical(stood, old standing)
       and given == command
   }
 
   // A transaction's steps are all kept for its retry, in order, and no others are.
-  claim @has_kept_other_steps(session, old self)
-
-  claim if succeeds and @state.open.has(session) and not (old @discarded).has(session) {
-    @has_noted(session, command, old self)
-  }
+  claim if succeeds and standing is :open(_) { standing.has_noted(command, old standing) }
 
   // Whatever becomes of a retry, the session's next command isn't skipped.
-  claim if command.ends_transaction() { not @discarded.has(session) }
+  claim if command.ends_transaction() { standing is :idle }
 
   // A fault ends the transaction, and none of the rest of it is run.
   claim if Runner.dispatch failed Fault(_) { not @state.open.has(session) }
-  claim if (old @discarded).has(session) { Runner.dispatch never called }
+  claim if (old standing) is :discarded { Runner.dispatch never called }
 
-  if @discarded.has(session) {
+  if standing is :discarded {
     // The rest of a failed transaction mustn't run as if each edit stood by itself.
-    if command.ends_transaction() { @discarded.swap_remove(session) }
+    if command.ends_transaction() { standing = :idle }
     return say(session, "skipped, as the transaction was discarded\n")
   }
 
-  has_more_to_come = @state.open.has(session) and not command.ends_transaction()
-  @dispatch(session, command) catch Fault(fault) {
-    if has_more_to_come { @discarded.add(session) }
+  @dispatch(session, edit standing, command) catch Fault(fault) {
+    if standing is :open(_) { standing = :discarded }
     @discard(session, report.fault_text(@state.catalog, fault))
   }
 }
 
-fn Runner.dispatch(edit self, session: Str, take command: Command) {
-  claim if (old @state).passes_checks() { @state.passes_checks() }
-  claim every other: Text { other == session or @state.has_kept(other, old @state) }
-  claim @has_kept_other_steps(session, old self)
-  claim if command is :begin { @state.has_just_begun(session) }
-  claim if command.ends_transaction() { fails Fault or not @state.open.has(session) }
-  claim if command is :select(_) | :perform(_) and not (old @state).open.has(session) {
-    fails Fault or not @state.open.has(session)
-  }
+// After a fault, the database still has the transaction, which has to be discarded.
+fn Runner.dispatch(edit self, session: Str, edit standing: Standing, take command: Command) {
+  proved require @agrees_with(session, standing)
 
-  claim if command is :select(_) | :perform(_) and (old @state).open.get(session) is some(earlier) {
-    @state.open.get(session) is some(work) and work.continues(earlier)
-  }
-
-  claim if succeeds and @state.open.has(session) { @has_noted(session, command, old self) }
-
+  // Only the session's own commit, or its action outside a transaction, finishes one.
   claim before Database.finish(_, finished, _) {
     finished == session
       and (command is :commit | :commit_or_retry
@@ -211,7 +202,10 @@ fn Runner.dispatch(edit self, session: Str, take command: Command) {
 
   // Nothing is stored if the session relied on data that has since changed. A retry works out its
   // actions afresh, but can't take back what a select has shown.
-  claim before Storage.commit(_, _, _) { (old self).may_store(session, command) }
+  claim before Storage.commit(_, _, _) { (old self).may_store(session, old standing, command) }
+
+  // A retry is given just the session's own steps.
+  claim before retry.run(steps: given) { (old standing) is :open(kept) and kept == given }
 
   // A half-done action is never committed.
   claim if Database.perform failed _ {
@@ -223,61 +217,64 @@ fn Runner.dispatch(edit self, session: Str, take command: Command) {
   match take command {
     :begin => {
       @state.begin(session)
-      @steps[session] = []
+      standing = :open([])
     }
-    :select(query) => @select(session, query)
-    :perform(action) => @perform(session, action)
-    :commit => @commit(session)
-    :commit_or_retry => @commit_or_retry(session)
+    :select(query) => @select(session, edit standing, query)
+    :perform(action) => @perform(session, edit standing, action)
+    :commit => {
+      standing = :idle
+      @commit(session)
+    }
+    :commit_or_retry => {
+      :open(steps) = replace(edit standing, :idle) else panic("the parser checks that it has begun")
+      @commit_or_retry(session, steps)
+    }
     :rollback => {
-      @roll_back(session)
+      standing = :idle
+      @state.roll_back(session)
       say(session, "rolled back\n")
     }
   }
 }
 
-fn Runner.select(edit self, session: Str, query: Query) {
+fn Runner.select(edit self, session: Str, edit standing: Standing, query: Query) {
   // The rows that are kept for a retry are those that were printed.
-  claim if succeeds and (old @state).open.has(session) {
+  claim if succeeds and (old standing) is :open(_) {
     last report.selection(found: printed) returned _
-      and @steps.get(session)?.last() is some(:select(_, shown))
+      and standing is :open(kept)
+      and kept.last() is some(:select(_, shown))
       and shown == printed
   }
 
-  stands_alone = @begin_if_needed(session)
+  if standing is :idle { @state.begin(session) }
   found = @state.select(session, query)
-  if stands_alone { @state.roll_back(session) }
+  if standing is :idle { @state.roll_back(session) }
   say(session, report.selection(@state.catalog.tables[query.table_id], found))
-  if not stands_alone { @steps[session].push(:select(query, found)) }
+  if edit standing is :open(steps) { steps.push(:select(query, found)) }
 }
 
-fn Runner.perform(edit self, session: Str, take action: Action) {
-  stands_alone = @begin_if_needed(session)
+fn Runner.perform(edit self, session: Str, edit standing: Standing, take action: Action) {
+  if standing is :idle { @state.begin(session) }
   @state.perform(session, action)
-  if stands_alone { @commit(session) } else { @steps[session].push(:perform(action)) }
-}
-
-// A command outside a transaction gets one of its own. Returns true if that's so.
-fn Runner.begin_if_needed(edit self, session: Str) -> Bool {
-  if @state.open.has(session) { return false }
-  @state.begin(session)
-  true
+  if edit standing is :open(steps) { steps.push(:perform(action)) } else { @commit(session) }
 }
 
 fn Runner.commit(edit self, session: Str) {
-  @steps.swap_remove(session)
+  claim Database.finish.calls.size == 1
+
   outcome = @state.finish(session, @limits)
   @conclude(session, outcome)
 }
 
-fn Runner.commit_or_retry(edit self, session: Str) {
+fn Runner.commit_or_retry(edit self, session: Str, take steps: List<Step>) {
+  claim Database.finish called
+
   // It retries just after a stale read, with the session's steps, and with nothing stored.
-  claim before retry.run(state, retried, steps, _) {
+  claim before retry.run(state, retried, given, _) {
     last Database.finish returned first
       and first.verdict is :conflict(_) | :failed(_, some(_))
       and retried == session
-      and (old @steps).get(session) is some(kept)
-      and kept == steps
+      and given == old steps
       and Storage.commit never called
       and identical(state.stored, (old @state).stored)
   }
@@ -296,7 +293,6 @@ fn Runner.commit_or_retry(edit self, session: Str) {
 
   claim if retry.run failed _ { Storage.commit never called }
 
-  steps = @steps.swap_remove(session) else panic("the parser checks that it has begun")
   outcome = @state.finish(session, @limits)
   conflict = outcome.verdict.stale_read() else return @conclude(session, outcome)
   say(session, report.retry(@state.catalog, conflict))
@@ -326,18 +322,12 @@ fn Runner.conclude(edit self, session: Str, outcome: Outcome) {
   say(session, report.commit(@state.catalog, outcome))
 }
 
-fn Runner.roll_back(edit self, session: Str) {
-  @state.roll_back(session)
-  @steps.swap_remove(session)
-}
-
 fn Runner.discard(edit self, session: Str, reason: Str) {
   claim @state.has_left_others(session, old @state) and not @state.open.has(session)
   claim identical(@state.stored, (old @state).stored)
   claim identical(@state.catalog, (old @state).catalog)
-  claim @has_kept_other_steps(session, old self)
 
-  @roll_back(session)
+  @state.roll_back(session)
   @has_discarded_or_refused = true
   say(session, "discarded: {reason}\n")
 }
