@@ -78,7 +78,7 @@ pub fn run(folder: Path, script: Str, limits: Limits) -> Bool {
   statements = take checked else parser.parse_script(script, state.catalog)
 
   var runner = Runner { files, state, limits }
-  var sessions = Map<Text, Standing>()
+  var sessions = Map<Text, Standing>()  // Idle ones are left out, so that they take no memory.
   for statement in take statements {
     // The standings agree with the database, so a command needs to look only at its own.
     invariant every session: Text {
@@ -87,8 +87,11 @@ pub fn run(folder: Path, script: Str, limits: Limits) -> Bool {
 
     match take statement {
       :define(definition) => runner.define(definition)
-      :command(session, command) =>
-        runner.run_command(session, edit sessions.get_or_insert(session, :idle), command)
+      :command(session, command) => {
+        var standing = sessions.swap_remove(session) else :idle
+        runner.run_command(session, edit standing, command)
+        if standing is not :idle { sessions[session] = standing }
+      }
     }
   }
 
