@@ -1,22 +1,62 @@
 # settle
 
-A storage engine whose rules run at commit. Scripted sessions edit records on snapshots. When one
-commits, the engine reduces its edits to net changes and fires the matching rules until nothing
-changes. It then checks all that the session and the rules read or wrote against the commits since
-the snapshot. If every check that you've defined would still be true, it stores everything at once.
-Either way, it prints the chain of causes.
+A theme marketplace has to keep its records in step. When a theme's last supported release goes, the
+theme should be hidden, and so should every bundle that contains it. Whoever removes the release may
+forget that. And if two people each remove one of the last two releases, each may think that the
+other is still there.
 
-## Running it
+settle is a small database that does this work for you. You write each such rule once, and it runs
+whenever anyone commits a change that it applies to. The change and all of its effects are stored
+together, or not at all, and settle prints what caused each effect. You drive it with scripts, and
+it keeps its data in a folder.
+
+## A first rule
+
+examples/marketplace.txt makes a theme with two releases, and a bundle that contains it. This is one
+of its rules, and another hides the bundles of a hidden theme:
+
+    rule hide_theme priority 20 on update, delete of releases
+    when old.supported and not exists(releases where theme = old.theme and supported = true) {
+      update themes set hidden = true where id = old.theme;
+    }
+
+Build the program, make a database in the new folder data/shop, and stop supporting both releases:
 
     stet build
-    tmp/main run data examples/marketplace.txt   # makes a database in the folder data
-    tmp/main run data examples/race.txt
-    echo 'select bundles;' | tmp/main run data
-    tmp/main dump data                           # prints it as a script
+    tmp/main run data/shop examples/marketplace.txt
+    echo 'update releases set supported = false;' | tmp/main run data/shop
 
-In race.txt, Ann and Bob each retire one of a theme's two releases. They write different rows, but
-Bob's rule kept the theme visible because of the release that Ann deleted. A plain `commit` would
-be discarded, but he ends with `commit or retry`:
+The last command prints a *chain of causes*. You made changes 1 and 2, and the rules made the rest:
+
+    committed as #2
+      1. update releases 1: supported true -> false
+      2. update releases 2: supported true -> false
+      round 1: hide_theme, because of 1
+        3. update themes "aurora": hidden false -> true
+      round 1: hide_bundles, because of 3
+        4. update bundles "starter": hidden false -> true
+
+The rules take turns, in *rounds*, until they have *settled*, which means that nothing more changes.
+They only see *net changes*, which are how the rows ended up differing from before. So a row that
+you insert and delete in one transaction triggers nothing.
+
+You can look at one table, or print the whole database as a script that would make it again:
+
+    echo 'select bundles;' | tmp/main run data/shop
+    tmp/main dump data/shop
+
+## Two people at once
+
+A script can interleave several named *sessions*. Each one's transaction works on a *snapshot*,
+which is the data as it was when the transaction began. In examples/race.txt, Ann and Bob each
+retire one of the theme's two releases. Run it on a second database:
+
+    tmp/main run data/race examples/marketplace.txt
+    tmp/main run data/race examples/race.txt
+
+Bob's snapshot still has the release that Ann deleted, so the rule would leave the theme visible.
+settle notices that the rule relied on data that has since changed, which is called a *conflict*. A
+plain `commit` would be discarded, but Bob ends with `commit or retry`, so his edit is run again:
 
     ann: committed as #2
       1. delete releases (id = 1, theme = "aurora", supported = true)
@@ -28,6 +68,8 @@ be discarded, but he ends with `commit or retry`:
       round 1: hide_bundles, because of 2
         3. update bundles "starter": hidden false -> true
 
+## Exit codes
+
 | Exit code | Meaning |
 |-|-|
 | 0 | The script ran, and no transaction was discarded or check refused. A retry isn't a discard. |
@@ -37,6 +79,8 @@ be discarded, but he ends with `commit or retry`:
 | 102 | Memory ran out, unless the system killed the run first. |
 
 ## Scripts
+
+This script shows most of the language.
 
     # A column is int, text or bool, and the first one is the key.
     table items (name text, stock int);
@@ -136,100 +180,116 @@ sum leaves 64 bits fails. After marketplace.txt, `delete themes;` prints:
 - **`--changes` counts changes and not bytes.** A rule that runs away with large rows can use up the
   memory first, so give it a lower limit. With 4 KB of text in each row, it takes about 5 GB to
   reach the default.
-- **A retry runs a key as it's written.** Say that Bob inserts an order with `id = count(orders) +
-  1`, guesses that it's 2, and updates `orders where id = 2`. If Ann commits her own order 2 first,
-  his retry inserts order 3 and edits hers. Had he selected his new row, the retry would have been
-  discarded.
+- **A retry runs a key as it's written.** So a script that guesses a key made with `count`, and
+  never selects it, can edit another session's row. Say that Bob inserts an order with the key
+  `count(orders) + 1`, guesses that it's 2, and updates order 2. If Ann commits her own order 2
+  first, his retry inserts order 3 and edits hers. Had he selected his own orders to learn the key,
+  the retry would have been discarded.
 
 ## What's proved
 
-The numbers are those of the rules in NOTES.md. The proofs are about calls that return, so they
-don't rule out a panic or running out of memory. They also start from the engine being asked to do
-something. That each command in a script asks for the right thing is only tested: for example, that
-`commit` tries to commit, and that `commit or retry` asks for a retry.
+The program is written in Stet, whose compiler proves claims about the code for every input. `stet
+prove --thorough` proves those below, and `stet test --thorough --scripts` runs the tests.
 
-1. **Whole commits.** An accepted commit holds all that the session and its rules changed, and
-   overwrites no change that they didn't see. Only a commit changes the stored rows, and only an
-   accepted one is saved. That takes one append to the log, and it's reported only afterwards. If
-   the append fails, the data in memory is unchanged. The proof stops at the append: that it's
-   atomic, survives a crash and is read back is only tested.
-2. **Snapshots.** A transaction's snapshot is the stored rows when it begins, and no other session's
-   command or commit changes what it sees, or ends it. Once a query's values are worked out, it
-   finds exactly the matching rows of the snapshot with the transaction's own edits, each once.
-   `count` and `exists` answer for just those rows, whatever they've remembered to save time. What a
-   comparison takes for a match, and what's done with the rows that are found, are only tested.
-3. **Net changes.** They are exactly the rows that differ from the snapshot, each once, so a row
-   that's inserted and deleted isn't among them. If there are none, no rule runs.
-4. **Firing.** A rule is kept until it's replaced or dropped, though that it's saved and read back
-   is only tested. Each takes one turn a round, in priority order. On its turn, a rule fires at most
-   once for each row of its table that differed from how it last saw it, or at first from the
-   snapshot, and for nothing else. A firing goes from how the rule last saw the row to how the row
-   is at that moment, and is one of the rule's events. Whenever a turn moves what a rule has seen
-   of a row by one of its events, the rule has fired on just that change. A rule's changes count
-   just as a session's. Only a failure cuts a turn or a round short. The order of ties, and that a
-   turn goes by key, are only tested.
-5. **Conflicts.** Each query that's run and each write is noted as a read, for a session or a rule,
-   and no read is forgotten before the commit. A read is stale if a row that it matches, in the
-   snapshot or now, differs between the two. A transaction with net changes, whose rules settle, is
-   refused as a conflict just when a read is stale. So `exists` and `count` can conflict though
-   their answer would be the same. A session with a stale read only has anything stored by a retry
-   in which each of its selects, at its place, found just the rows that it had shown. Which queries
-   an action reaches, the values in them, and printing a select's rows, are only tested.
-6. **Settling.** A transaction is accepted only when no rule has a change left to see, and none made
-   a change in a round past the limit. It's refused as unsettled only if one did. At most one round
-   runs past the limit.
-7. **Causes.** The chain of causes starts with the session's net changes. For an accepted commit, it
-   leads each row, step by step, from how it's stored to how the commit leaves it. Every other
-   change in it has causes that came before it, which are all the changes to the row that its rule
-   fired on since the rule last saw it. Printing the chain is only tested.
-8. **The limit on changes.** The chain of causes never has more changes by rules than the limit, and
-   that chain is all that an accepted commit stores. That a rule is only failed for the change
-   that's one too many, and that the script goes on, are only tested.
-9. **No stray database.** A run only opens or creates a database after finding that it isn't
-   missing, or that the script parses. Telling whether it's missing is only tested.
-10. **Checks stay true.** If every check is true of every stored row of its table, that's still so
-    after any definition, and after any session's command or commit. A check is kept until it's
-    replaced or dropped. Opening a database doesn't try its checks, so that they're read back, and
-    are true then, even after a crash, is only tested.
-11. **Checks refuse no more than they must.** Trying a check changes no stored row, and adds nothing
-    to a commit. A new check is refused just if a stored row fails it. If the checks were true, one
-    only discards a transaction if it would be untrue of all that's committed with that
-    transaction's net changes. It's the first such check by name, and the rows that are found are
-    just those that fail it. Their order, and printing them, are only tested.
-12. **A retry is stored once at most.** A retry begins just when the first try ends in a conflict,
-    or its rules fail or don't settle and a read so far is stale. Nothing of that try has been
-    stored by then. No command makes more than two tries, or stores more than one commit. If a
-    retry's action fails, nothing is stored. However it ends, the session's next command isn't
-    skipped.
-13. **A retry is a new transaction.** A retry that reaches its commit began on what's stored now,
-    and has run just the session's actions and selects since its `begin`, once each and in order.
-    That commit can't meet a conflict, and 1 to 11 cover it. That a retry does reach its commit
-    unless one of them fails or shows other rows, and stores the same rows as sending them again, is
-    only tested.
+The proofs don't rule out a panic or running out of memory. They also start from the engine being
+asked to do something. That each command in a script asks for the right thing is only tested: for
+example, that `commit` tries to commit, and that `commit or retry` asks for a retry.
 
-In 10 and 11, "true" is by the definition in src/meaning.stet. It uses the engine's own `=`, `<` and
-other comparisons, so those are only tested, as is parsing the condition.
+### Transactions
+
+- **A commit is stored whole.** It holds all that the session and its rules changed, and overwrites
+  no change that they didn't see. Only a commit changes the stored rows, and only an accepted one is
+  saved. It's saved by one append to the database's log file, and reported only afterwards. If the
+  append fails, the data in memory is unchanged. That the append is all or nothing, survives a crash
+  and is read back is only tested.
+- **A transaction sees its snapshot and its own edits.** No other session's command or commit
+  changes what it sees, or ends it. Once a query's values are worked out, it finds exactly the
+  matching rows, each once. `count` and `exists` answer for just those rows, whatever they've
+  remembered to save time. What a comparison takes for a match, and what's done with the rows that
+  are found, are only tested.
+- **Nothing is stored that relied on stale data.** Each query that's run and each write is noted as
+  a read, for a session or a rule, and none is forgotten before the commit. A read is *stale* if a
+  row that it matches, in the snapshot or now, differs between the two. A transaction with net
+  changes, whose rules settle, is refused as a conflict just when a read is stale. So `exists` and
+  `count` can conflict though their answer would be the same. A session with a stale read only has
+  anything stored by a retry in which each of its selects, at its place, found just the rows that it
+  had shown. Which queries an action reaches, the values in them, and printing a select's rows, are
+  only tested.
+- **A script with a mistake makes no database.** A run only opens or creates a database after
+  finding that it's already there, or that the script parses. Telling whether it's there is only
+  tested.
 
 The compiler also keeps a query from going round the conflict check. A transaction can't be copied,
 and by the limits in package.stet, the code that runs actions and rules can neither start another
 nor read the stored rows itself.
 
+### Rules
+
+- **Edits that cancel out trigger nothing.** The net changes are exactly the rows that differ from
+  the snapshot, each once. If there are none, no rule runs.
+- **Each rule sees each net change once.** Every rule takes one turn a round, in priority order. On
+  its turn, it fires at most once for each row of its table that differed from how it last saw it,
+  or at first from the snapshot, and for nothing else. A firing goes from how the rule last saw the
+  row to how the row is at that moment. The rule fires on just the kinds of change that it's defined
+  `on`, and misses none of those that it sees. A rule's changes count just as a session's do. Only a
+  failure cuts a turn or a round short. The order of ties, and that a turn goes by key, are only
+  tested.
+- **A rule is kept until it's replaced or dropped.** That it's saved and read back is only tested.
+- **A commit waits for the rules to settle.** A transaction is accepted only when no rule has a
+  change left to see, and none made a change in a round past `--rounds`. It's refused as unsettled
+  only if one did. At most one round runs past that limit.
+- **The rules keep to `--changes`.** The chain of causes never has more changes by rules than that
+  limit, and that chain is all that an accepted commit stores. That a rule is only failed for the
+  change that's one too many, and that the script goes on, are only tested.
+- **Every effect leads back to an edit.** The chain of causes starts with the session's net changes.
+  For an accepted commit, it leads each row, step by step, from how it's stored to how the commit
+  leaves it. Every other change in it has causes that came before it, which are all the changes to
+  the row that its rule fired on since the rule last saw it. Printing the chain is only tested.
+
+### Checks
+
+- **Checks stay true.** If every check is true of every stored row of its table, that's still so
+  after any definition, and after any session's command or commit. A check is kept until it's
+  replaced or dropped. Opening a database doesn't try its checks, so it's only tested that they're
+  read back, and are true then, even after a crash.
+- **Checks refuse no more than they must.** Trying a check changes no stored row, and adds nothing
+  to a commit. A new check is refused just if a stored row fails it. If the checks were true, one
+  only discards a transaction if it would be untrue of all that's committed with that transaction's
+  net changes. It's the first such check by name, and the rows that are found are just those that
+  fail it. Their order, and printing them, are only tested.
+
+Here "true" is by the definition in src/meaning.stet. It uses the engine's own `=`, `<` and other
+comparisons, so those are only tested, as is parsing the condition.
+
+### Retries
+
+- **A retried transaction is stored once at most.** A retry begins just when the first try ends in a
+  conflict, or its rules fail or don't settle and a read so far is stale. Nothing of that try has
+  been stored by then. No command makes more than two tries, or stores more than one commit. If a
+  retry's action fails, nothing is stored. However it ends, the session's next command isn't
+  skipped.
+- **A retry is a new transaction.** A retry that reaches its commit began on what's stored now, and
+  has run just the session's actions and selects since its `begin`, once each and in order. That
+  commit can't meet a conflict, and all that's proved above holds for it too. That a retry does
+  reach its commit unless one of them fails or shows other rows, and stores the same rows as sending
+  them again, is only tested.
+
 ## What's only tested
 
-- Parsing, what actions and comparisons do, what a rule's `old`, `new` and `row` hold, the
-  printed text and the exit codes.
-- That a script does the same whichever line ends it has, and that stored definitions keep their
-  meaning.
-- How long queries take.
-- That rows are visited and printed in key order, and that the rest of a failed transaction is
-  skipped.
-- That the right query is relied on, wherever it stands in a command or a rule. Each place is tried
+Besides the parts named above, these rest on tests alone.
+
+- Parsing, what actions and comparisons do, what a rule's `old`, `new` and `row` hold, the printed
+  text and the exit codes are tried on examples.
+- A script does the same whichever line ends it has, and stored definitions keep their meaning.
+- Queries stay fast on large tables.
+- Rows are visited and printed in key order, and the rest of a failed transaction is skipped.
+- The right query is relied on, wherever it stands in a command or a rule. Each place is tried
   against each way for a row to join, leave or miss the answer.
-- That commits match running one at a time. Verdicts, stored rows, and each firing's causes and
-  effects are compared with a plain model, on generated rules, checks and interleavings. So are the
+- Commits match running one at a time. Verdicts, stored rows, and each firing's causes and effects
+  are compared with a slow, plain model, on generated rules, checks and interleavings. So are the
   verdicts, exit code and dump of whole scripts, including those that retry.
-- Reading the files back, checkpoints, kills, power cuts, failing disks, two runs at once and a dump
-  beside a run.
+- The files are read back after checkpoints, kills, power cuts and failing disks. Two runs at once,
+  and a dump beside a run, are tried too.
 
 It's checked at run time that definitions don't change under an open transaction, that a session's
 transaction is open when it's used and isn't begun twice, that a row is kept under its own key, and

@@ -4,6 +4,20 @@ import /src/main { expect_run, with_marketplace }
 
 const race: Str = embed "../../examples/race.txt"
 
+test "a theme and its bundle are hidden when its last supported release goes" with scenarios {
+  output = `
+    committed as #2
+      1. update releases 1: supported true -> false
+      2. update releases 2: supported true -> false
+      round 1: hide_theme, because of 1
+        3. update themes "aurora": hidden false -> true
+      round 1: hide_bundles, because of 3
+        4. update bundles "starter": hidden false -> true
+    `
+
+  with_marketplace(() => expect_run("update releases set supported = false;", 0, output))
+}
+
 test "a rule's read loses a race, and the retry hides the theme and its bundle" with scenarios {
   output = `
     ann: committed as #2
