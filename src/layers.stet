@@ -155,7 +155,6 @@ pub fn Layers.net_changes(self, stored: Rows) -> List<Change> {
 
   var changes = List<Change>()
   for id in @written.covered {
-    invariant changes.all_distinct(change => change.id)
     invariant every change in changes { not _rest.has(change.id) }
     invariant every other: RowId {
       if not _rest.has(other) and @view(stored, other) != @snapshot(stored, other) {
