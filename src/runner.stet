@@ -18,12 +18,16 @@ unique type Runner {
   has_discarded_or_refused: Bool = false,
 }
 
-// Where a session stands between its commands. A command is only given its own session's standing,
-// so it can't change another's.
+// Where a session stands between its commands.
 type Standing =
   | idle                     // Each command is a transaction by itself.
   | open(steps: List<Step>)  // The steps since its `begin` are kept, in case it's retried.
   | discarded                // Its transaction has failed, and is skipped up to its end.
+
+// Idle sessions are left out, so that they take no memory.
+type Sessions { by_name: Map<Text, Standing> = Map() }
+
+spec fn Sessions.standing_of(self, session: Text) -> Standing { @by_name.get(session) else :idle }
 
 // The database has a transaction for the session just if the session is open.
 spec fn Runner.agrees_with(self, session: Str, standing: Standing) -> Bool {
@@ -78,20 +82,13 @@ pub fn run(folder: Path, script: Str, limits: Limits) -> Bool {
   statements = take checked else parser.parse_script(script, state.catalog)
 
   var runner = Runner { files, state, limits }
-  var sessions = Map<Text, Standing>()  // Idle ones are left out, so that they take no memory.
+  var sessions = Sessions {}
   for statement in take statements {
-    // The standings agree with the database, so a command needs to look only at its own.
-    invariant every session: Text {
-      runner.state.open.has(session) == (sessions.get(session) is some(:open(_)))
-    }
+    invariant every session: Text { runner.agrees_with(session, sessions.standing_of(session)) }
 
     match take statement {
       :define(definition) => runner.define(definition)
-      :command(session, command) => {
-        var standing = sessions.swap_remove(session) else :idle
-        runner.run_command(session, edit standing, command)
-        if standing is not :idle { sessions[session] = standing }
-      }
+      :command(session, command) => runner.run_in_session(edit sessions, session, command)
     }
   }
 
@@ -124,6 +121,32 @@ fn Runner.define(edit self, definition: Definition) {
   if definition is :drop_check(name) and not @state.catalog.has_check(name) { return }
 
   @files.define(edit @state, definition)
+}
+
+// Lends a command its own session's standing, so that nothing below this can change another's.
+fn Runner.run_in_session(
+  edit self,
+  edit sessions: Sessions,
+  take session: Text,
+  take command: Command,
+) {
+  proved require @agrees_with(session, sessions.standing_of(session))
+  claim every other: Text {
+    other == old session or sessions.standing_of(other) == (old sessions).standing_of(other)
+  }
+
+  // The session's next command starts from where this one leaves it.
+  claim before Runner.run_command(standing: lent) {
+    lent == (old sessions).standing_of(old session)
+  }
+
+  claim every Runner.run_command(standing: left) returned _ {
+    left == sessions.standing_of(old session)
+  }
+
+  var standing = sessions.by_name.swap_remove(session) else :idle
+  @run_command(session, edit standing, command)
+  if standing is not :idle { sessions.by_name[session] = standing }
 }
 
 fn Runner.run_command(edit self, session: Str, edit standing: Standing, take command: Command) {
