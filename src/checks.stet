@@ -1,7 +1,7 @@
 // Finds the rows that fail a check.
 import ./filters { Condition, Filter }
 import ./interpreter
-import ./meaning { is_undisturbed, may_match, value_of }
+import ./meaning { may_match, value_of }
 import ./rows { Rows }
 import ./syntax { Check, Query }
 import ./transaction { Transaction }

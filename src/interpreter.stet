@@ -4,7 +4,7 @@ import ./meaning { count_of, filter_of, joined, signed, total_of, value_of }
 import ./rows { Rows }
 import ./syntax { Action, Assignment, Expression, Query, Rule, Term }
 import ./transaction { Reader, Transaction }
-import ./values { Change, Row, RowId, TableId, Value, leads }
+import ./values { Change, Row, RowId, Value, leads }
 
 pub type ChangeLimit = Int where it >= 1
 

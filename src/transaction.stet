@@ -5,7 +5,7 @@ import ./layers { Layers }
 import ./meaning { count_of }
 import ./rows { Rows }
 import ./tallies { Tallies }
-import ./values { Change, Row, RowId, TableId, leads }
+import ./values { Change, Row, RowId, leads }
 
 // Who asked a question. A check only reads what's stored by now, so it never has a conflict.
 pub type Reader = session | rule(name: Text) | check
